@@ -6,11 +6,18 @@ import io
 import net
 import serving
 import tasks
+import ./ads { Ads }
+import ./registrar { Registrar }
 import ./server
+
+const max_registrations = 100_000
+
+type Interval = Duration where 1ms <= it <= 24h, "has to be from 1ms to 24h"
 
 // A peer discovery node, which stores advertisements and answers lookups over UDP.
 data Options is cli.Cli {
-  listen: net.Address,  // this node's address
+  listen: net.Address,          // this node's address
+  ad_lifetime: Interval = 60s,  // how long an advertisement is kept
 }
 
 fn main() -> u8 {
@@ -19,9 +26,11 @@ fn main() -> u8 {
   socket = net.listen_udp(options.listen.host, options.listen.port)
   port = LocalPort.of_socket(socket) else panic("an open UDP socket has a port")
   Log.line("listening on {options.listen.line_with_port(port)}")
+  ads = Ads.new(options.ad_lifetime, max_registrations)
+  var registrar = Registrar.new(ads, seed: Random.below(Int.max_value()))
   was_told_to_stop = tasks.cancel_when(
     () => {
-      server.serve(socket)
+      server.serve(socket, edit registrar)
       tasks.is_canceled()
     },
     () => { _ = Signal.wait_for_term() },

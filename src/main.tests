@@ -1,5 +1,8 @@
 // These tests run the real main on a simulated network and clock.
-import server/scenarios { checkpoint, send_sigterm, udp_connect_to, write_bytes }
+import addr { Endpoint }
+import server/scenarios {
+  checkpoint, send_sigterm, udp_connect_to, udp_listen_at, wait, write_bytes,
+}
 import ./id { Id }
 import ./wire { Reply, Request }
 
@@ -14,6 +17,31 @@ fn with_node(scene: fn()) {
 fn exchange(client: Str, datagram: [u8]) -> List<u8> {
   udp_connect_to(client, 8090)
   write_bytes(client, datagram, 100ms).bytes()
+}
+
+fn ask(client: Str, request: Request) -> Reply? {
+  message = try wire.decode(exchange(client, request.encode(7)))
+  expect message.serial == 7
+  if message.body is :reply(reply) { reply } else { none }
+}
+
+fn endpoint(text: Str) -> Endpoint { addr.parse_endpoint(text) else panic("not an endpoint") }
+
+test "an advertiser is listed to others until its lifetime ends" {
+  with_node(() => {
+    udp_listen_at("ann", 7001)
+    ann = endpoint("127.0.0.1:7001")
+    expect ask("ann", :register(chat)) == :registered(60s, [])
+    expect ask("ann", :lookup(chat)) == :listed([])
+    expect ask("bo", :lookup(Id.of("mail"))) == :listed([])
+
+    wait(59s)
+    expect ask("bo", :register(chat)) == :registered(60s, [ann])
+    expect ask("bo", :lookup(chat)) == :listed([ann])
+
+    wait(1s)
+    expect ask("bo", :lookup(chat)) == :listed([])
+  })
 }
 
 test "a lookup of an unknown topic lists nobody" {

@@ -1,23 +1,27 @@
 // Reads the node's socket, and answers each request.
 import net
 import tasks
-import ./wire { Reply }
+import ./registrar { Registrar }
+import ./wire
 
 // Runs until the task is canceled or the socket fails.
-pub fn serve(socket: net.Socket) {
+pub fn serve(socket: net.Socket, edit registrar: Registrar) {
   var datagram = List<u8>()
   while tasks.yield_now() {
     datagram.clear()
-    sender = match Udp.receive(socket, edit datagram, wire.request_size) {
-      :ok(_, peer) => peer
+    peer = match Udp.receive(socket, edit datagram, wire.request_size) {
+      :ok(_, from) => from
       :refused | :timed_out => continue
       :closed | :canceled | :malformed => return
     }
 
     message = wire.decode(datagram) else continue
-    if message.body is :request(_) {
+    sender = peer.endpoint() else panic("a UDP sender has an address")
+    if message.body is :request(request) {
+      reply = registrar.answer(request, sender, Clock.monotonic())
+
       // A reply that can't be sent is like one that's lost on the way.
-      _ = Udp.reply(socket, sender, Reply.listed([]).encode(message.serial))
+      _ = Udp.reply(socket, peer, reply.encode(message.serial))
     }
   }
 }

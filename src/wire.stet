@@ -11,16 +11,26 @@ pub const request_size = 320
 pub const max_advertisers = 16
 
 pub type Advertisers = List<Endpoint> where it.size <= max_advertisers
-pub type Request = lookup(topic: Id)
-pub type Reply = listed(Advertisers)
+pub type Period = Duration where it >= 0s
+pub type Request = lookup(topic: Id) | register(topic: Id)
+
+// A ticket has no list of advertisers, so it can't be mistaken for an empty one.
+pub type Reply =
+  | listed(Advertisers)
+  | registered(lifetime: Period, others: Advertisers)
+  | ticket(wait: Period)
+
 pub type Body = request(Request) | reply(Reply)
 
 // A reply has the same serial number as its request.
 pub data Message { serial: u64, body: Body }
 
-table Kind | code: u8 {
-  lookup   | 1
-  listed   | 2
+table Kind   | code: u8 {
+  lookup     | 1
+  listed     | 2
+  register   | 3
+  registered | 4
+  ticket     | 5
 }
 
 pub data Malformed {}
@@ -33,22 +43,36 @@ fn header(kind: Kind, serial: u64) -> List<u8> {
 }
 
 pub fn Request.encode(self, serial: u64) -> List<u8> {
-  :lookup(topic) = self
-  var output = header(:lookup, serial)
+  (kind, topic) = match self {
+    :lookup(id) => (Kind.lookup, id)
+    :register(id) => (Kind.register, id)
+  }
+
+  var output = header(kind, serial)
   topic.write(edit output)
   output.grow_to(request_size, 0)
   output
 }
 
 pub fn Reply.encode(self, serial: u64) -> List<u8> {
-  :listed(advertisers) = self
-  var output = header(:listed, serial)
-  write_advertisers(edit output, advertisers)
-  output
+  match self {
+    :listed(advertisers) => header(:listed, serial) + encode_advertisers(advertisers)
+    :registered(lifetime, others) =>
+      header(:registered, serial) + encode_duration(lifetime) + encode_advertisers(others)
+    :ticket(wait) => header(:ticket, serial) + encode_duration(wait)
+  }
 }
 
-fn write_advertisers(edit output: List<u8>, advertisers: Advertisers) {
-  output.push(u8(advertisers.size))
+// It's in microseconds, as a Duration is, so a ticket's wait is never rounded down.
+fn encode_duration(duration: Period) -> List<u8> { copy u64(duration.micros()).be_bytes()[..] }
+
+fn read_duration(edit input: Cursor) -> Period {
+  micros = Int.of(input.be64()) else fail Malformed {}
+  Duration.checked_from_micros(micros) else fail Malformed {}
+}
+
+fn encode_advertisers(advertisers: Advertisers) -> List<u8> {
+  var output: List<u8> = [u8(advertisers.size)]
   for advertiser in advertisers {
     (high, low) = match advertiser.address {
       :v4(number) => (u64(0), 0xffff_0000_0000 | u64(number))
@@ -59,6 +83,8 @@ fn write_advertisers(edit output: List<u8>, advertisers: Advertisers) {
     output.put_be64(low)
     output.put_be16(advertiser.port)
   }
+
+  output
 }
 
 fn read_advertisers(edit input: Cursor) -> Advertisers {
@@ -78,7 +104,10 @@ fn read_message(edit input: Cursor) -> Message {
   serial = input.be64()
   body: Body = match kind {
     :lookup => :request(:lookup(Id.read(edit input)))
+    :register => :request(:register(Id.read(edit input)))
     :listed => :reply(:listed(read_advertisers(edit input)))
+    :registered => :reply(:registered(read_duration(edit input), read_advertisers(edit input)))
+    :ticket => :reply(:ticket(read_duration(edit input)))
   }
 
   Message { serial, body }

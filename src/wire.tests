@@ -3,8 +3,10 @@ import codec
 fn endpoint(text: Str) -> Endpoint { addr.parse_endpoint(text) else panic("not an endpoint") }
 
 fn Reply.advertisers(self) -> List<Endpoint> {
-  :listed(advertisers) = self
-  advertisers
+  match self {
+    :listed(advertisers) | :registered(_, advertisers) => advertisers
+    :ticket(_) => []
+  }
 }
 
 test "a request reads back" (request: Request, serial: u64) {
@@ -28,10 +30,14 @@ test "messages have the layout that README.md gives" {
       + "00".repeat(275)
   expect codec.hex(Reply.listed([endpoint("10.0.0.1:9000")]).encode(7))
     == "54415231020000000000000007" + "01" + "00000000000000000000ffff0a0000012328"
+  expect codec.hex(Request.register(Id.of("chat")).encode(7)).starts_with("5441523103")
+  expect codec.hex(Reply.registered(1ms, []).encode(7))
+    == "54415231040000000000000007" + "00000000000003e8" + "00"
+  expect codec.hex(Reply.ticket(1ms).encode(7)) == "54415231050000000000000007" + "00000000000003e8"
 }
 
 test "a message that's cut short or has bytes left over is refused" {
-  reply = Reply.listed([endpoint("10.0.0.1:9000"), endpoint("[2001:db8::1]:1")])
+  reply = Reply.registered(1s, [endpoint("10.0.0.1:9000"), endpoint("[2001:db8::1]:1")])
   for datagram in [Request.lookup(Id.of("chat")).encode(1), reply.encode(1)] {
     for size in 0..datagram.size { expect decode(datagram[..size]) is none }
     expect decode(datagram + [0]) is none
@@ -43,4 +49,8 @@ test "a list of too many advertisers is refused" {
   datagram.push(max_advertisers + 1)
   datagram.grow_by(18 * (max_advertisers + 1), 0)
   expect decode(datagram) is none
+}
+
+test "a wait that's too long to represent is refused" {
+  expect decode(header(:ticket, 1) + each(u64(1) << 62, u64.max_value()).be_bytes()) is none
 }

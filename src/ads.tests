@@ -1,0 +1,47 @@
+type Topic = chat | mail
+type Port = u16 where it <= 3
+type Pause = Int where 0 <= it <= 11
+type Step = register(Topic, Port) | wait(seconds: Pause)
+
+fn node(port: u16) -> Endpoint { Endpoint { address: :v4(1), port } }
+
+test "advertisements agree with a plain list of registrations" (steps: List<Step>) {
+  var ads = Ads.new(10s, capacity: 4), rng = random.new(1), now = Clock.monotonic()
+  var model = List<(Topic, u16, MonotonicTime)>()
+  for step in steps {
+    match step {
+      :wait(seconds) => {
+        now += seconds * 1s
+        model.retain(((_, _, registered)) => now - registered < 10s)
+      }
+      :register(topic, port) => if model.size < 4 {
+        expect ads.time_until_room(now) is none
+        ads.add(Id.of(topic.name), node(port), now)
+        model.push((topic, port, now))
+      } else {
+        expect ads.time_until_room(now) == model[0].2 + 10s - now
+      }
+    }
+
+    for topic in Topic.all {
+      listed = ads.sample(Id.of(topic.name), node(0), now, edit rng)
+      others = [u16(1), 2, 3].filter(port => model.any(ad => ad.0 == topic and ad.1 == port))
+      expect listed.map(advertiser => advertiser.port).sorted() == others
+    }
+
+    if model.is_empty() { expect ads.expiries_by_topic.is_empty() }
+  }
+}
+
+test "every advertiser of a crowded topic gets listed" {
+  var ads = Ads.new(10s, capacity: 100), rng = random.new(1), seen = Set<Endpoint>()
+  now = Clock.monotonic()
+  for port in 0..=40 { ads.add(Id.of("chat"), node(u16(port)), now) }
+  for _ in 0..30 {
+    listed = ads.sample(Id.of("chat"), node(0), now, edit rng)
+    expect Set.of(listed).size == 16
+    seen.extend(listed)
+  }
+
+  expect seen.size == 40 and not seen.has(node(0))
+}
