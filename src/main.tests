@@ -1,5 +1,6 @@
 // These tests run the real main on a simulated network and clock.
 import addr { Endpoint }
+import tasks
 import server/scenarios {
   checkpoint, send_sigterm, udp_connect_to, udp_listen_at, wait, write_bytes,
 }
@@ -16,7 +17,7 @@ fn with_node(scene: fn()) {
 
 fn exchange(client: Str, datagram: [u8]) -> List<u8> {
   udp_connect_to(client, 8090)
-  write_bytes(client, datagram, 100ms).bytes()
+  write_bytes(client, datagram, 1s).bytes()
 }
 
 fn ask(client: Str, request: Request) -> Reply? {
@@ -41,6 +42,18 @@ test "an advertiser is listed to others until its lifetime ends" {
 
     wait(1s)
     expect ask("bo", :lookup(chat)) == :listed([])
+  })
+}
+
+test "of sources that register at once, only a window's worth get in until their tickets end" {
+  with_node(() => {
+    replies = simulate(only: [], () => tasks.map_index(12, i => ask("port-{i}", :register(chat))))
+    expect replies.count(reply => reply is some(:registered(_, _))) == 10
+    expect replies.count(reply => reply is some(:ticket(_))) == 2
+
+    some(:ticket(time)) = ask("late", :register(chat)) else panic("the window is full")
+    wait(time)
+    expect ask("late", :register(chat)) is some(:registered(_, _))
   })
 }
 

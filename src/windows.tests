@@ -1,0 +1,52 @@
+type Source = u32 where it <= 3
+type Pause = Int where 0 <= it <= 11
+data Attempt { after_seconds: Pause, source: Source }
+
+const limit = WindowLimit { n: 2, per: 10s }
+
+test "a ticket lasts until the oldest registration leaves the window" {
+  var windows = Windows.new(limit, max_sources: 2)
+  start = Clock.monotonic()
+  expect windows.admit(:v4(1), start) == :allowed
+  expect windows.admit(:v4(1), start + 3s) == :allowed
+  expect windows.admit(:v4(1), start + 4s) == :wait(6s)
+  expect windows.admit(:v4(2), start + 4s) == :allowed
+  expect windows.admit(:v4(1), start + 10s - 1us) == :wait(1us)
+  expect windows.admit(:v4(1), start + 10s) == :allowed
+  expect windows.admit(:v4(1), start + 10s) == :wait(3s)
+}
+
+test "a crowd of sources can't push out a window that's in use" {
+  var windows = Windows.new(limit, max_sources: 2)
+  start = Clock.monotonic()
+  for source in [u32(1), 1, 2] { expect windows.admit(:v4(source), start) == :allowed }
+  for source in 3..100 {
+    expect windows.admit(:v4(u32(source)), start + 1s) == :wait(10s)
+  }
+
+  expect windows.admit(:v4(1), start + 2s) == :wait(8s)
+  expect windows.admit(:v4(3), start + 11s) == :allowed
+  expect windows.by_source.size() == 2
+}
+
+test "windows agree with a plain history" (attempts: List<Attempt>) {
+  max_sources = each(1, 2, 4)
+  var windows = Windows.new(limit, max_sources), now = Clock.monotonic()
+  var history = List<(Source, MonotonicTime)>()
+  for Attempt { after_seconds, source } in attempts {
+    now += after_seconds * 1s
+    recent = history.filter(((_, time)) => now - time < 10s)
+    own = recent.filter(((other, _)) => other == source)
+    decision = windows.admit(:v4(source), now)
+    if own.size == 2 {
+      expect decision == :wait(own[0].1 + 10s - now)
+    } else if own.size == 1 or recent.is_empty() or max_sources == 4 {
+      expect decision == :allowed
+    } else {
+      expect decision is :allowed or decision == :wait(10s)
+    }
+
+    if decision is :allowed { history.push((source, now)) }
+    expect windows.by_source.size() <= max_sources
+  }
+}
