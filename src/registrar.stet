@@ -1,14 +1,15 @@
 // Decides the reply to each request.
 import addr { Endpoint }
 import random { Rng }
+import rate_limit { micros_of }
 import ./ads { Ads }
-import ./windows { Windows }
-import ./wire { Reply, Request }
+import ./windows { Admission, Windows }
+import ./wire { Period, Reply, Request }
 
 pub type Registrar { ads: Ads, windows: Windows, rng: Rng }
 
-pub fn Registrar.new(take ads: Ads, take windows: Windows, seed: Int) -> Registrar {
-  Registrar { ads, windows, rng: random.new(seed) }
+pub fn Registrar.new(take ads: Ads, take by_source: Windows, seed: Int) -> Registrar {
+  Registrar { ads, windows: by_source, rng: random.new(seed) }
 }
 
 pub fn Registrar.answer(
@@ -17,12 +18,41 @@ pub fn Registrar.answer(
   sender: Endpoint,
   now: MonotonicTime,
 ) -> Reply {
+  spec source = sender.address.unmapped()
+
+  // No source registers more often than its window allows.
+  claim @windows.limit == old @windows.limit
+  claim if result is :registered(_, _) {
+    windows.recent(old @windows.history, source, @windows.limit.per, micros_of(now))
+        < @windows.limit.n
+      and @windows.history == old @windows.history + [Admission { source, time: now }]
+  } else {
+    @windows.history == old @windows.history and Ads.add never called
+  }
+
+  // A ticket never tells a source to return before its window would accept it.
+  claim if result is :ticket(wait) and (old @windows).is_current(now) {
+    @windows.is_open_at(source, micros_of(now) + wait.micros())
+  }
+
   match request {
     :lookup(topic) => :listed(@ads.sample(topic, sender, now, edit @rng))
     :register(topic) => {
-      // Any window is open again after its whole period.
-      if @ads.time_until_room(now) is some(wait) { return :ticket(max(wait, @windows.limit.per)) }
-      if @windows.admit(sender.address.unmapped(), now) is :wait(wait) { return :ticket(wait) }
+      if @ads.time_until_room(now) is some(until_room) {
+        wait = max(until_room, @windows.limit.per)
+        prove if @windows.is_current(now) {
+          @windows.is_open_at(source, micros_of(now) + wait.micros())
+        } by {
+          windows.opens_after_period(@windows, source, now, micros_of(now) + wait.micros())
+        }
+
+        return :ticket(wait)
+      }
+
+      if @windows.admit(sender.address.unmapped(), now) is :wait(wait) {
+        return :ticket(Period.of(wait) else panic("a window's wait is positive"))
+      }
+
       @ads.add(topic, sender, now)
       :registered(@ads.lifetime, @ads.sample(topic, sender, now, edit @rng))
     }

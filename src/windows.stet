@@ -1,31 +1,280 @@
 // A registration window for each recent source address, within a fixed number of windows.
 import addr { Addr }
-import lru { Lru }
-import rate_limit { Decision, Window, WindowLimit }
+import lru { Lru, value_of }
+import rate_limit { Decision, Window, WindowLimit, micros_of }
 
-pub type Windows { pub readonly limit: WindowLimit, by_source: Lru<Addr, Window> }
+type Cache = Lru<Addr, Window>
+
+pub data Admission { source: Addr, time: MonotonicTime }
+
+// `latest` is the time of the latest call, and `history` has every registration ever admitted.
+pub type Windows {
+  pub readonly limit: WindowLimit,
+  by_source: Cache,
+  latest: MonotonicTime = MonotonicTime.distant_past(),
+  pub readonly history: ProofOnly<List<Admission>> = proof_only([]),
+}
+  claim @limit.n >= 1
+  claim is_intact(@by_source) and has_sound_windows(@by_source, @limit, @latest)
+
+  // No registration is forgotten while it still counts.
+  claim every source: Addr, t: Int {
+    if t >= micros_of(@latest) {
+      recent(@history, source, @limit.per, t) <= used(@by_source, source, @limit, t)
+    }
+  }
+
+// How many of a source's registrations are less than `per` old at `t`, in microseconds.
+pub spec fn recent(history: [Admission], source: Addr, per: Duration, t: Int) -> Int {
+  history.count(each => each.source == source and t - micros_of(each.time) < per.micros())
+}
+
+// Whether a source's window would accept a registration at `t`, if it makes none before then.
+pub spec fn Windows.is_open_at(self, source: Addr, t: Int) -> Bool {
+  used(@by_source, source, @limit, t) < @limit.n
+}
+
+pub spec fn Windows.has_room_for(self, source: Addr) -> Bool {
+  value_of(@by_source, source) is not none or @by_source.entries.size < @by_source.max_entries
+}
+
+// This holds of each new reading of the monotonic clock.
+pub spec fn Windows.is_current(self, now: MonotonicTime) -> Bool {
+  @latest <= now and is_in_clock_range(now)
+}
+
+spec fn is_in_clock_range(now: MonotonicTime) -> Bool { 0 <= micros_of(now) <= 1 << 53 }
+
+// How many registrations a source's window counts at `t`.
+spec fn used(cache: Cache, source: Addr, limit: WindowLimit, t: Int) -> Int {
+  if value_of(cache, source) is some(window) { window.used_at(limit, t) } else { 0 }
+}
+
+spec fn is_intact(cache: Cache) -> Bool {
+  lru.is_well_formed(cache)
+    and lru.is_within_limits(cache)
+    and Int(cache.max_weight) == 0
+    and every entry in cache.entries { lru.never_expires(entry) }
+}
+
+spec fn is_sound(window: Window, limit: WindowLimit, now: MonotonicTime) -> Bool {
+  window.is_well_formed(limit) and window.last_seen_micros() <= micros_of(now)
+}
+
+spec fn has_sound_windows(cache: Cache, limit: WindowLimit, now: MonotonicTime) -> Bool {
+  every source: Addr {
+    if value_of(cache, source) is some(window) { is_sound(window, limit, now) }
+  }
+}
+
+spec fn has_same_others(cache: Cache, before: Cache, source: Addr) -> Bool {
+  every other: Addr {
+    other == source or identical(value_of(cache, other), value_of(before, other))
+  }
+}
 
 pub fn Windows.new(limit: WindowLimit, max_sources: Int) -> Windows {
+  require limit.n >= 1
+  claim result.limit == limit and result.history.is_empty()
+
   Windows { limit, by_source: Lru.new(max_entries: max_sources, max_weight: 0) }
 }
 
-// Returns false if there's no room for another window. A window that still counts a registration
-// is never evicted, since its source would then start again with a whole allowance.
-fn Windows.make_room(edit self, now: MonotonicTime) -> Bool {
-  if @by_source.size() < @by_source.max_entries { return true }
-  (source, window) = @by_source.pop_oldest() else panic("a full cache has an entry")
-  if window.is_idle(@limit, now) { return true }
-  _ = @by_source.put(source, window, weight: 0)
-  false
+// Every window is open again after its whole period.
+pub proof fn opens_after_period(windows: Windows, source: Addr, now: MonotonicTime, t: Int) {
+  require windows.is_current(now) and t >= micros_of(now) + windows.limit.per.micros()
+  claim windows.is_open_at(source, t)
+
+  if value_of(windows.by_source, source) is some(window) {
+    rate_limit.idle_stays_idle(window, windows.limit, t, t)
+  }
+}
+
+// Adds a window without evicting another.
+fn insert(edit cache: Cache, source: Addr, window: Window) {
+  proved require is_intact(cache)
+  proved require value_of(cache, source) is none and cache.entries.size < cache.max_entries
+  claim is_intact(cache) and has_same_others(cache, old cache, source)
+  claim identical(value_of(cache, source), some(window))
+
+  proof lru.index_of_key_is_valid(cache, source)
+  prove lru.has_room_for(cache, source, 0)
+  _ = cache.put(source, window, weight: 0)
+  prove has_same_others(cache, old cache, source) by {
+    prove every other: Addr {
+      other == source or identical(value_of(cache, other), value_of(old cache, other))
+    } by {
+      lru.value_of_after_add(cache, old cache, source, window, none, other)
+    }
+  }
+}
+
+fn remove_oldest(edit cache: Cache) -> (Addr, Window) {
+  proved require is_intact(cache)
+  claim is_intact(cache) and has_same_others(cache, old cache, result.0)
+  claim identical(value_of(old cache, result.0), some(result.1))
+    and value_of(cache, result.0) is none
+  claim cache.entries.size < cache.max_entries
+
+  cache.pop_oldest() else panic("a full cache has an entry")
+}
+
+// Gives a new source a window, or returns false if there's no room. A window that still counts a
+// registration is never evicted, since its source would then start again with a whole allowance.
+fn open_window(edit cache: Cache, newcomer: Addr, limit: WindowLimit, now: MonotonicTime) -> Bool {
+  proved require is_intact(cache) and has_sound_windows(cache, limit, now)
+  proved require value_of(cache, newcomer) is none
+  claim is_intact(cache) and has_sound_windows(cache, limit, now)
+  claim result == (value_of(cache, newcomer) is not none)
+  claim if old cache.entries.size < old cache.max_entries { result }
+  claim every source: Addr, t: Int {
+    if t >= micros_of(now) {
+      used(cache, source, limit, t) == used(old cache, source, limit, t)
+    }
+  }
+
+  if cache.size() >= cache.max_entries {
+    (oldest, window) = remove_oldest(edit cache)
+    if not window.is_idle(limit, now) {
+      insert(edit cache, oldest, window)
+      return false
+    }
+
+    prove every t: Int {
+      if t >= micros_of(now) { window.used_at(limit, t) == 0 }
+    } by {
+      rate_limit.idle_stays_idle(window, limit, micros_of(now), t)
+    }
+  }
+
+  fresh = Window.new()
+  prove every t: Int { fresh.is_well_formed(limit) and fresh.used_at(limit, t) == 0 } by {
+    rate_limit.idle_stays_idle(fresh, limit, 0, t)
+  }
+
+  insert(edit cache, newcomer, fresh)
+  true
+}
+
+// Says what a window's `try_take` does in terms of how much it counts from `now` on.
+spec fn is_take(
+  before: Window,
+  after: Window,
+  limit: WindowLimit,
+  now: MonotonicTime,
+  decision: Decision,
+) -> Bool {
+  opaque
+  is_sound(after, limit, now)
+    and (decision is :allowed) == (before.used_at(limit, micros_of(now)) < limit.n)
+    and every t: Int {
+      if t >= micros_of(now) {
+        after.used_at(limit, t)
+          >= before.used_at(limit, t)
+            + if decision is :allowed and t - micros_of(now) < limit.per.micros() { 1 } else { 0 }
+      }
+    }
+    and if decision is :wait(wait) and limit.n >= 1 and is_in_clock_range(now) {
+      after.used_at(limit, micros_of(now) + wait.micros()) < limit.n
+    }
+}
+
+fn take_from(edit window: Window, limit: WindowLimit, now: MonotonicTime) -> Decision {
+  proved require is_sound(window, limit, now)
+  claim is_take(old window, window, limit, now, result)
+
+  decision = window.try_take(limit, now)
+  proof rate_limit.take_keeps_well_formed(old window, window, limit, now, 1)
+  prove every t: Int {
+    window.has_counted_take(
+      old window,
+      limit,
+      micros_of(now),
+      if decision is :allowed { 1 } else { 0 },
+      t,
+    )
+  } by {
+    rate_limit.take_counts_once(old window, window, limit, now, 1, t)
+  }
+
+  proof rate_limit.wait_is_shortest(
+    old window,
+    limit,
+    now,
+    1,
+    micros_of(now) + (old window).wait_micros(limit, now, 1),
+  )
+  decision
+}
+
+fn take_in_place(
+  edit cache: Cache,
+  source: Addr,
+  limit: WindowLimit,
+  now: MonotonicTime,
+) -> Decision {
+  proved require is_intact(cache) and has_sound_windows(cache, limit, now)
+  claim is_intact(cache) and has_same_others(cache, old cache, source)
+  claim value_of(old cache, source) is some(before)
+    and value_of(cache, source) is some(after)
+    and is_take(before, after, limit, now, result)
+
+  index = cache.find_index(source) else panic("the source has a window")
+  spec found = cache
+  prove identical(value_of(old cache, source), some(cache.entries[index].value))
+  decision = take_from(edit cache.value(index), limit, now)
+  prove lru.has_same_entries_except_value_at(cache, found, index)
+  proof lru.value_of_after_update(cache, found, index, source)
+  prove every other: Addr {
+    other == source or identical(value_of(cache, other), value_of(found, other))
+  } by {
+    lru.value_of_after_update(cache, found, index, other)
+  }
+
+  decision
 }
 
 // Counts a registration from this source, or else counts nothing and says how long to wait.
 pub fn Windows.admit(edit self, source: Addr, now: MonotonicTime) -> Decision {
-  if @by_source.peek_index(source) is none {
-    if not @make_room(now) { return :wait(@limit.per) }
-    _ = @by_source.put(source, Window.new(), weight: 0)
+  claim @limit == old @limit
+  claim @history
+    == if result is :allowed {
+      old @history + [Admission { source, time: now }]
+    } else {
+      old @history
+    }
+
+  claim if result is :allowed {
+    recent(old @history, source, @limit.per, micros_of(now)) < @limit.n
   }
 
-  index = @by_source.find_index(source) else panic("the source has a window")
-  @by_source.value(index).try_take(@limit, now)
+  // A source that keeps to its window is only turned away for lack of room.
+  claim if (old self).has_room_for(source) {
+    (result is :allowed) == (old self).is_open_at(source, micros_of(now))
+  }
+
+  claim if result is :wait(wait) and (old self).is_current(now) {
+    @is_open_at(source, micros_of(now) + wait.micros())
+  }
+
+  // No source can close another's window.
+  claim every other: Addr, t: Int {
+    if other != source and t >= micros_of(now) {
+      @is_open_at(other, t) == (old self).is_open_at(other, t)
+    }
+  }
+
+  if now < @latest { panic("the monotonic clock never goes back") }
+  @latest = now
+  if @by_source.peek_index(source) is none
+      and not open_window(edit @by_source, source, @limit, now) {
+    return :wait(@limit.per)
+  }
+
+  decision = take_in_place(edit @by_source, source, @limit, now)
+  if decision is :allowed {
+    @history = proof_only(@history + [Admission { source, time: now }])
+  }
+
+  decision
 }
