@@ -19,3 +19,37 @@ pub fn Id.of(name: Str) -> Id {
   var input = cursor.new(hash)
   Id.read(edit input) catch _ { panic("a hash has 32 bytes") }
 }
+
+// Positions count from 1 at the lowest bit, which leaves 0 for equal ids.
+pub type Distance = Int where 0 <= it <= 256
+
+spec fn Id.bit(self, position: Int) -> u64 {
+  if not (1 <= position <= 256) { return 0 }
+  (@words[3 - (position - 1) / 64] >> ((position - 1) % 64)) & 1
+}
+
+// The position of the highest bit in which two ids differ.
+pub fn log_distance(a: Id, b: Id) -> Distance {
+  claim (result == 0) == (a == b)
+  claim result == 0 or a.bit(result) != b.bit(result)
+  claim every position in result + 1..=256 { a.bit(position) == b.bit(position) }
+
+  for i in 0..4 {
+    invariant every j in 0..i { a.words[j] == b.words[j] }
+
+    difference = a.words[i] ^ b.words[i]
+    if difference != 0 {
+      prove every shift in difference.bit_width()..64 {
+        ((a.words[i] >> shift) & 1) == ((b.words[i] >> shift) & 1)
+      }
+
+      return 64 * (3 - i) + difference.bit_width()
+    }
+  }
+
+  0
+}
+
+pub proof fn log_distance_is_symmetric(a: Id, b: Id) {
+  claim log_distance(a, b) == log_distance(b, a)
+}
