@@ -20,6 +20,9 @@ pub fn Id.of(name: Str) -> Id {
   Id.read(edit input) catch _ { panic("a hash has 32 bytes") }
 }
 
+// As a sort key, this puts ids in order of their distance from `other`.
+pub fn Id.xor(self, other: Id) -> List<u64> { List.filled_by(4, i => @words[i] ^ other.words[i]) }
+
 // Positions count from 1 at the lowest bit, which leaves 0 for equal ids.
 pub type Distance = Int where 0 <= it <= 256
 

@@ -6,12 +6,19 @@ import io
 import net
 import rate_limit { WindowLimit }
 import serving
+import settings
 import tasks
 import ./ads { Ads }
+import ./id { Distance }
+import ./neighbours { Calls, Neighbour, OpenCalls }
+import ./radius { Bounds }
 import ./registrar { Registrar }
+import ./search
 import ./server
+import ./topics { Estimates, Radii, Topic }
 import ./windows { Windows }
 
+const program: Literal = "radius-node"
 const max_registrations = 100_000
 
 type Count = Int where 1 <= it <= 1_000_000
@@ -20,29 +27,75 @@ type Interval = Duration where 1ms <= it <= 24h, "has to be from 1ms to 24h"
 // A peer discovery node, which stores advertisements and answers lookups over UDP.
 data Options is cli.Cli {
   listen: net.Address,          // this node's address
+  peer: List<settings.Peer>,    // a node of the network, which may be this one
+  search: List<Text>,           // a topic to search for, again and again
+  search_pause: Interval = 5s,  // how long to wait before each search
+  timeout: Interval = 500ms,    // how long to wait for a reply
+  min_radius: Distance = 248,   // the least that a topic's radius can be
+  max_radius: Distance = 256,   // the most that it can be
+  start_radius: Distance?,      // what it is at first, if not halfway between those
   ad_lifetime: Interval = 60s,  // how long an advertisement is kept
   window: Interval = 10s,       // the period over which a source's registrations are counted
   per_window: Count = 10,       // how many registrations a source may make in that period
   max_sources: Count = 10_000,  // how many sources' windows are kept
 }
+  where min_radius <= max_radius, "--min-radius is above --max-radius",
+    min_radius <= (start_radius else min_radius) <= max_radius,
+    "--start-radius is outside the bounds"
 
-fn main() -> u8 {
-  options = cli.read<Options>("radius-node") catch e { return cli.report(e) }
-  _serving = serving.begin()
-  socket = net.listen_udp(options.listen.host, options.listen.port)
-  port = LocalPort.of_socket(socket) else panic("an open UDP socket has a port")
-  Log.line("listening on {options.listen.line_with_port(port)}")
-  ads = Ads.new(options.ad_lifetime, max_registrations)
+fn read_topics(names: [Text], options: Options) -> List<Topic> fails cli.Error {
+  nodes = options.peer.map(peer => {
+    Neighbour.of(peer) else fail cli.invalid(program, "--peer needs an IP address, not a name")
+  })
+
+  Set.of(names).keys().map(name => {
+    Topic.of(name, nodes, options.max_radius)
+      else fail cli.invalid(program, "no --peer is within --max-radius of the topic {name}")
+  })
+}
+
+fn new_registrar(options: Options) -> Registrar {
   limit = WindowLimit { n: options.per_window, per: options.window }
-  var registrar =
-    Registrar.new(ads, Windows.new(limit, options.max_sources), seed: Random.below(Int.max_value()))
-  was_told_to_stop = tasks.cancel_when(
+  Registrar.new(
+    Ads.new(options.ad_lifetime, max_registrations),
+    Windows.new(limit, options.max_sources),
+    seed: Random.below(Int.max_value()),
+  )
+}
+
+fn new_estimates(topics: [Topic], options: Options) -> Estimates {
+  bounds = Bounds { low: options.min_radius, high: options.max_radius }
+  Estimates.new(topics, options.start_radius else (bounds.low + bounds.high) / 2, bounds)
+}
+
+// Returns true if it was told to stop, and false if the socket failed.
+fn run(socket: net.Socket, searched: [Topic], options: Options) -> Bool {
+  var registrar = new_registrar(options)
+  tasks.cancel_when(
     () => {
       server.serve(socket, edit registrar)
       tasks.is_canceled()
     },
-    () => { _ = Signal.wait_for_term() },
-  )
+    () => {
+      _ = tasks.map(searched, topic => {
+        search.keep_searching(socket, topic, options.timeout, options.search_pause)
+      })
 
-  if was_told_to_stop { 0 } else { io.report(1, "radius-node: the socket failed") }
+      _ = tasks.sleep(forever)
+    },
+  )
+}
+
+fn main() -> u8 {
+  options = cli.read<Options>(program)
+  searched = read_topics(options.search, options)
+  _serving = serving.begin()
+  socket = net.listen_udp(options.listen.host, options.listen.port)
+  port = LocalPort.of_socket(socket) else panic("an open UDP socket has a port")
+  Log.line("listening on {options.listen.line_with_port(port)}")
+  with Calls = OpenCalls.new(), Radii = new_estimates(searched, options) {
+    was_told_to_stop =
+      tasks.cancel_when(() => run(socket, searched, options), () => { _ = Signal.wait_for_term() })
+    if was_told_to_stop { 0 } else { io.report(1, "{program}: the socket failed") }
+  }
 }

@@ -1,15 +1,14 @@
 // These tests run the real main on a simulated network and clock.
-import addr { Endpoint }
+import json
 import tasks
 import server/scenarios {
-  checkpoint, send_sigterm, udp_connect_to, udp_listen_at, wait, write_bytes,
+  checkpoint, run_command, send_sigterm, udp_connect_to, udp_listen_at, wait, write_bytes,
 }
 import ./id { Id }
+import ./scripted { Recording, Script, Traffic, chat, endpoint }
 import ./wire { Reply, Request }
 
-with scenarios
-
-const chat = Id.of("chat")
+with scenarios, Traffic = Recording {}
 
 fn with_node(scene: fn()) {
   scenarios.run(main, settings: ["--listen", "127.0.0.1:8090"], scene)
@@ -26,19 +25,17 @@ fn ask(client: Str, request: Request) -> Reply? {
   if message.body is :reply(reply) { reply } else { none }
 }
 
-fn endpoint(text: Str) -> Endpoint { addr.parse_endpoint(text) else panic("not an endpoint") }
-
 test "an advertiser is listed to others until its lifetime ends" {
   with_node(() => {
     udp_listen_at("ann", 7001)
-    ann = endpoint("127.0.0.1:7001")
+    listed = endpoint("127.0.0.1:7001")
     expect ask("ann", :register(chat)) == :registered(60s, [])
     expect ask("ann", :lookup(chat)) == :listed([])
     expect ask("bo", :lookup(Id.of("mail"))) == :listed([])
 
     wait(59s)
-    expect ask("bo", :register(chat)) == :registered(60s, [ann])
-    expect ask("bo", :lookup(chat)) == :listed([ann])
+    expect ask("bo", :register(chat)) == :registered(60s, [listed])
+    expect ask("bo", :lookup(chat)) == :listed([listed])
 
     wait(1s)
     expect ask("bo", :lookup(chat)) == :listed([])
@@ -79,5 +76,101 @@ test "SIGTERM stops a node at once" {
     since = checkpoint()
     send_sigterm()
     expect since.exit_codes() == [0] and checkpoint().at - since.at < 1000
+  })
+}
+
+const ann = endpoint("10.0.0.1:1")
+const found: Reply? = Reply.listed([ann])
+const empty: Reply? = Reply.listed([])
+const ticket: Reply? = Reply.ticket(30s)
+
+// Runs a node among scripted neighbours for a while, and returns the lines that it printed.
+fn run_among(scripts: [Script], flags: Str, time: Duration) -> List<Text> {
+  var words = "--listen 127.0.0.1:8090 {flags}", output = ""
+  for port in scripted.ports(scripts) { words.add(" --peer 127.0.0.1:{Int(port)}") }
+  scenarios.run(main, autostart: false, beside: () => scripted.play_all(scripts), () => {
+    node = scenarios.start_command(words)
+    wait(time)
+    node.signal(:term)
+    expect node.wait_for_exit(100ms) == 0
+    output = node.stdout()
+  })
+
+  output.lines().map(line => copy line)
+}
+
+fn numbers(lines: [Text], field: Str) -> List<Int> {
+  lines.map(line => json.parse(line).at(field).int())
+}
+
+fn times_asked(neighbour: Int) -> Int { Traffic.all().count(heard => heard.neighbour == neighbour) }
+
+test "searches that find advertisers shrink the radius to its bound, and ask fewer nodes" {
+  scripts = [250, 251, 252, 253].map(distance => Script { distance, replies: [found] })
+  lines = run_among(scripts, "--search chat --min-radius 250 --start-radius 253", 22s)
+  expect numbers(lines, "radius") == [252, 251, 250, 250]
+  expect numbers(lines, "asked") == [4, 3, 2, 1]
+  expect lines[0].starts_with(`{"search":"chat","advertisers":["10.0.0.1:1"],"first_found_us":`)
+  expect Traffic.all().all(heard => heard.request == :lookup(chat))
+}
+
+test "a search that finds nobody widens the radius to its bound, and asks nobody beyond it" {
+  scripts = [252, 253, 254, 255].map(distance => Script { distance, replies: [empty] })
+  expect run_among(scripts, "--search chat --start-radius 252 --max-radius 254", 12s) == [
+    `{"search":"chat","advertisers":[],"rounds":3,"asked":3,"throttled":0,"silent":0,"radius":254}`,
+    `{"search":"chat","advertisers":[],"rounds":1,"asked":3,"throttled":0,"silent":0,"radius":254}`,
+  ]
+  expect times_asked(3) == 0
+}
+
+test "a search goes past throttled or silent nodes, and the radius stays where it was" {
+  unhelpful = each(ticket, none)
+  scripts = [
+    Script { distance: 252, replies: [unhelpful] },
+    Script { distance: 253, replies: [empty] },
+    Script { distance: 255, replies: [found] },
+    Script { distance: 256, replies: [found] },
+  ]
+
+  lines = run_among(scripts, "--search chat", 13s)
+  expect numbers(lines, "radius") == [252, 252]
+  expect numbers(lines, if unhelpful is none { "silent" } else { "throttled" }) == [1, 1]
+  expect lines.all(line => line.contains("10.0.0.1:1")) and times_asked(3) == 0
+}
+
+test "an empty reply doesn't widen the radius while another nearby node is throttled" {
+  scripts = [
+    Script { distance: 251, replies: [ticket, found, empty] },
+    Script { distance: 251, replies: [empty] },
+  ]
+
+  expect numbers(run_among(scripts, "--search chat", 17s), "radius") == [252, 251, 252]
+}
+
+test "a silent node doesn't add to the time until the first advertiser is found" {
+  scripts = [Script { distance: 251, replies: [none] }, Script { distance: 252, replies: [found] }]
+  lines = run_among(scripts, "--search chat", 7s)
+  expect numbers(lines, "silent") == [1] and numbers(lines, "first_found_us")[0] < 100_000
+}
+
+test "a search that's stopped prints nothing" {
+  scripts = [Script { distance: 252, replies: [none] }]
+  expect run_among(scripts, "--search chat --timeout 1m", 7s).is_empty() and times_asked(0) == 1
+}
+
+test "options that can't work are refused" {
+  (flags, message) = each(
+    ("--min-radius 250 --max-radius 249", "--min-radius is above --max-radius"),
+    ("--start-radius 247", "--start-radius is outside the bounds"),
+    ("--max-radius 257", "--max-radius"),
+    ("--per-window 0", "--per-window"),
+    ("--window 0s", "--window"),
+    ("--peer localhost:9000", "--peer needs an IP address"),
+    ("--search chat", "no --peer is within --max-radius"),
+  )
+
+  scenarios.run(main, autostart: false, () => {
+    result = run_command("--listen 127.0.0.1:8090 {flags}")
+    expect result.exit_code == 2 and result.stderr.contains(message)
   })
 }

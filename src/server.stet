@@ -1,6 +1,8 @@
-// Reads the node's socket, and answers each request.
+// Reads the node's socket, answers each request, and delivers each reply.
+import addr { Endpoint }
 import net
 import tasks
+import ./neighbours { Calls }
 import ./registrar { Registrar }
 import ./wire
 
@@ -16,12 +18,16 @@ pub fn serve(socket: net.Socket, edit registrar: Registrar) {
     }
 
     message = wire.decode(datagram) else continue
-    sender = peer.endpoint() else panic("a UDP sender has an address")
-    if message.body is :request(request) {
-      reply = registrar.answer(request, sender, Clock.monotonic())
+    Endpoint { address, port } = peer.endpoint() else panic("a UDP sender has an address")
+    sender = Endpoint { address: address.unmapped(), port }
+    match message.body {
+      :reply(reply) => Calls.deliver(message.serial, sender, reply)
+      :request(request) => {
+        reply = registrar.answer(request, sender, Clock.monotonic())
 
-      // A reply that can't be sent is like one that's lost on the way.
-      _ = Udp.reply(socket, peer, reply.encode(message.serial))
+        // A reply that can't be sent is like one that's lost on the way.
+        _ = Udp.reply(socket, peer, reply.encode(message.serial))
+      }
     }
   }
 }

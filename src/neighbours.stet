@@ -1,0 +1,66 @@
+// The nodes that the operator has listed, and how to ask one of them something.
+import addr { Endpoint }
+import clock { random_id }
+import net
+import settings
+import tasks
+import ./id { Id }
+import ./wire { Reply, Request }
+
+// A node's id is the hash of its address, so every node works out the same one.
+pub type Neighbour { peer: settings.Peer, pub readonly endpoint: Endpoint, pub readonly id: Id }
+
+// Returns none unless the peer's host is an IP address, which a reply's sender can be matched to.
+pub fn Neighbour.of(peer: settings.Peer) -> Neighbour? {
+  address = try addr.parse(peer.host)
+  endpoint = Endpoint { address: address.unmapped(), port: u16(Int(peer.port)) }
+  Neighbour { peer, endpoint, id: Id.of("{endpoint}") }
+}
+
+// The requests that have been sent, and are waiting for the server's loop to deliver their replies.
+pub shared port Calls = OpenCalls { open, deliver, is_answered, close }
+
+data Call { to: Endpoint, request: Request, reply: Reply? = none }
+
+pub type OpenCalls { by_serial: Map<u64, Call> = Map() }
+
+const answered = tasks.Notify.new()
+
+pub fn OpenCalls.new() -> OpenCalls { OpenCalls {} }
+
+fn OpenCalls.open(edit self, serial: u64, to: Endpoint, request: Request) {
+  @by_serial[serial] = Call { to, request }
+}
+
+table can_answer(request: Request, reply: Reply) -> Bool {
+  _            | :ticket(_)        => true
+  :lookup(_)   | :listed(_)        => true
+  :register(_) | :registered(_, _) => true
+  _            | _                 => false
+}
+
+// Ignores a reply that's late, repeated, of the wrong kind or not from the node that was asked.
+pub fn OpenCalls.deliver(edit self, serial: u64, sender: Endpoint, reply: Reply) {
+  edit call = @by_serial.get(serial) else return
+  if call.to != sender or call.reply is not none or not can_answer(call.request, reply) { return }
+  call.reply = reply
+  answered.derive(Int.wrap(serial)).wake_all()
+}
+
+fn OpenCalls.is_answered(self, serial: u64) -> Bool { @by_serial.get(serial)?.reply is not none }
+
+fn OpenCalls.close(edit self, serial: u64) -> Reply? { @by_serial.swap_remove(serial)?.reply }
+
+// Sends one request, and returns none if no reply comes in time. It goes from the node's own
+// socket, since a registrar advertises the address that the request came from.
+pub fn Neighbour.ask(self, socket: net.Socket, request: Request, timeout: Duration) -> Reply? {
+  serial = u64(random_id(Int.max_value()))
+  Calls.open(serial, @endpoint, request)
+  match Udp.send(socket, @peer.host, @peer.port, request.encode(serial)) {
+    :sent => _ = answered.derive(Int(serial)).wait_until(timeout, () => Calls.is_answered(serial))
+    :canceled => {}
+    :refused | :closed | :timed_out | :malformed => Log.line("couldn't send to {@endpoint}")
+  }
+
+  Calls.close(serial)
+}

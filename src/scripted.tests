@@ -1,0 +1,62 @@
+// Scripted neighbours on the simulated network, which advertise, throttle or stay silent.
+import addr { Endpoint }
+import net
+import tasks
+import ./id { Id, log_distance }
+import ./wire { Reply, Request }
+
+pub const chat = Id.of("chat")
+
+// A neighbour at this distance from `chat`. It gives each reply in turn, and the last one from then
+// on. For a none, it stays silent.
+pub data Script { distance: Int, replies: List<Reply?> }
+
+// `neighbour` is a position in the list of scripts.
+pub data Heard { neighbour: Int, request: Request, time: MonotonicTime }
+
+pub shared port Traffic = Recording { add, all }
+
+pub data Recording { requests: List<Heard> = [] }
+
+pub fn Recording.add(edit self, heard: Heard) { @requests.push(heard) }
+pub fn Recording.all(self) -> List<Heard> { @requests }
+
+// A node's id comes from its address, so this looks for ports that give the right distances.
+pub fn ports(scripts: [Script]) -> List<net.Port> {
+  var chosen = List<net.Port>()
+  for script in scripts {
+    var number = 9000
+    while chosen.any(port => Int(port) == number)
+        or log_distance(Id.of("127.0.0.1:{number}"), chat) != script.distance {
+      number += 1
+    }
+
+    chosen.push(net.Port.of(number) else panic("no port is that near"))
+  }
+
+  chosen
+}
+
+fn play(neighbour: Int, script: Script, port: net.Port) {
+  :ok(socket) = Udp.listen("127.0.0.1", port) else panic("the port is taken")
+  var count = 0
+  loop {
+    var datagram = List<u8>()
+    :ok(_, sender) = Udp.receive(socket, edit datagram, 2000) else return
+    message = wire.decode(datagram) else panic("a node sent a malformed message")
+    :request(request) = message.body else panic("a node replied to a reply")
+    Traffic.add(Heard { neighbour, request, time: Clock.monotonic() })
+    if script.replies[min(count, script.replies.size - 1)] is some(reply) {
+      _ = Udp.reply(socket, sender, reply.encode(message.serial))
+    }
+
+    count += 1
+  }
+}
+
+pub fn play_all(scripts: [Script]) {
+  chosen = ports(scripts)
+  tasks.each_index(scripts.size, i => play(i, scripts[i], chosen[i]))
+}
+
+pub fn endpoint(text: Str) -> Endpoint { addr.parse_endpoint(text) else panic("not an endpoint") }

@@ -1,0 +1,47 @@
+// The topics that this node advertises or searches for, and the radius of each.
+import ./id { Distance, Id, log_distance }
+import ./neighbours { Neighbour }
+import ./radius { Bounds, Outcome, Radius }
+
+pub data Contact { node: Neighbour, distance: Distance }
+
+// `contacts` has the nodes within the widest radius, nearest first.
+pub type Topic {
+  pub readonly name: Text,
+  pub readonly id: Id,
+  pub readonly contacts: List<Contact>,
+} where not contacts.is_empty()
+
+// Returns none if no node is within `max_radius` of the topic.
+pub fn Topic.of(name: Str, nodes: [Neighbour], max_radius: Distance) -> Topic? {
+  id = Id.of(name)
+  var contacts = nodes
+    .map(node => Contact { node, distance: log_distance(node.id, id) })
+    .filter(contact => contact.distance <= max_radius)
+
+  // The whole XOR breaks ties, so that all nodes agree on which are nearest.
+  contacts.sort_by(contact => contact.node.id.xor(id))
+  contacts.dedup_by(contact => contact.node.id)
+  if contacts.is_empty() { none } else { Topic { name, id, contacts } }
+}
+
+// A topic's searches and registrations share its radius.
+pub shared port Radii = Estimates { of, adapt }
+
+pub type Estimates { by_topic: Map<Id, Radius> }
+
+pub fn Estimates.new(topics: [Topic], start: Distance, bounds: Bounds) -> Estimates {
+  require bounds.low <= start <= bounds.high
+
+  by_topic =
+    Map.of(topics, topic => (topic.id, Radius.new(start, bounds, topic.contacts[0].distance)))
+  Estimates { by_topic }
+}
+
+pub fn Estimates.of(self, topic: Id) -> Radius {
+  @by_topic.get(topic) else panic("every topic gets a radius at the start")
+}
+
+pub fn Estimates.adapt(edit self, topic: Id, round: [Outcome]) {
+  @by_topic[topic] = @of(topic).after(round)
+}
