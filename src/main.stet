@@ -2,13 +2,13 @@
 must only panic explicitly
 
 import cli
-import io
 import net
 import rate_limit { WindowLimit }
 import serving
 import settings
 import tasks
 import ./ads { Ads }
+import ./advertise
 import ./id { Distance }
 import ./neighbours { Calls, Neighbour, OpenCalls }
 import ./radius { Bounds }
@@ -28,6 +28,8 @@ type Interval = Duration where 1ms <= it <= 24h, "has to be from 1ms to 24h"
 data Options is cli.Cli {
   listen: net.Address,          // this node's address
   peer: List<settings.Peer>,    // a node of the network, which may be this one
+  advertise: List<Text>,        // a topic that this node serves
+  copies: Count = 8,            // how many nodes to keep each advertisement at
   search: List<Text>,           // a topic to search for, again and again
   search_pause: Interval = 5s,  // how long to wait before each search
   timeout: Interval = 500ms,    // how long to wait for a reply
@@ -68,34 +70,32 @@ fn new_estimates(topics: [Topic], options: Options) -> Estimates {
   Estimates.new(topics, options.start_radius else (bounds.low + bounds.high) / 2, bounds)
 }
 
-// Returns true if it was told to stop, and false if the socket failed.
-fn run(socket: net.Socket, searched: [Topic], options: Options) -> Bool {
+fn run(socket: net.Socket, searched: [Topic], advertised: [Topic], options: Options) {
   var registrar = new_registrar(options)
-  tasks.cancel_when(
-    () => {
-      server.serve(socket, edit registrar)
-      tasks.is_canceled()
-    },
-    () => {
-      _ = tasks.map(searched, topic => {
-        search.keep_searching(socket, topic, options.timeout, options.search_pause)
-      })
-
-      _ = tasks.sleep(forever)
-    },
-  )
+  with Calls = OpenCalls.new(), Radii = new_estimates(searched + advertised, options) {
+    _ = tasks.all(
+      () => server.serve(socket, edit registrar),
+      () => tasks.each_index(searched.size, i => {
+        search.keep_searching(socket, searched[i], options.timeout, options.search_pause)
+      }),
+      () => tasks.each_index(advertised.size, i => {
+        advertise.keep_advertising(socket, advertised[i], options.timeout, options.copies)
+      }),
+    )
+  }
 }
 
-fn main() -> u8 {
+// The exit code is 2 for a bad option, and 1 for any other failure.
+fn main() {
   options = cli.read<Options>(program)
   searched = read_topics(options.search, options)
+  advertised = read_topics(options.advertise, options)
   _serving = serving.begin()
   socket = net.listen_udp(options.listen.host, options.listen.port)
   port = LocalPort.of_socket(socket) else panic("an open UDP socket has a port")
   Log.line("listening on {options.listen.line_with_port(port)}")
-  with Calls = OpenCalls.new(), Radii = new_estimates(searched, options) {
-    was_told_to_stop =
-      tasks.cancel_when(() => run(socket, searched, options), () => { _ = Signal.wait_for_term() })
-    if was_told_to_stop { 0 } else { io.report(1, "{program}: the socket failed") }
-  }
+  tasks.cancel_when(
+    () => run(socket, searched, advertised, options),
+    () => { _ = Signal.wait_for_term() },
+  )
 }

@@ -158,6 +158,43 @@ test "a search that's stopped prints nothing" {
   expect run_among(scripts, "--search chat --timeout 1m", 7s).is_empty() and times_asked(0) == 1
 }
 
+const accepted_alone: Reply? = Reply.registered(60s, [])
+const accepted_with_others: Reply? = Reply.registered(60s, [ann])
+
+test "registration outcomes move the radius, but a ticket or silence doesn't" {
+  replies = [accepted_with_others, ticket, none, accepted_alone]
+  lines = run_among([Script { distance: 250, replies }], "--advertise chat", 70s)
+  expect lines == [
+    `{"advertise":"chat","accepted":1,"throttled":0,"silent":0,"radius":251}`,
+    `{"advertise":"chat","accepted":0,"throttled":1,"silent":0,"radius":251}`,
+    `{"advertise":"chat","accepted":0,"throttled":0,"silent":1,"radius":251}`,
+    `{"advertise":"chat","accepted":1,"throttled":0,"silent":0,"radius":252}`,
+  ]
+  expect Traffic.all().all(heard => heard.request == :register(chat))
+}
+
+test "an advertiser waits out a ticket, and registers at the next nearest node meanwhile" {
+  scripts = [
+    Script { distance: 256, replies: [accepted_alone] },
+    Script { distance: 254, replies: [accepted_alone] },
+    Script { distance: 250, replies: [Reply.ticket(7s), accepted_with_others] },
+  ]
+
+  lines = run_among(scripts, "--advertise chat --copies 1", 40s)
+  heard = Traffic.all()
+  expect heard.map(each => each.neighbour) == [2, 1, 2, 2]
+  expect 7s <= heard[2].time - heard[0].time < 7100ms
+
+  // The stand-in is outside the radius, so its empty list says nothing.
+  expect numbers(lines, "radius") == [252, 252, 251, 250]
+}
+
+test "a topic's registrations and searches share one radius" {
+  scripts = [Script { distance: 250, replies: [accepted_with_others, found] }]
+  lines = run_among(scripts, "--advertise chat --search chat --search chat", 7s)
+  expect numbers(lines, "radius") == [251, 250]
+}
+
 test "options that can't work are refused" {
   (flags, message) = each(
     ("--min-radius 250 --max-radius 249", "--min-radius is above --max-radius"),

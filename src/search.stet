@@ -46,11 +46,8 @@ fn search(socket: net.Socket, topic: Topic, timeout: Duration) -> Report {
     reach = max(Radii.of(topic.id).value, next.distance)
     ring_size = unasked.partition_point(contact => contact.distance <= reach)
     answers = tasks.map(unasked[..ring_size], contact => {
-      reply = contact.node.ask(socket, :lookup(topic.id), timeout)
-      Answer {
-        outcome: Outcome { distance: contact.distance, reply },
-        elapsed: Clock.monotonic() - started,
-      }
+      outcome = contact.ask(socket, :lookup(topic.id), timeout)
+      Answer { outcome, elapsed: Clock.monotonic() - started }
     })
 
     Radii.adapt(topic.id, answers.map(answer => answer.outcome))

@@ -1,12 +1,13 @@
 // Reads the node's socket, answers each request, and delivers each reply.
 import addr { Endpoint }
+import error
 import net
 import tasks
 import ./neighbours { Calls }
 import ./registrar { Registrar }
 import ./wire
 
-// Runs until the task is canceled or the socket fails.
+// Runs until the task is canceled, and fails if the socket does.
 pub fn serve(socket: net.Socket, edit registrar: Registrar) {
   var datagram = List<u8>()
   while tasks.yield_now() {
@@ -14,7 +15,8 @@ pub fn serve(socket: net.Socket, edit registrar: Registrar) {
     peer = match Udp.receive(socket, edit datagram, wire.request_size) {
       :ok(_, from) => from
       :refused | :timed_out => continue
-      :closed | :canceled | :malformed => return
+      :canceled => return
+      :closed | :malformed => fail error.other("the socket failed")
     }
 
     message = wire.decode(datagram) else continue

@@ -1,9 +1,15 @@
 // The topics that this node advertises or searches for, and the radius of each.
+import net
 import ./id { Distance, Id, log_distance }
 import ./neighbours { Neighbour }
 import ./radius { Bounds, Outcome, Radius }
+import ./wire { Request }
 
 pub data Contact { node: Neighbour, distance: Distance }
+
+pub fn Contact.ask(self, socket: net.Socket, request: Request, timeout: Duration) -> Outcome {
+  Outcome { distance: @distance, reply: @node.ask(socket, request, timeout) }
+}
 
 // `contacts` has the nodes within the widest radius, nearest first.
 pub type Topic {
