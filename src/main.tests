@@ -1,4 +1,5 @@
 // These tests run the real main on a simulated network and clock.
+import fake_net { Network }
 import json
 import tasks
 import server/scenarios {
@@ -193,6 +194,32 @@ test "a topic's registrations and searches share one radius" {
   scripts = [Script { distance: 250, replies: [accepted_with_others, found] }]
   lines = run_among(scripts, "--advertise chat --search chat --search chat", 7s)
   expect numbers(lines, "radius") == [251, 250]
+}
+
+test "nodes find every advertiser, though datagrams are lost, repeated and reordered" {
+  addresses = [9001, 9002, 9003, 9004, 9005].map(port => "127.0.0.1:{port}")
+  peers = addresses.map(address => "--peer {address}").join(" ")
+
+  // They all have one IP address, so the two advertisers compete for each window.
+  flags = "{peers} --search chat --search-pause 2s --per-window 1 --window 3s"
+  scenarios.run(main, autostart: false, () => {
+    Network.set_faults(fake_net.Faults {
+      losses_per_1000: 200,
+      duplicates_per_1000: 200,
+      max_datagram_delay_ms: 200,
+    })
+
+    nodes = List.filled_by(5, i => {
+      role = if i < 2 { " --advertise chat" } else { "" }
+      scenarios.start_command("--listen {addresses[i]} {flags}{role}")
+    })
+
+    wait(60s)
+    for i, node in nodes {
+      expect node.exit_code() is none
+      for j, address in addresses { expect node.stdout().contains(address) == (j < 2 and j != i) }
+    }
+  })
 }
 
 test "options that can't work are refused" {

@@ -55,6 +55,8 @@ pub fn Request.encode(self, serial: u64) -> List<u8> {
 }
 
 pub fn Reply.encode(self, serial: u64) -> List<u8> {
+  claim result.size <= request_size
+
   match self {
     :listed(advertisers) => header(:listed, serial) + encode_advertisers(advertisers)
     :registered(lifetime, others) =>
@@ -73,7 +75,9 @@ fn read_duration(edit input: Cursor) -> Period {
 
 fn encode_advertisers(advertisers: Advertisers) -> List<u8> {
   var output: List<u8> = [u8(advertisers.size)]
-  for advertiser in advertisers {
+  for i, advertiser in advertisers {
+    invariant output.size == 1 + 18 * i
+
     (high, low) = match advertiser.address {
       :v4(number) => (u64(0), 0xffff_0000_0000 | u64(number))
       :v6(first, last) => (first, last)
