@@ -190,6 +190,19 @@ test "an advertiser waits out a ticket, and registers at the next nearest node m
   expect numbers(lines, "radius") == [252, 252, 251, 250]
 }
 
+test "the order of the peers, and one that's listed twice, make no difference" {
+  script = Script { distance: 252, replies: [accepted_alone] }
+  addresses = scripted.ports([script, script]).map(port => "127.0.0.1:{Int(port)}")
+  first = addresses[each(0, 1)]
+  copies = each(1, 8)
+  _ = run_among([script, script], "--advertise chat --copies {copies} --peer {first}", 1s)
+
+  nearer = addresses.find_min_by(address => Id.of(address).words[0] ^ chat.words[0])
+  for i in 0..2 {
+    expect times_asked(i) == if copies == 8 or nearer == i { 1 } else { 0 }
+  }
+}
+
 test "a topic's registrations and searches share one radius" {
   scripts = [Script { distance: 250, replies: [accepted_with_others, found] }]
   lines = run_among(scripts, "--advertise chat --search chat --search chat", 7s)
