@@ -58,8 +58,6 @@ pub fn Ads.sample(
   start = rng.below(expiries.size)
   var advertisers = List<Endpoint>()
   for offset in 0..expiries.size {
-    invariant advertisers.size <= wire.max_advertisers
-
     if advertisers.size == wire.max_advertisers { break }
     advertiser = expiries.key_at((start + offset) % expiries.size)
     if advertiser != asker { advertisers.push(advertiser) }

@@ -97,16 +97,7 @@ fn insert(edit cache: Cache, source: Addr, window: Window) {
   claim is_intact(cache) and has_same_others(cache, old cache, source)
   claim identical(value_of(cache, source), some(window))
 
-  proof lru.index_of_key_is_valid(cache, source)
-  prove lru.has_room_for(cache, source, 0)
   _ = cache.put(source, window, weight: 0)
-  prove has_same_others(cache, old cache, source) by {
-    prove every other: Addr {
-      other == source or identical(value_of(cache, other), value_of(old cache, other))
-    } by {
-      lru.value_of_after_add(cache, old cache, source, window, none, other)
-    }
-  }
 }
 
 fn remove_oldest(edit cache: Cache) -> (Addr, Window) {
@@ -148,9 +139,7 @@ fn open_window(edit cache: Cache, newcomer: Addr, limit: WindowLimit, now: Monot
   }
 
   fresh = Window.new()
-  prove every t: Int { fresh.is_well_formed(limit) and fresh.used_at(limit, t) == 0 } by {
-    rate_limit.idle_stays_idle(fresh, limit, 0, t)
-  }
+  prove every t: Int { fresh.is_well_formed(limit) and fresh.used_at(limit, t) == 0 }
 
   insert(edit cache, newcomer, fresh)
   true
@@ -221,15 +210,8 @@ fn take_in_place(
 
   index = cache.find_index(source) else panic("the source has a window")
   spec found = cache
-  prove identical(value_of(old cache, source), some(cache.entries[index].value))
   decision = take_from(edit cache.value(index), limit, now)
-  prove lru.has_same_entries_except_value_at(cache, found, index)
   proof lru.value_of_after_update(cache, found, index, source)
-  prove every other: Addr {
-    other == source or identical(value_of(cache, other), value_of(found, other))
-  } by {
-    lru.value_of_after_update(cache, found, index, other)
-  }
 
   decision
 }

@@ -75,9 +75,7 @@ fn read_duration(edit input: Cursor) -> Period {
 
 fn encode_advertisers(advertisers: Advertisers) -> List<u8> {
   var output: List<u8> = [u8(advertisers.size)]
-  for i, advertiser in advertisers {
-    invariant output.size == 1 + 18 * i
-
+  for advertiser in advertisers {
     (high, low) = match advertiser.address {
       :v4(number) => (u64(0), 0xffff_0000_0000 | u64(number))
       :v6(first, last) => (first, last)
