@@ -3,7 +3,12 @@
 ## Open questions
 - **Is a source an IP address, or an address and a port?** Here it's the IP address, since a sender
   can pick a new port for every datagram. So nodes that share an address share a window.
-- **How does a node learn of the others?** SPEC.md doesn't say. Here the operator lists them.
+- **How does a node learn of the others?** SPEC.md doesn't say. Here the operator lists them, so a
+  node sends requests to nobody else. It answers anyone.
+- **Must a window outlast a restart?** Here nothing is saved, so a restarted node has no windows and
+  no advertisements, and each source starts with its whole allowance.
+- **Must a source prove its address?** Here it needn't, as this is for a test network. Someone who
+  forges an address can use up that address's window, and advertise it.
 
 ## Rules that must always hold
 1. The log distance between two ids is the position of their highest differing bit. It's the same
@@ -14,3 +19,24 @@
 5. No source registers more often than its window allows, however many other sources there are.
 6. An accepted advertisement can be found until its lifetime ends, and not after.
 7. No datagram stops a node, or makes it send back more bytes than it was sent.
+
+## Other rules
+- Only registrations are throttled, and a refused one doesn't count against the window.
+- A ticket is only a time to wait. It isn't shown on return, and doesn't reserve a place.
+- With a `--per-window` above 64, a registration may count for up to a 64th of `--window`, plus 1 ms,
+  longer than the window.
+- When `--max-sources` windows are kept, a new source replaces the least recently used one if that's
+  idle. Otherwise the new source gets a ticket for a whole `--window`.
+- A node holds up to 100,000 unexpired registrations, renewals included. Then it gives tickets that
+  last until the oldest expires, and at least a whole `--window`.
+- A reply never lists the node that asked. If over 16 others advertise, it lists 16 of them, starting
+  at a random one.
+- An advertiser renews halfway through the lifetime, waits out a ticket, and tries a silent node
+  again after 5 s. It never returns to a node for one topic within 100 ms.
+- While a node is throttled or silent, an advertiser also registers at the next nearest, out to
+  `--max-radius`. That node's reply counts toward the radius only if it's nearby.
+- A search asks each node at most once. A ticket in reply to a lookup counts as throttled, and
+  doesn't delay the next search.
+- Only the first reply from the address that was asked counts, and only within `--timeout`.
+- A node refuses to start, with exit code 2, if a peer is given by name and not by IP address, or if
+  no peer is within `--max-radius` of one of its topics.
