@@ -20,7 +20,9 @@ pub fn serve(socket: net.Socket, edit registrar: Registrar) {
     }
 
     message = wire.decode(datagram) else continue
-    Endpoint { address, port } = peer.endpoint() else panic("a UDP sender has an address")
+
+    // A forged sender can be all zeros, which is no address.
+    Endpoint { address, port } = peer.endpoint() else continue
     sender = Endpoint { address: address.unmapped(), port }
     match message.body {
       :reply(reply) => Calls.deliver(message.serial, sender, reply)
