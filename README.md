@@ -16,7 +16,7 @@ address of its own. On Linux, any 127.x.y.z address will do:
 search and each round of registrations:
 
     {"advertise":"chat","accepted":2,"throttled":0,"silent":0,"radius":253}
-    {"search":"chat","advertisers":["127.0.0.1:9000"],"first_found_us":240,"rounds":1,"asked":1,"throttled":0,"silent":0,"radius":251}
+    {"search":"chat","advertisers":["127.0.0.1:9000"],"first_found_us":240,"rounds":1,"asked":2,"throttled":0,"silent":0,"radius":251}
 
 `asked`, `accepted`, `throttled` and `silent` count nodes, and `radius` is the radius afterward.
 `first_found_us` is the microseconds until the first advertiser came, and is left out if none did.
@@ -29,7 +29,7 @@ found advertisers. This compares an adapting radius with a fixed one:
 
 ## How it works
 A topic's id is the SHA-256 hash of its name, and a node's is the hash of its address, such as
-`127.0.0.1:9000`. A radius is a log distance, from 0 to 256, so each step halves or doubles the
+`127.0.0.1:9000`. A radius is a log distance, from 0 to 256, so each step about halves or doubles the
 number of nodes inside it.
 
 An advertiser registers at the `--copies` nodes that are nearest to the topic. A search asks all the
