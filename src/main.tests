@@ -190,6 +190,64 @@ test "an advertiser waits out a ticket, and registers at the next nearest node m
   expect numbers(lines, "radius") == [252, 252, 251, 250]
 }
 
+const accepted_briefly: Reply? = Reply.registered(1s, [])
+
+// With the default radius of 252, both are nearby.
+const busy = Script { distance: 251, replies: [ticket] }
+const stand_in = Script { distance: 252, replies: [accepted_briefly] }
+
+test "the radius doesn't widen while a nearby node's ticket is running" {
+  copies = each(1, 2)
+  lines = run_among([busy, stand_in], "--advertise chat --copies {copies}", 29s)
+  expect lines.size > 50 and numbers(lines, "radius").all(radius => radius == 252)
+  expect numbers(lines, "throttled") == [1] + List.filled(lines.size - 1, 0)
+  expect numbers(lines, "accepted") == [copies - 1] + List.filled(lines.size - 1, 1)
+}
+
+test "advertisers shrink the radius while a ticket is running" {
+  scripts = [busy, Script { ..stand_in, replies: [Reply.registered(1s, [ann])] }]
+  lines = run_among(scripts, "--advertise chat --copies 1", 1250ms)
+  expect numbers(lines, "radius") == [252, 251, 251, 251]
+}
+
+test "an empty reply widens the radius once the ticket has ended" {
+  scripts = [Script { ..busy, replies: [Reply.ticket(2250ms), accepted_alone] }, stand_in]
+  lines = run_among(scripts, "--advertise chat --copies 1", 10s)
+  expect numbers(lines, "radius") == [252, 252, 252, 252, 252, 252, 253]
+}
+
+test "a running ticket holds the radius from when its node becomes nearby" {
+  scripts = [Script { ..stand_in, distance: 251 }, Script { ..busy, distance: 254 }]
+  lines = run_among(scripts, "--advertise chat --copies 2", 1750ms)
+  expect numbers(lines, "radius") == [253, 254, 254, 254]
+}
+
+test "a silent node doesn't hold the radius" {
+  scripts = [Script { distance: 251, replies: [none] }, stand_in]
+  lines = run_among(scripts, "--advertise chat --copies 1", 2250ms)
+  expect numbers(lines, "radius") == [252, 253, 254, 255, 256]
+}
+
+test "a ticket holds the radius of its own topic alone" {
+  fixed = [(Request.register(Id.of("mail")), Reply.registered(1s, []))][..]
+  scripts = [Script { ..busy, fixed }, Script { ..stand_in, fixed }]
+  lines = run_among(scripts, "--advertise chat --advertise mail --copies 1", 1750ms)
+  expect numbers(lines.filter(line => line.contains("mail")), "radius") == [253, 254, 255, 256]
+  expect numbers(lines.filter(line => line.contains("chat")), "radius") == List.filled(5, 252)
+}
+
+fn Script.with_lookups(self, reply: Reply) -> Script {
+  Script { ..self, fixed: [(:lookup(chat), reply)] }
+}
+
+test "a search asks a node whose ticket is running, and widens the radius" {
+  scripts = [busy.with_lookups(:listed([])), stand_in.with_lookups(:listed([]))]
+  lines = run_among(scripts, "--advertise chat --search chat --copies 1", 9750ms)
+  at = lines.find_where(line => line.contains("search")) else panic("a search is due at 5 s")
+  expect numbers([lines[at]], "asked") == [2] and 0 < at < lines.size - 1
+  expect numbers(lines, "radius") == List.filled(at, 252) + List.filled(lines.size - at, 253)
+}
+
 test "the order of the peers, and one that's listed twice, make no difference" {
   script = Script { distance: 252, replies: [accepted_alone] }
   addresses = scripted.ports([script, script]).map(port => "127.0.0.1:{Int(port)}")

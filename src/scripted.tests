@@ -8,8 +8,9 @@ import ./wire { Reply, Request }
 pub const chat = Id.of("chat")
 
 // A neighbour at this distance from `chat`. It gives each reply in turn, and the last one from then
-// on. For a none, it stays silent.
-pub data Script { distance: Int, replies: List<Reply?> }
+// on. For a none, it stays silent. A request in `fixed` always gets the reply there, and takes no
+// turn.
+pub data Script { distance: Int, replies: List<Reply?>, fixed: List<(Request, Reply)> = [] }
 
 // `neighbour` is a position in the list of scripts.
 pub data Heard { neighbour: Int, request: Request, time: MonotonicTime }
@@ -46,11 +47,12 @@ fn play(neighbour: Int, script: Script, port: net.Port) {
     message = wire.decode(datagram) else panic("a node sent a malformed message")
     :request(request) = message.body else panic("a node replied to a reply")
     Traffic.add(Heard { neighbour, request, time: Clock.monotonic() })
-    if script.replies[min(count, script.replies.size - 1)] is some(reply) {
+    fixed = script.fixed.first_where(pair => pair.0 == request)?.1
+    if (fixed else script.replies[min(count, script.replies.size - 1)]) is some(reply) {
       _ = Udp.reply(socket, sender, reply.encode(message.serial))
     }
 
-    count += 1
+    if fixed is none { count += 1 }
   }
 }
 
