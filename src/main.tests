@@ -6,7 +6,7 @@ import server/scenarios {
   checkpoint, run_command, send_sigterm, udp_connect_to, udp_listen_at, wait, write_bytes,
 }
 import ./id { Id }
-import ./scripted { Recording, Script, Traffic, chat, endpoint }
+import ./scripted { Heard, Recording, Script, Traffic, chat, endpoint }
 import ./wire { Reply, Request }
 
 with scenarios, Traffic = Recording {}
@@ -246,6 +246,64 @@ test "a search asks a node whose ticket is running, and widens the radius" {
   at = lines.find_where(line => line.contains("search")) else panic("a search is due at 5 s")
   expect numbers([lines[at]], "asked") == [2] and 0 < at < lines.size - 1
   expect numbers(lines, "radius") == List.filled(at, 252) + List.filled(lines.size - at, 253)
+}
+
+// Times are in steps of 50 ms, so that a round often starts just as a ticket ends.
+type Steps = Int where 0 <= it <= 40
+type Move = give_ticket(wait: Steps) | list_nobody | list_someone | stay_silent
+type Moves = List<Move> where 1 <= it.size <= 4
+type Near = Int where 250 <= it <= 256
+data Drawn { distance: Near, moves: Moves, is_slow: Bool }
+type Neighbourhood = List<Drawn> where 2 <= it.size <= 5
+type Copies = Int where 1 <= it <= 4
+
+table reply_for(move: Move) -> Reply? {
+  :give_ticket(wait) => Reply.ticket(50ms * wait)
+  :list_nobody       => Reply.registered(400ms, [])
+  :list_someone      => Reply.registered(400ms, [ann])
+  :stay_silent       => none
+}
+
+// A plain model of the rule in README.md, which works from what the neighbours heard and said.
+fn radius_after(radius: Int, scripts: [Script], earlier: [Heard], round: [Heard]) -> Int {
+  is_nearby = scripts.map(script => {
+    script.distance <= radius or scripts.all(other => other.distance >= script.distance)
+  })
+
+  replies = round.filter(heard => is_nearby[heard.neighbour]).filter_map(heard => heard.reply)
+  is_ticket_running = earlier.any(heard => {
+    is_nearby[heard.neighbour]
+      and heard.reply is some(:ticket(wait))
+      and round[0].time < heard.time + scripts[heard.neighbour].delay + wait
+  })
+
+  if replies.any(reply => reply is :registered(_, [_, ..])) { return max(radius - 1, 248) }
+  if is_ticket_running or replies.any(reply => reply is :ticket(_)) { return radius }
+  if replies.is_empty() { radius } else { min(radius + 1, 256) }
+}
+
+test "every round of registrations moves the radius as a plain model does" (
+  neighbours: Neighbourhood,
+  copies: Copies,
+) {
+  scripts = neighbours.map(drawn => Script {
+    distance: drawn.distance,
+    replies: drawn.moves.map(move => reply_for(move)),
+    delay: if drawn.is_slow { 300ms } else { 0s },
+  })
+
+  lines = run_among(scripts, "--advertise chat --copies {copies}", 7s)
+  heard = Traffic.all()
+  expect not lines.is_empty()
+  var radius = 252, done = 0
+  for line in lines {
+    asked = ["accepted", "throttled", "silent"].sum(field => numbers([line], field)[0])
+    round = heard[done..done + asked]
+    radius = radius_after(radius, scripts, heard[..done], round)
+    expect numbers([line], "radius") == [radius]
+    expect numbers([line], "throttled") == [round.count(each => each.reply is some(:ticket(_)))]
+    done += asked
+  }
 }
 
 test "the order of the peers, and one that's listed twice, make no difference" {

@@ -9,11 +9,16 @@ pub const chat = Id.of("chat")
 
 // A neighbour at this distance from `chat`. It gives each reply in turn, and the last one from then
 // on. For a none, it stays silent. A request in `fixed` always gets the reply there, and takes no
-// turn.
-pub data Script { distance: Int, replies: List<Reply?>, fixed: List<(Request, Reply)> = [] }
+// turn. `delay` is how long it takes to reply.
+pub data Script {
+  distance: Int,
+  replies: List<Reply?>,
+  fixed: List<(Request, Reply)> = [],
+  delay: Duration = 0s,
+}
 
 // `neighbour` is a position in the list of scripts.
-pub data Heard { neighbour: Int, request: Request, time: MonotonicTime }
+pub data Heard { neighbour: Int, request: Request, time: MonotonicTime, reply: Reply? }
 
 pub shared port Traffic = Recording { add, all }
 
@@ -46,10 +51,11 @@ fn play(neighbour: Int, script: Script, port: net.Port) {
     :ok(_, sender) = Udp.receive(socket, edit datagram, 2000) else return
     message = wire.decode(datagram) else panic("a node sent a malformed message")
     :request(request) = message.body else panic("a node replied to a reply")
-    Traffic.add(Heard { neighbour, request, time: Clock.monotonic() })
     fixed = script.fixed.first_where(pair => pair.0 == request)?.1
-    if (fixed else script.replies[min(count, script.replies.size - 1)]) is some(reply) {
-      _ = Udp.reply(socket, sender, reply.encode(message.serial))
+    reply = fixed else script.replies[min(count, script.replies.size - 1)]
+    Traffic.add(Heard { neighbour, request, time: Clock.monotonic(), reply })
+    if reply is some(sent) and tasks.sleep(script.delay) is :woke {
+      _ = Udp.reply(socket, sender, sent.encode(message.serial))
     }
 
     if fixed is none { count += 1 }
