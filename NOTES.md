@@ -19,6 +19,8 @@
 5. No source registers more often than its window allows, however many other sources there are.
 6. An accepted advertisement can be found until its lifetime ends, and not after.
 7. No datagram stops a node, or makes it send back more bytes than it was sent.
+8. A throttled node is never counted as having no advertisers, for as long as its ticket is running.
+9. Once no nearby node's ticket is running, empty replies widen the radius.
 
 ## Other rules
 - Only registrations are throttled, and a refused one doesn't count against the window.
@@ -35,6 +37,8 @@
   again after 5 s. It never returns to a node for one topic within 100 ms.
 - While a node is throttled or silent, an advertiser also registers at the next nearest, out to
   `--max-radius`. That node's reply counts toward the radius only if it's nearby.
+- An advertiser counts its pauses from the end of a round. So it may return to a node up to
+  `--timeout` plus 100 ms after that node's ticket has ended, and the radius can widen in between.
 - A search asks each node at most once. A ticket in reply to a lookup counts as throttled, and
   doesn't delay the next search.
 - Only the first reply from the address that was asked counts, and only within `--timeout`.

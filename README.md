@@ -37,14 +37,19 @@ nodes within the radius at once, and then one ring further out at a time, until 
 advertiser or has covered `--max-radius`. Each round of lookups or registrations moves the radius by
 the first row that fits:
 
-| What nearby nodes replied | The radius |
+| What nearby nodes did | The radius |
 |-|-|
 | One of them listed advertisers | shrinks by 1 |
 | One of them was throttled | stays |
+| In a round of registrations, one of them had a ticket running when it started | stays |
 | One of them listed nobody | widens by 1 |
-| Nothing | stays |
+| None of those | stays |
 
 A node is nearby if it's within the radius, or if no node is at a smaller distance from the topic.
+That goes by the radius as the round ends, since a search may have moved it meanwhile.
+
+A ticket in reply to a registration runs from its arrival until its wait ends, for that topic alone.
+It doesn't affect searches, and `throttled` counts it only in the round that it came in.
 
 ## The protocol
 A datagram is `TAR1`, a byte for its kind, an 8-byte serial number that the reply repeats, and a
@@ -80,8 +85,8 @@ Proved:
 Only tested:
 - That the options and each datagram's sender reach those rules, and that a message, a ticket's wait
   included, reads back as it was written.
-- Which nodes are nearby, the table above, and that a ticket is no longer than it has to be when the
-  source's own window is what's full.
+- Which nodes are nearby, which tickets are running when a round starts, and the table above.
+- That a ticket is no longer than it has to be when the source's own window is what's full.
 - That advertisements are found until they expire, and not after.
 - Searching and advertising, among scripted neighbours, on a simulated network that loses, repeats
   and reorders datagrams, and with 300 real nodes.

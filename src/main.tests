@@ -204,6 +204,12 @@ test "the radius doesn't widen while a nearby node's ticket is running" {
   expect numbers(lines, "accepted") == [copies - 1] + List.filled(lines.size - 1, 1)
 }
 
+test "the longest ticket holds the radius too" {
+  scripts = [Script { ..busy, replies: [Reply.ticket(forever)] }, stand_in]
+  lines = run_among(scripts, "--advertise chat --copies 1", 750ms)
+  expect numbers(lines, "radius") == [252, 252, 252] and numbers(lines, "throttled") == [1, 0, 0]
+}
+
 test "advertisers shrink the radius while a ticket is running" {
   scripts = [busy, Script { ..stand_in, replies: [Reply.registered(1s, [ann])] }]
   lines = run_among(scripts, "--advertise chat --copies 1", 1250ms)
@@ -246,6 +252,39 @@ test "a search asks a node whose ticket is running, and widens the radius" {
   at = lines.find_where(line => line.contains("search")) else panic("a search is due at 5 s")
   expect numbers([lines[at]], "asked") == [2] and 0 < at < lines.size - 1
   expect numbers(lines, "radius") == List.filled(at, 252) + List.filled(lines.size - at, 253)
+}
+
+test "a ticket runs from its arrival, and holds any round that starts before it ends" {
+  // The ticket arrives at 0.1 s. The stand-in's rounds are from 0 to 0.4 s, and 0.9 to 1.3 s.
+  (time, radius) = each((799ms, 253), (800ms, 253), (801ms, 252))
+  scripts = [
+    Script { ..busy, replies: [Reply.ticket(time), ticket], delay: 100ms },
+    Script { ..stand_in, delay: 400ms },
+  ]
+
+  lines = run_among(scripts, "--advertise chat --copies 2", 1350ms)
+  expect numbers(lines, "radius") == [252, radius]
+}
+
+test "a ticket's node is nearby or not by the radius that a search left during the round" {
+  (start, listed, radii) =
+    each((252, Reply.listed([]), [253, 254, 254]), (254, Reply.listed([ann]), [254, 253, 254]))
+
+  // The silent node makes the second round last from 7 to 9 s.
+  scripts = [
+    Script { distance: 251, replies: [Reply.registered(10s, [])] }.with_lookups(listed),
+    Script { distance: 252, replies: [none] }.with_lookups(listed),
+    Script { ..busy, distance: 254 },
+  ]
+
+  flags = "--advertise chat --search chat --search-pause 8s --timeout 2s --start-radius {start}"
+  expect numbers(run_among(scripts, flags, 10s), "radius") == radii
+}
+
+test "a ticket in reply to a lookup doesn't hold later registrations" {
+  scripts = [Script { distance: 251, replies: [accepted_alone] }.with_lookups(:ticket(1h))]
+  lines = run_among(scripts, "--advertise chat --search chat --search-pause 20s", 31s)
+  expect numbers(lines, "radius") == [253, 253, 254]
 }
 
 // Times are in steps of 50 ms, so that a round often starts just as a ticket ends.
