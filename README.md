@@ -73,6 +73,8 @@ Proved:
 - No outcome moves a radius outside its bounds.
 - Tickets and silence alone never move a radius, a ticket from inside the radius keeps that round
   from widening it, and adding a ticket to a round never causes a move.
+- The running tickets that a round is given stop it from widening the radius if one is from a nearby
+  node, and make no other difference. Keeping track of them is only tested.
 - No address gets more registrations accepted in any period of `--window` than `--per-window`,
   however many other addresses come. One that keeps to that is let through by its window whenever
   the table of windows has a place for it.
@@ -85,7 +87,8 @@ Proved:
 Only tested:
 - That the options and each datagram's sender reach those rules, and that a message, a ticket's wait
   included, reads back as it was written.
-- Which nodes are nearby, which tickets are running when a round starts, and the table above.
+- Which nodes are nearby, which tickets are running when a round starts, and the table above. A
+  plain model checks those for registrations among generated neighbours.
 - That a ticket is no longer than it has to be when the source's own window is what's full.
 - That advertisements are found until they expire, and not after.
 - Searching and advertising, among scripted neighbours, on a simulated network that loses, repeats
