@@ -1,14 +1,7 @@
 # Notes
 
 ## Open questions
-- **Is a source an IP address, or an address and a port?** Here it's the IP address, since a sender
-  can pick a new port for every datagram. So nodes that share an address share a window.
-- **How does a node learn of the others?** SPEC.md doesn't say. Here the operator lists them, so a
-  node sends requests to nobody else. It answers anyone.
-- **Must a window outlast a restart?** Here nothing is saved, so a restarted node has no windows and
-  no advertisements, and each source starts with its whole allowance.
-- **Must a source prove its address?** Here it needn't, as this is for a test network. Someone who
-  forges an address can use up that address's window, and advertise it.
+None.
 
 ## Rules that must always hold
 1. The log distance between two ids is the position of their highest differing bit. It's the same
@@ -23,6 +16,11 @@
 9. Once no nearby node's ticket is running, empty replies widen the radius.
 
 ## Other rules
+- A source is an IP address, whatever its port. So nodes that share an address share a window.
+- A source needn't prove its address. Someone who forges one can use up its window, and advertise it.
+- The operator lists the peers, and a node sends requests to nobody else. It answers anyone.
+- Nothing is saved. A restarted node has no windows and no advertisements, so each source starts with
+  its whole allowance.
 - Only registrations are throttled, and a refused one doesn't count against the window.
 - A ticket is only a time to wait. It isn't shown on return, and doesn't reserve a place.
 - With a `--per-window` above 64, a registration may count for up to a 64th of `--window`, plus 1 ms,
