@@ -5,11 +5,24 @@ import sha256
 // The most significant word comes first.
 pub data Id { words: [u64; 4] }
 
+pub spec fn Id.bytes(self) -> List<u8> {
+  big_endian_bytes(Int(@words[0]), 8)
+    + big_endian_bytes(Int(@words[1]), 8)
+    + big_endian_bytes(Int(@words[2]), 8)
+    + big_endian_bytes(Int(@words[3]), 8)
+}
+
 pub fn Id.read(edit input: Cursor) -> Id {
+  claim every id: Id {
+    if (old input.rest).starts_with(id.bytes()) { succeeds and result == id }
+  }
+
   Id { words: [input.be64(), input.be64(), input.be64(), input.be64()] }
 }
 
 pub fn Id.write(self, edit output: List<u8>) {
+  claim output == old output + @bytes()
+
   for word in @words { output.put_be64(word) }
 }
 

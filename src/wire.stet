@@ -36,6 +36,8 @@ table Kind   | code: u8 {
 pub data Malformed {}
 
 fn header(kind: Kind, serial: u64) -> List<u8> {
+  claim result == header_bytes(kind, serial)
+
   var output = copy magic
   output.push(kind.code)
   output.put_be64(serial)
@@ -43,6 +45,8 @@ fn header(kind: Kind, serial: u64) -> List<u8> {
 }
 
 pub fn Request.encode(self, serial: u64) -> List<u8> {
+  claim result.size == request_size and result.starts_with(@bytes(serial))
+
   (kind, topic) = match self {
     :lookup(id) => (Kind.lookup, id)
     :register(id) => (Kind.register, id)
@@ -56,6 +60,7 @@ pub fn Request.encode(self, serial: u64) -> List<u8> {
 
 pub fn Reply.encode(self, serial: u64) -> List<u8> {
   claim result.size <= request_size
+  claim result == @bytes(serial)
 
   match self {
     :listed(advertisers) => header(:listed, serial) + encode_advertisers(advertisers)
@@ -66,44 +71,115 @@ pub fn Reply.encode(self, serial: u64) -> List<u8> {
 }
 
 // It's in microseconds, as a Duration is, so a ticket's wait is never rounded down.
-fn encode_duration(duration: Period) -> List<u8> { copy u64(duration.micros()).be_bytes()[..] }
+fn encode_duration(duration: Period) -> List<u8> {
+  claim result == duration_bytes(duration)
+
+  copy u64(duration.micros()).be_bytes()[..]
+}
 
 fn read_duration(edit input: Cursor) -> Period {
+  claim every duration: Period {
+    if (old input.rest).starts_with(duration_bytes(duration)) {
+      succeeds and result == duration and old input.rest == duration_bytes(duration) + input.rest
+    }
+  }
+
   micros = Int.of(input.be64()) else fail Malformed {}
   Duration.checked_from_micros(micros) else fail Malformed {}
 }
 
-fn encode_advertisers(advertisers: Advertisers) -> List<u8> {
-  var output: List<u8> = [u8(advertisers.size)]
-  for advertiser in advertisers {
-    (high, low) = match advertiser.address {
-      :v4(number) => (u64(0), 0xffff_0000_0000 | u64(number))
-      :v6(first, last) => (first, last)
-    }
+fn write_endpoint(edit output: List<u8>, endpoint: Endpoint) {
+  claim output == old output + endpoint_bytes(endpoint)
 
-    output.put_be64(high)
-    output.put_be64(low)
-    output.put_be16(advertiser.port)
+  (high, low) = match endpoint.address {
+    :v4(number) => (u64(0), 0xffff_0000_0000 | u64(number))
+    :v6(first, last) => (first, last)
+  }
+
+  output.put_be64(high)
+  output.put_be64(low)
+  output.put_be16(endpoint.port)
+}
+
+fn read_endpoint(edit input: Cursor) -> Endpoint {
+  claim every endpoint: Endpoint {
+    if (old input.rest).starts_with(endpoint_bytes(endpoint))
+        and endpoint.address == endpoint.address.unmapped() {
+      succeeds and result == endpoint and old input.rest == endpoint_bytes(endpoint) + input.rest
+    }
+  }
+
+  address = addr.Addr.v6(input.be64(), input.be64()).unmapped()
+  Endpoint { address, port: input.be16() }
+}
+
+fn encode_advertisers(advertisers: Advertisers) -> List<u8> {
+  claim result == advertisers_bytes(advertisers) and result.size == 1 + 18 * advertisers.size
+
+  var output: List<u8> = [u8(advertisers.size)]
+  for i, advertiser in advertisers {
+    invariant output == [u8(advertisers.size)] + advertisers[..i].flat_map(endpoint_bytes)
+    invariant output.size == 1 + 18 * i
+
+    write_endpoint(edit output, advertiser)
   }
 
   output
 }
 
 fn read_advertisers(edit input: Cursor) -> Advertisers {
+  claim every sent: Advertisers {
+    if (old input.rest).starts_with(advertisers_bytes(sent)) and are_unmapped(sent) {
+      succeeds and result == sent and old input.rest == advertisers_bytes(sent) + input.rest
+    }
+  }
+
+  count = input.u8()
   var advertisers = List<Endpoint>()
-  for _ in 0..input.u8() {
-    address = addr.Addr.v6(input.be64(), input.be64()).unmapped()
-    advertisers.push(Endpoint { address, port: input.be16() })
+  for i in 0..Int(count) {
+    invariant every sent: Advertisers {
+      if (old input.rest).starts_with(advertisers_bytes(sent)) and are_unmapped(sent) {
+        count == sent.size
+          and advertisers == sent[..i]
+          and old input.rest == [count] + sent[..i].flat_map(endpoint_bytes) + input.rest
+      }
+    }
+
+    advertisers.push(read_endpoint(edit input))
   }
 
   Advertisers.of(advertisers) else fail Malformed {}
 }
 
-fn read_message(edit input: Cursor) -> Message {
+fn read_header(edit input: Cursor) -> (Kind, u64) {
+  claim every kind: Kind, serial: u64 {
+    if (old input.rest).starts_with(header_bytes(kind, serial)) {
+      succeeds
+        and result == (kind, serial)
+        and old input.rest == header_bytes(kind, serial) + input.rest
+    }
+  }
+
   if input.bytes(magic.size) != magic { fail Malformed {} }
   code = input.u8()
-  kind = Kind.all.first_where(kind => kind.code == code) else fail Malformed {}
-  serial = input.be64()
+  found = Kind.all.first_where(each => each.code == code) else fail Malformed {}
+  (found, input.be64())
+}
+
+fn read_message(edit input: Cursor) -> Message {
+  claim every request: Request, sent: u64 {
+    if (old input.rest).starts_with(request.bytes(sent)) {
+      succeeds and result == Message { serial: sent, body: :request(request) }
+    }
+  }
+
+  claim every reply: Reply, sent: u64 {
+    if old input.rest == reply.bytes(sent) and reply.is_unmapped() {
+      succeeds and result == Message { serial: sent, body: :reply(reply) } and input.rest.is_empty()
+    }
+  }
+
+  (kind, serial) = read_header(edit input)
   body: Body = match kind {
     :lookup => :request(:lookup(Id.read(edit input)))
     :register => :request(:register(Id.read(edit input)))
@@ -127,4 +203,64 @@ pub fn decode(datagram: [u8]) -> Message? {
   }
 
   if is_whole { message } else { none }
+}
+
+pub proof fn a_request_reads_back(request: Request, serial: u64) {
+  claim decode(request.encode(serial)) == Message { serial, body: :request(request) }
+}
+
+// This covers every ticket, so its wait is never shortened on the way.
+pub proof fn a_reply_reads_back(reply: Reply, serial: u64) {
+  require reply.is_unmapped()
+  claim decode(reply.encode(serial)) == Message { serial, body: :reply(reply) }
+}
+
+// ::ffff:1.2.3.4 is another way to write 1.2.3.4, and reads back as that.
+pub spec fn Reply.is_unmapped(self) -> Bool {
+  match self {
+    :listed(advertisers) | :registered(_, advertisers) => are_unmapped(advertisers)
+    :ticket(_) => true
+  }
+}
+
+spec fn are_unmapped(advertisers: [Endpoint]) -> Bool {
+  every each in advertisers { each.address == each.address.unmapped() }
+}
+
+// The bytes of each part of a message. A part's writer claims to write those, and its reader claims
+// that if they come next, it returns the same value and moves past them.
+spec fn header_bytes(kind: Kind, serial: u64) -> List<u8> {
+  magic + [kind.code] + big_endian_bytes(Int(serial), 8)
+}
+
+spec fn duration_bytes(duration: Period) -> List<u8> { big_endian_bytes(duration.micros(), 8) }
+
+spec fn endpoint_bytes(endpoint: Endpoint) -> List<u8> {
+  address = match endpoint.address {
+    :v4(number) => big_endian_bytes(0, 8) + big_endian_bytes(0xffff_0000_0000 + Int(number), 8)
+    :v6(high, low) => big_endian_bytes(Int(high), 8) + big_endian_bytes(Int(low), 8)
+  }
+
+  address + big_endian_bytes(Int(endpoint.port), 2)
+}
+
+spec fn advertisers_bytes(advertisers: Advertisers) -> List<u8> {
+  [u8(advertisers.size)] + advertisers.flat_map(endpoint_bytes)
+}
+
+// This leaves out the padding.
+spec fn Request.bytes(self, serial: u64) -> List<u8> {
+  match self {
+    :lookup(topic) => header_bytes(:lookup, serial) + topic.bytes()
+    :register(topic) => header_bytes(:register, serial) + topic.bytes()
+  }
+}
+
+spec fn Reply.bytes(self, serial: u64) -> List<u8> {
+  match self {
+    :listed(advertisers) => header_bytes(:listed, serial) + advertisers_bytes(advertisers)
+    :registered(lifetime, others) =>
+      header_bytes(:registered, serial) + duration_bytes(lifetime) + advertisers_bytes(others)
+    :ticket(wait) => header_bytes(:ticket, serial) + duration_bytes(wait)
+  }
 }

@@ -44,6 +44,13 @@ test "a message that's cut short or has bytes left over is refused" {
   }
 }
 
+test "a datagram of another protocol, or of an unknown kind, is refused" {
+  var datagram = Request.lookup(Id.of("chat")).encode(1)
+  (at, byte) = each((0, u8('t')), (3, u8('2')), (4, u8(0)), (4, u8(6)))
+  datagram[at] = byte
+  expect decode(datagram) is none
+}
+
 test "a list of too many advertisers is refused" {
   var datagram = header(:listed, 1)
   datagram.push(max_advertisers + 1)
