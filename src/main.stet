@@ -18,6 +18,11 @@ import ./server
 import ./topics { Estimates, Radii, Topic }
 import ./windows { Windows }
 
+// These functions' claims cover all that the node receives and sends.
+claim never uses Udp.receive except [server.serve]
+claim never uses Udp.reply except [server.serve]
+claim never uses Udp.send except [Neighbour.ask]
+
 const program: Literal = "radius-node"
 const max_registrations = 100_000
 

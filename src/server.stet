@@ -7,8 +7,53 @@ import ./neighbours { Calls }
 import ./registrar { Registrar }
 import ./wire
 
+// Whether this is what the latest datagram said, and who sent it.
+spec fn is_latest(body: wire.Body, sender: Endpoint) -> Bool {
+  last Udp.receive(_, received, _) returned :ok(_, from)
+    and wire.decode(received) is some(message)
+    and message.body == body
+    and from.endpoint() is some(endpoint)
+    and sender == Endpoint { address: endpoint.address.unmapped(), port: endpoint.port }
+}
+
 // Runs until the task is canceled, and fails if the socket does.
 pub fn serve(socket: net.Socket, edit registrar: Registrar) {
+  // The registrar is given the request that came, its sender and a reading of the clock.
+  claim before Registrar.answer(_, request, sender, now) {
+    is_latest(:request(request), sender) and last Clock.monotonic returned time and time == now
+  }
+
+  // A reply is delivered as it came, with its real sender.
+  claim before Calls.deliver(_, sender, reply) { is_latest(:reply(reply), sender) }
+
+  // The sender gets the registrar's answer, in no more bytes than it sent.
+  claim before Udp.reply(_, to, bytes) {
+    last Udp.receive(_, received, _) returned :ok(_, from)
+      and to == from
+      and bytes.size <= received.size
+      and wire.decode(received) is some(message)
+      and last Registrar.answer returned reply
+      and bytes == reply.encode(message.serial)
+  }
+
+  // A ticket's datagram says the whole wait.
+  claim before Udp.reply(_, _, bytes) {
+    if last Registrar.answer returned :ticket(wait) {
+      wire.decode(bytes) is some(message) and message.body == :reply(:ticket(wait))
+    }
+  }
+
+  // Each request is answered before the next datagram is read, and no datagram gets two replies.
+  claim before Udp.receive(_, _, _) {
+    after Udp.receive(_, received, _) returned :ok(_, from) {
+      if wire.decode(received)?.body is some(:request(_)) and from.endpoint() is not none {
+        Registrar.answer called and Udp.reply called
+      }
+    }
+  }
+
+  claim before Udp.reply(_, _, _) { Udp.reply.calls.size < Udp.receive.calls.size }
+
   var datagram = List<u8>()
   while tasks.yield_now() {
     datagram.clear()
