@@ -1,35 +1,132 @@
 // The advertisements that other nodes have registered here.
 import addr { Endpoint }
 import random { Rng }
+import rate_limit { micros_of }
 import ./id { Id }
 import ./wire { Advertisers, Period }
 
-data Registration { topic: Id, advertiser: Endpoint, expires: MonotonicTime }
+pub data Registration { topic: Id, advertiser: Endpoint, expires: MonotonicTime }
 
-// `registrations` is in order of expiry, since all have the same lifetime and `now` never goes
-// back. A renewal leaves the earlier registration there, so both count toward `capacity`.
+type Expiries = Map<Id, Map<Endpoint, MonotonicTime>>
+
+// A renewal leaves the earlier registration in `registrations`, so both count toward `capacity`.
+// `latest` is the time of the latest call, and `history` has every registration ever added.
 pub type Ads {
   pub readonly lifetime: Period,
-  capacity: Size,
-  expiries_by_topic: Map<Id, Map<Endpoint, MonotonicTime>> = Map(),
+  pub readonly capacity: Size,
+  expiries_by_topic: Expiries = Map(),
   registrations: Deque<Registration> = Deque(),
+  pub readonly latest: MonotonicTime = MonotonicTime.distant_past(),
+  pub readonly history: ProofOnly<List<Registration>> = proof_only([]),
+}
+  claim @capacity >= 1 and @registrations.size <= @capacity
+
+  // All have the same lifetime, so they expire in the order that they came.
+  claim is_in_order(@history) and every each in @history { each.expires <= @latest + @lifetime }
+  claim is_queue_of(@registrations.items(), @history, @latest)
+  claim is_index_of(@expiries_by_topic, @registrations.items(), @latest)
+
+// Whether an advertiser has a registration for a topic whose lifetime hasn't ended by `now`.
+pub spec fn is_live(
+  history: [Registration],
+  topic: Id,
+  advertiser: Endpoint,
+  now: MonotonicTime,
+) -> Bool {
+  any each in history {
+    each.topic == topic and each.advertiser == advertiser and now < each.expires
+  }
 }
 
-pub fn Ads.new(lifetime: Period, capacity: Size) -> Ads { Ads { lifetime, capacity } }
+// Whether a reply lists a topic's live advertisers other than the asker, each once, and nobody
+// else. It may only leave some out if it has the 16 that fit.
+pub spec fn is_listing(
+  listed: [Endpoint],
+  history: [Registration],
+  topic: Id,
+  asker: Endpoint,
+  now: MonotonicTime,
+) -> Bool {
+  are_all_live = every advertiser in listed { is_live(history, topic, advertiser, now) }
+  is_complete = every each in history {
+    if each.topic == topic and each.advertiser != asker and now < each.expires {
+      listed.has(each.advertiser)
+    }
+  }
+
+  are_all_live
+    and (is_complete or listed.size == 16)
+    and has_no_repeats(listed)
+    and not listed.has(asker)
+}
+
+// How many registrations haven't expired at `t`, in microseconds.
+pub spec fn held(history: [Registration], t: Int) -> Int {
+  history.count(each => t < micros_of(each.expires))
+}
+
+pub spec fn Ads.has_room_at(self, t: Int) -> Bool { held(@history, t) < @capacity }
+
+// Whether this is `before` at a later time, with nothing added.
+pub spec fn Ads.is_later(self, before: Ads, now: MonotonicTime) -> Bool {
+  before.latest <= now
+    and @latest == now
+    and @history == before.history
+    and @lifetime == before.lifetime
+    and @capacity == before.capacity
+}
+
+pub fn Ads.new(lifetime: Period, capacity: Size) -> Ads {
+  require capacity >= 1
+  claim result.lifetime == lifetime and result.capacity == capacity and result.history.is_empty()
+
+  Ads { lifetime, capacity }
+}
+
+// Removes a registration's advertiser, unless it has renewed since.
+fn forget(edit index: Expiries, expired: Registration) {
+  claim every topic: Id, advertiser: Endpoint {
+    before = expiry_of(old index, topic, advertiser)
+    is_expired = before is some(expires) and Registration { topic, advertiser, expires } == expired
+    expiry_of(index, topic, advertiser) == if is_expired { none } else { before }
+  }
+
+  // Of two registrations that expire together, the first has already removed the advertiser.
+  edit expiries = index.get(expired.topic) else return
+  if expiries.get(expired.advertiser) == expired.expires {
+    expiries.swap_remove(expired.advertiser)
+  }
+
+  if expiries.is_empty() { index.swap_remove(expired.topic) }
+}
 
 fn Ads.remove_expired(edit self, now: MonotonicTime) {
-  while @registrations.first() is some(oldest) and oldest.expires <= now {
-    @registrations.pop_front()
+  claim @is_later(old self, now)
+  claim every each in @registrations.items() { now < each.expires }
+  claim @registrations.size == held(@history, micros_of(now))
 
-    // Of two registrations that expire together, the first has already removed the advertiser.
-    edit expiries = @expiries_by_topic.get(oldest.topic) else continue
-    if expiries.get(oldest.advertiser) == oldest.expires { expiries.swap_remove(oldest.advertiser) }
-    if expiries.is_empty() { @expiries_by_topic.swap_remove(oldest.topic) }
+  if now < @latest { panic("the monotonic clock never goes back") }
+  @latest = now
+  while @registrations.first() is some(oldest) and oldest.expires <= now {
+    invariant @registrations.size <= @capacity
+    invariant is_queue_of(@registrations.items(), @history, now)
+    invariant is_index_of(@expiries_by_topic, @registrations.items(), now)
+
+    @registrations.pop_front()
+    forget(edit @expiries_by_topic, oldest)
   }
 }
 
 // Returns none if there's room for a registration now. Nothing is evicted to make room.
 pub fn Ads.time_until_room(edit self, now: MonotonicTime) -> Period? {
+  claim @is_later(old self, now)
+  claim (result is none) == @has_room_at(micros_of(now))
+  claim if result is some(wait) {
+    every t: Int {
+      if t >= micros_of(now) { @has_room_at(t) == (t >= micros_of(now) + wait.micros()) }
+    }
+  }
+
   @remove_expired(now)
   if @registrations.size < @capacity { return none }
   wait = (try @registrations.first()).expires - now
@@ -38,9 +135,15 @@ pub fn Ads.time_until_room(edit self, now: MonotonicTime) -> Period? {
 
 // Adds or renews an advertisement. Ask `time_until_room` first.
 pub fn Ads.add(edit self, topic: Id, advertiser: Endpoint, now: MonotonicTime) {
-  expires = now + @lifetime
-  @expiries_by_topic.get_or_insert(topic, Map()).put(advertiser, expires)
-  @registrations.push_back(Registration { topic, advertiser, expires })
+  proved require @has_room_at(micros_of(now))
+  claim @history == old @history + [Registration { topic, advertiser, expires: now + @lifetime }]
+  claim @latest == now and @lifetime == old @lifetime and @capacity == old @capacity
+
+  @remove_expired(now)
+  added = Registration { topic, advertiser, expires: now + @lifetime }
+  @expiries_by_topic.get_or_insert(topic, Map()).put(advertiser, added.expires)
+  @registrations.push_back(added)
+  @history = proof_only(@history + [added])
 }
 
 // Lists a topic's advertisers, apart from the node that's asking. The list starts at a random one,
@@ -52,16 +155,74 @@ pub fn Ads.sample(
   now: MonotonicTime,
   edit rng: Rng,
 ) -> Advertisers {
+  claim @is_later(old self, now)
+  claim is_listing(result, @history, topic, asker, now)
+
   @remove_expired(now)
   expiries = @expiries_by_topic.get(topic) else return []
   if expiries.is_empty() { panic("a topic is removed with its last advertiser") }
-  start = rng.below(expiries.size)
+  others_from(expiries, rng.below(expiries.size), asker)
+}
+
+// Lists the keys other than `asker`, going round from position `start`, until a reply is full.
+fn others_from(expiries: Map<Endpoint, MonotonicTime>, start: Int, asker: Endpoint) -> Advertisers {
+  require 0 <= start < expiries.size
+  claim every advertiser in result { advertiser != asker and expiries.has(advertiser) }
+  claim has_no_repeats(result)
+  claim result.size == 16
+    or every advertiser, _ in expiries { advertiser == asker or result.has(advertiser) }
+
   var advertisers = List<Endpoint>()
   for offset in 0..expiries.size {
+    invariant every advertiser in advertisers { advertiser != asker and expiries.has(advertiser) }
+    invariant has_no_repeats(advertisers)
+    invariant every at in 0..expiries.size {
+      is_passed = start <= at < start + offset or at + expiries.size < start + offset
+      advertisers.has(expiries.key_at(at)) == (is_passed and expiries.key_at(at) != asker)
+    }
+
     if advertisers.size == wire.max_advertisers { break }
     advertiser = expiries.key_at((start + offset) % expiries.size)
     if advertiser != asker { advertisers.push(advertiser) }
   }
 
   advertisers
+}
+
+spec fn has_no_repeats(listed: [Endpoint]) -> Bool {
+  every j in 0..listed.size {
+    every i in 0..j { listed[i] != listed[j] }
+  }
+}
+
+spec fn is_in_order(history: [Registration]) -> Bool {
+  every j in 0..history.size {
+    every i in 0..j { history[i].expires <= history[j].expires }
+  }
+}
+
+// The queue is the history, without some at its start that have expired.
+spec fn is_queue_of(queue: [Registration], history: [Registration], now: MonotonicTime) -> Bool {
+  dropped = history.size - queue.size
+  dropped >= 0
+    and queue == history[dropped..]
+    and every i in 0..dropped { history[i].expires <= now }
+}
+
+spec fn expiry_of(index: Expiries, topic: Id, advertiser: Endpoint) -> MonotonicTime? {
+  if index.get(topic) is some(expiries) { expiries.get(advertiser) } else { none }
+}
+
+// The index has only expiries that are in the queue, and none earlier than an unexpired one there.
+spec fn is_index_of(index: Expiries, queue: [Registration], now: MonotonicTime) -> Bool {
+  (every topic: Id, advertiser: Endpoint {
+    if expiry_of(index, topic, advertiser) is some(expires) {
+      queue.has(Registration { topic, advertiser, expires })
+    }
+  })
+    and every each in queue {
+      each.expires <= now
+        or (expiry_of(index, each.topic, each.advertiser) is some(expires)
+          and expires >= each.expires)
+    }
 }

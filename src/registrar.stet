@@ -2,14 +2,14 @@
 import addr { Endpoint }
 import random { Rng }
 import rate_limit { micros_of }
-import ./ads { Ads }
+import ./ads { Ads, Registration }
 import ./windows { Admission, Windows }
 import ./wire { Period, Reply, Request }
 
 pub type Registrar { ads: Ads, windows: Windows, rng: Rng }
 
-pub fn Registrar.new(take ads: Ads, take by_source: Windows, seed: Int) -> Registrar {
-  Registrar { ads, windows: by_source, rng: random.new(seed) }
+pub fn Registrar.new(take stored: Ads, take by_source: Windows, seed: Int) -> Registrar {
+  Registrar { ads: stored, windows: by_source, rng: random.new(seed) }
 }
 
 pub fn Registrar.answer(
@@ -33,6 +33,23 @@ pub fn Registrar.answer(
   // A ticket never tells a source to return before its window would accept it.
   claim if result is :ticket(wait) and (old @windows).is_current(now) {
     @windows.is_open_at(source, micros_of(now) + wait.micros())
+  }
+
+  // An advertisement is stored when it's accepted, for the lifetime that the reply gives.
+  claim @ads.lifetime == old @ads.lifetime and @ads.capacity == old @ads.capacity
+  claim if result is :registered(lifetime, _) {
+    lifetime == @ads.lifetime
+      and @ads.history
+        == old @ads.history
+          + [Registration { topic: request.topic(), advertiser: sender, expires: now + lifetime }]
+  } else {
+    @ads.history == old @ads.history
+  }
+
+  // It's listed until that lifetime ends, and not after. A lookup is never throttled.
+  claim (result is :listed(_)) == (request is :lookup(_))
+  claim if result is :listed(listed) | :registered(_, listed) {
+    ads.is_listing(listed, @ads.history, request.topic(), sender, now)
   }
 
   match request {

@@ -44,3 +44,14 @@ test "a full node's ticket waits for both room and the source's window" {
   expect registrar.answer(:register(chat), node(3), start + 79s) == :ticket(10s)
   expect registrar.answer(:register(chat), node(3), start + 89s) is :registered(_, _)
 }
+
+test "an advertisement is found to the last microsecond of its latest renewal" {
+  var registrar = new_registrar(capacity: 9)
+  start = Clock.monotonic()
+  for time in [start, start + 30s] { _ = registrar.answer(:register(chat), node(1), time) }
+
+  // This one gets a ticket, so it renews nothing.
+  expect registrar.answer(:register(chat), node(1), start + 31s) is :ticket(_)
+  expect registrar.answer(:lookup(chat), node(2), start + 90s - 1us) == :listed([node(1)])
+  expect registrar.answer(:lookup(chat), node(2), start + 90s) == :listed([])
+}

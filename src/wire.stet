@@ -14,6 +14,12 @@ pub type Advertisers = List<Endpoint> where it.size <= max_advertisers
 pub type Period = Duration where it >= 0s
 pub type Request = lookup(topic: Id) | register(topic: Id)
 
+pub spec fn Request.topic(self) -> Id {
+  match self {
+    :lookup(topic) | :register(topic) => topic
+  }
+}
+
 // A ticket has no list of advertisers, so it can't be mistaken for an empty one.
 pub type Reply =
   | listed(Advertisers)
