@@ -22,12 +22,25 @@ pub fn Registrar.answer(
 
   // No source registers more often than its window allows.
   claim @windows.limit == old @windows.limit
+    and @windows.max_sources() == (old @windows).max_sources()
   claim if result is :registered(_, _) {
     windows.recent(old @windows.history, source, @windows.limit.per, micros_of(now))
         < @windows.limit.n
       and @windows.history == old @windows.history + [Admission { source, time: now }]
   } else {
     @windows.history == old @windows.history and Ads.add never called
+  }
+
+  // A source that keeps to its allowance is accepted, if there's room for it and its advertisement.
+  claim if request is :register(_)
+      and (old @windows).is_current(now)
+      and windows.counted(old @windows.history, source, @windows.limit, micros_of(now))
+        < @windows.limit.n
+      and (old @windows).has_room_for(source)
+      and ads.held(old @ads.history, micros_of(now)) < @ads.capacity {
+    result is :registered(_, _)
+  } by {
+    windows.is_open_within_allowance(old @windows, source, now)
   }
 
   // A ticket never tells a source to return before its window would accept it.

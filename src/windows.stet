@@ -24,9 +24,34 @@ pub type Windows {
     }
   }
 
+  // None is counted twice, or for longer than it should be.
+  claim every source: Addr, t: Int {
+    if t >= micros_of(@latest) {
+      started(@by_source, source, @limit, t) <= counted(@history, source, @limit, t)
+    }
+  }
+
+  // Only a source that has been admitted takes up a place.
+  claim every source: Addr {
+    if value_of(@by_source, source) is not none { @history.any(each => each.source == source) }
+  }
+
 // How many of a source's registrations are less than `per` old at `t`, in microseconds.
 pub spec fn recent(history: [Admission], source: Addr, per: Duration, t: Int) -> Int {
   history.count(each => each.source == source and t - micros_of(each.time) < per.micros())
+}
+
+// The same, with those that may still count because a window of over 64 keeps them in groups.
+pub spec fn counted(history: [Admission], source: Addr, limit: WindowLimit, t: Int) -> Int {
+  history.count(each => each.source == source and t - micros_of(each.time) < span(limit))
+}
+
+// The longest that a registration counts for, in microseconds.
+spec fn span(limit: WindowLimit) -> Int {
+  claim if limit.n <= limit.exact { result == limit.per.micros() }
+  claim result <= limit.per.micros() + limit.per.micros() / limit.exact + 1000
+
+  limit.per.micros() + rate_limit.merge_interval(limit)
 }
 
 // Whether a source's window would accept a registration at `t`, if it makes none before then.
@@ -34,8 +59,10 @@ pub spec fn Windows.is_open_at(self, source: Addr, t: Int) -> Bool {
   used(@by_source, source, @limit, t) < @limit.n
 }
 
+pub spec fn Windows.max_sources(self) -> Int { @by_source.max_entries }
+
 pub spec fn Windows.has_room_for(self, source: Addr) -> Bool {
-  value_of(@by_source, source) is not none or @by_source.entries.size < @by_source.max_entries
+  value_of(@by_source, source) is not none or @by_source.entries.size < @max_sources()
 }
 
 // This holds of each new reading of the monotonic clock.
@@ -50,6 +77,15 @@ spec fn used(cache: Cache, source: Addr, limit: WindowLimit, t: Int) -> Int {
   if value_of(cache, source) is some(window) { window.used_at(limit, t) } else { 0 }
 }
 
+// How many of them are in groups that started within `span` of `t`, which is at least as many.
+spec fn started(cache: Cache, source: Addr, limit: WindowLimit, t: Int) -> Int {
+  if value_of(cache, source) is some(window) {
+    window.taken_in_recent_groups(span(limit), t)
+  } else {
+    0
+  }
+}
+
 spec fn is_intact(cache: Cache) -> Bool {
   lru.is_well_formed(cache)
     and lru.is_within_limits(cache)
@@ -58,7 +94,9 @@ spec fn is_intact(cache: Cache) -> Bool {
 }
 
 spec fn is_sound(window: Window, limit: WindowLimit, now: MonotonicTime) -> Bool {
-  window.is_well_formed(limit) and window.last_seen_micros() <= micros_of(now)
+  window.is_well_formed(limit)
+    and window.has_short_groups(limit)
+    and window.last_seen_micros() <= micros_of(now)
 }
 
 spec fn has_sound_windows(cache: Cache, limit: WindowLimit, now: MonotonicTime) -> Bool {
@@ -76,6 +114,7 @@ spec fn has_same_others(cache: Cache, before: Cache, source: Addr) -> Bool {
 pub fn Windows.new(limit: WindowLimit, max_sources: Int) -> Windows {
   require limit.n >= 1
   claim result.limit == limit and result.history.is_empty()
+  claim result.max_sources() == max(max_sources, 1)
 
   Windows { limit, by_source: Lru.new(max_entries: max_sources, max_weight: 0) }
 }
@@ -90,12 +129,45 @@ pub proof fn opens_after_period(windows: Windows, source: Addr, now: MonotonicTi
   }
 }
 
+// A source that keeps to its allowance finds its window open.
+pub proof fn is_open_within_allowance(windows: Windows, source: Addr, now: MonotonicTime) {
+  require windows.is_current(now)
+  require counted(windows.history, source, windows.limit, micros_of(now)) < windows.limit.n
+  claim windows.is_open_at(source, micros_of(now))
+
+  if value_of(windows.by_source, source) is some(window) {
+    rate_limit.used_within_recent_groups(window, windows.limit, micros_of(now))
+  }
+}
+
+// A source keeps its place for as long as one of its registrations is in its window.
+pub proof fn has_room_while_active(windows: Windows, source: Addr, now: MonotonicTime) {
+  require windows.is_current(now)
+  require recent(windows.history, source, windows.limit.per, micros_of(now)) > 0
+  claim windows.has_room_for(source)
+}
+
+// In a network of no more than `max_sources` addresses, each of them always has a place.
+pub proof fn has_room_in_small_network(windows: Windows, network: [Addr], source: Addr) {
+  require network.size <= windows.max_sources() and network.has(source)
+  require every each in windows.history { network.has(each.source) }
+  claim windows.has_room_for(source)
+
+  prove every entry in windows.by_source.entries {
+    value_of(windows.by_source, entry.key) is not none
+  }
+
+  pigeonhole(windows.by_source.entries, entry => entry.key, network)
+}
+
 // Adds a window without evicting another.
 fn insert(edit cache: Cache, source: Addr, window: Window) {
   proved require is_intact(cache)
   proved require value_of(cache, source) is none and cache.entries.size < cache.max_entries
   claim is_intact(cache) and has_same_others(cache, old cache, source)
   claim identical(value_of(cache, source), some(window))
+  claim cache.max_entries == old cache.max_entries
+    and cache.entries.size == old cache.entries.size + 1
 
   _ = cache.put(source, window, weight: 0)
 }
@@ -105,7 +177,8 @@ fn remove_oldest(edit cache: Cache) -> (Addr, Window) {
   claim is_intact(cache) and has_same_others(cache, old cache, result.0)
   claim identical(value_of(old cache, result.0), some(result.1))
     and value_of(cache, result.0) is none
-  claim cache.entries.size < cache.max_entries
+  claim cache.max_entries == old cache.max_entries
+    and cache.entries.size == old cache.entries.size - 1
 
   cache.pop_oldest() else panic("a full cache has an entry")
 }
@@ -121,6 +194,17 @@ fn open_window(edit cache: Cache, newcomer: Addr, limit: WindowLimit, now: Monot
   claim every source: Addr, t: Int {
     if t >= micros_of(now) {
       used(cache, source, limit, t) == used(old cache, source, limit, t)
+    }
+  }
+
+  claim cache.max_entries == old cache.max_entries
+  claim every source: Addr {
+    if value_of(cache, source) is some(window) {
+      if source == newcomer {
+        window.is_new()
+      } else {
+        identical(value_of(old cache, source), some(window))
+      }
     }
   }
 
@@ -159,8 +243,11 @@ spec fn is_take(
     and every t: Int {
       if t >= micros_of(now) {
         after.used_at(limit, t)
-          >= before.used_at(limit, t)
-            + if decision is :allowed and t - micros_of(now) < limit.per.micros() { 1 } else { 0 }
+            >= before.used_at(limit, t)
+              + if decision is :allowed and t - micros_of(now) < limit.per.micros() { 1 } else { 0 }
+          and after.taken_in_recent_groups(span(limit), t)
+            <= before.taken_in_recent_groups(span(limit), t)
+              + if decision is :allowed and t - micros_of(now) < span(limit) { 1 } else { 0 }
       }
     }
     and if decision is :wait(wait) and limit.n >= 1 and is_in_clock_range(now) {
@@ -186,6 +273,15 @@ fn take_from(edit window: Window, limit: WindowLimit, now: MonotonicTime) -> Dec
     rate_limit.take_counts_once(old window, window, limit, now, 1, t)
   }
 
+  prove every t: Int {
+    window.has_short_groups(limit)
+      and window.taken_in_recent_groups(span(limit), t)
+        <= (old window).taken_in_recent_groups(span(limit), t)
+          + if decision is :allowed and t - micros_of(now) < span(limit) { 1 } else { 0 }
+  } by {
+    rate_limit.take_merges_only_nearby(old window, window, limit, now, 1, span(limit), t)
+  }
+
   proof rate_limit.wait_is_shortest(
     old window,
     limit,
@@ -204,6 +300,7 @@ fn take_in_place(
 ) -> Decision {
   proved require is_intact(cache) and has_sound_windows(cache, limit, now)
   claim is_intact(cache) and has_same_others(cache, old cache, source)
+  claim cache.max_entries == old cache.max_entries and cache.entries.size == old cache.entries.size
   claim value_of(old cache, source) is some(before)
     and value_of(cache, source) is some(after)
     and is_take(before, after, limit, now, result)
@@ -218,7 +315,7 @@ fn take_in_place(
 
 // Counts a registration from this source, or else counts nothing and says how long to wait.
 pub fn Windows.admit(edit self, source: Addr, now: MonotonicTime) -> Decision {
-  claim @limit == old @limit
+  claim @limit == old @limit and @max_sources() == (old self).max_sources()
   claim @history
     == if result is :allowed {
       old @history + [Admission { source, time: now }]

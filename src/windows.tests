@@ -50,3 +50,14 @@ test "windows agree with a plain history" (attempts: List<Attempt>) {
     expect windows.by_source.size() <= max_sources
   }
 }
+
+test "a window of over 64 counts a registration for at most a 64th longer, plus 1 ms" {
+  var windows = Windows.new(WindowLimit { n: 100, per: 64s }, max_sources: 1)
+  start = Clock.monotonic()
+  for i in 0..100 { expect windows.admit(:v4(1), start + i * 100ms) == :allowed }
+
+  :wait(wait) = windows.admit(:v4(1), start + 10s) else panic("the window is full")
+  expect 54s <= wait <= 55001ms
+  expect windows.admit(:v4(1), start + 10s + wait - 1us) == :wait(1us)
+  expect windows.admit(:v4(1), start + 10s + wait) == :allowed
+}
