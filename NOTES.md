@@ -1,7 +1,12 @@
 # Notes
 
 ## Open questions
-None.
+1. Should a ticket hold a place for a newcomer when the table of windows is full? Today it doesn't.
+   Sources that keep registering keep their windows, so once there are `--max-sources` of them, a
+   newcomer gets ticket after ticket for as long as they go on. To let it in, a node would have to
+   refuse a source that keeps to its allowance, forget registrations that still count (against rule
+   5), or keep more than `--max-sources` windows. So for now, set `--max-sources` to at least the
+   number of addresses that register.
 
 ## Rules that must always hold
 1. The log distance between two ids is the position of their highest differing bit. It's the same
@@ -26,7 +31,8 @@ None.
 - With a `--per-window` above 64, a registration may count for up to a 64th of `--window`, plus 1 ms,
   longer than the window.
 - When `--max-sources` windows are kept, a new source replaces the least recently used one if that's
-  idle. Otherwise the new source gets a ticket for a whole `--window`.
+  idle. Otherwise the new source gets a ticket for a whole `--window`, and the busy window counts as
+  just used, so the next newcomer tries another.
 - A node holds up to 100,000 unexpired registrations, renewals included. Then it gives tickets that
   last until the oldest expires, and at least a whole `--window`.
 - A reply never lists the node that asked. If over 16 others advertise, it lists 16 of them, starting

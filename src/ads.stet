@@ -122,7 +122,7 @@ pub fn Ads.time_until_room(edit self, now: MonotonicTime) -> Period? {
   claim @is_later(old self, now)
   claim (result is none) == @has_room_at(micros_of(now))
   claim if result is some(wait) {
-    every t: Int {
+    wait <= @lifetime and every t: Int {
       if t >= micros_of(now) { @has_room_at(t) == (t >= micros_of(now) + wait.micros()) }
     }
   }

@@ -1,5 +1,5 @@
 // Decides the reply to each request.
-import addr { Endpoint }
+import addr { Addr, Endpoint }
 import random { Rng }
 import rate_limit { micros_of }
 import ./ads { Ads, Registration }
@@ -10,6 +10,12 @@ pub type Registrar { ads: Ads, windows: Windows, rng: Rng }
 
 pub fn Registrar.new(take stored: Ads, take by_source: Windows, seed: Int) -> Registrar {
   Registrar { ads: stored, windows: by_source, rng: random.new(seed) }
+}
+
+// Whether a registration from this source is sure to be accepted at `t`, in microseconds, if no
+// other is before then.
+spec fn Registrar.would_accept(self, source: Addr, t: Int) -> Bool {
+  @ads.has_room_at(t) and @windows.would_admit(source, t)
 }
 
 pub fn Registrar.answer(
@@ -43,9 +49,40 @@ pub fn Registrar.answer(
     windows.is_open_within_allowance(old @windows, source, now)
   }
 
-  // A ticket never tells a source to return before its window would accept it.
+  // A ticket never tells a source to return before it would be accepted.
   claim if result is :ticket(wait) and (old @windows).is_current(now) {
-    @windows.is_open_at(source, micros_of(now) + wait.micros())
+    every t: Int {
+      if t >= micros_of(now) + wait.micros() { @would_accept(source, t) }
+    }
+  }
+
+  claim if request is :register(_) and (old self).would_accept(source, micros_of(now)) {
+    result is :registered(_, _)
+  }
+
+  // Only an accepted registration can spoil a ticket.
+  claim if result is not :registered(_, _) {
+    every anybody: Addr, t: Int {
+      if t >= micros_of(now) {
+        @would_accept(anybody, t) == (old self).would_accept(anybody, t)
+      }
+    }
+  }
+
+  // Even that doesn't close another source's window.
+  claim every other: Addr, t: Int {
+    if other != source and t >= micros_of(now) {
+      @windows.is_open_at(other, t) == (old @windows).is_open_at(other, t)
+    }
+  }
+
+  // A ticket lasts no longer than a window or a lifetime. If there's room for the source and its
+  // advertisement, it ends just as the source's window opens.
+  claim if result is :ticket(wait) and (old @windows).is_current(now) {
+    wait <= max(@windows.limit.per, @ads.lifetime)
+      and if (old @windows).has_room_for(source) and @ads.has_room_at(micros_of(now)) {
+        not @windows.is_open_at(source, micros_of(now) + wait.micros() - 1)
+      }
   }
 
   // An advertisement is stored when it's accepted, for the lifetime that the reply gives.
@@ -69,14 +106,8 @@ pub fn Registrar.answer(
     :lookup(topic) => :listed(@ads.sample(topic, sender, now, edit @rng))
     :register(topic) => {
       if @ads.time_until_room(now) is some(until_room) {
-        wait = max(until_room, @windows.limit.per)
-        prove if @windows.is_current(now) {
-          @windows.is_open_at(source, micros_of(now) + wait.micros())
-        } by {
-          windows.opens_after_period(@windows, source, now, micros_of(now) + wait.micros())
-        }
-
-        return :ticket(wait)
+        proof windows.opens_after_period(@windows, now)
+        return :ticket(max(until_room, @windows.limit.per))
       }
 
       if @windows.admit(sender.address.unmapped(), now) is :wait(wait) {

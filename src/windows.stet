@@ -65,6 +65,12 @@ pub spec fn Windows.has_room_for(self, source: Addr) -> Bool {
   value_of(@by_source, source) is not none or @by_source.entries.size < @max_sources()
 }
 
+// Whether a source is sure to be admitted at `t`, if nobody else is before then. An open window
+// isn't enough, since a source that has none also needs a free place, or an idle window to replace.
+pub spec fn Windows.would_admit(self, source: Addr, t: Int) -> Bool {
+  @is_open_at(source, t) and (@has_room_for(source) or are_all_idle(@by_source, @limit, t))
+}
+
 // This holds of each new reading of the monotonic clock.
 pub spec fn Windows.is_current(self, now: MonotonicTime) -> Bool {
   @latest <= now and is_in_clock_range(now)
@@ -84,6 +90,10 @@ spec fn started(cache: Cache, source: Addr, limit: WindowLimit, t: Int) -> Int {
   } else {
     0
   }
+}
+
+spec fn are_all_idle(cache: Cache, limit: WindowLimit, t: Int) -> Bool {
+  every source: Addr { used(cache, source, limit, t) == 0 }
 }
 
 spec fn is_intact(cache: Cache) -> Bool {
@@ -119,13 +129,22 @@ pub fn Windows.new(limit: WindowLimit, max_sources: Int) -> Windows {
   Windows { limit, by_source: Lru.new(max_entries: max_sources, max_weight: 0) }
 }
 
-// Every window is open again after its whole period.
-pub proof fn opens_after_period(windows: Windows, source: Addr, now: MonotonicTime, t: Int) {
-  require windows.is_current(now) and t >= micros_of(now) + windows.limit.per.micros()
-  claim windows.is_open_at(source, t)
+// After a whole period every window is idle, so any source would be admitted.
+pub proof fn opens_after_period(windows: Windows, now: MonotonicTime) {
+  claim every source: Addr, t: Int {
+    if windows.is_current(now) and t >= micros_of(now) + windows.limit.per.micros() {
+      windows.would_admit(source, t)
+    }
+  }
 
-  if value_of(windows.by_source, source) is some(window) {
-    rate_limit.idle_stays_idle(window, windows.limit, t, t)
+  prove every source: Addr, t: Int {
+    if windows.is_current(now) and t >= micros_of(now) + windows.limit.per.micros() {
+      used(windows.by_source, source, windows.limit, t) == 0
+    }
+  } by {
+    if value_of(windows.by_source, source) is some(window) {
+      rate_limit.idle_stays_idle(window, windows.limit, t, t)
+    }
   }
 }
 
@@ -190,7 +209,15 @@ fn open_window(edit cache: Cache, newcomer: Addr, limit: WindowLimit, now: Monot
   proved require value_of(cache, newcomer) is none
   claim is_intact(cache) and has_sound_windows(cache, limit, now)
   claim result == (value_of(cache, newcomer) is not none)
-  claim if old cache.entries.size < old cache.max_entries { result }
+  claim if old cache.entries.size < old cache.max_entries
+      or are_all_idle(old cache, limit, micros_of(now)) {
+    result
+  }
+
+  claim if not result {
+    cache.entries.size == old cache.entries.size and has_same_others(cache, old cache, newcomer)
+  }
+
   claim every source: Addr, t: Int {
     if t >= micros_of(now) {
       used(cache, source, limit, t) == used(old cache, source, limit, t)
@@ -250,8 +277,15 @@ spec fn is_take(
               + if decision is :allowed and t - micros_of(now) < span(limit) { 1 } else { 0 }
       }
     }
+    and (decision is :allowed or every t: Int {
+      if t >= micros_of(now) { after.used_at(limit, t) == before.used_at(limit, t) }
+    })
     and if decision is :wait(wait) and limit.n >= 1 and is_in_clock_range(now) {
-      after.used_at(limit, micros_of(now) + wait.micros()) < limit.n
+      0s < wait <= limit.per and every t: Int {
+        if t >= micros_of(now) {
+          (after.used_at(limit, t) < limit.n) == (t >= micros_of(now) + wait.micros())
+        }
+      }
     }
 }
 
@@ -282,13 +316,17 @@ fn take_from(edit window: Window, limit: WindowLimit, now: MonotonicTime) -> Dec
     rate_limit.take_merges_only_nearby(old window, window, limit, now, 1, span(limit), t)
   }
 
-  proof rate_limit.wait_is_shortest(
-    old window,
-    limit,
-    now,
-    1,
-    micros_of(now) + (old window).wait_micros(limit, now, 1),
-  )
+  prove every t: Int {
+    if decision is :wait(wait) and limit.n >= 1 and is_in_clock_range(now) {
+      0s < wait <= limit.per
+        and if t >= micros_of(now) {
+          ((old window).used_at(limit, t) < limit.n) == (t >= micros_of(now) + wait.micros())
+        }
+    }
+  } by {
+    rate_limit.wait_is_shortest(old window, limit, now, 1, t)
+  }
+
   decision
 }
 
@@ -315,7 +353,7 @@ fn take_in_place(
 
 // Counts a registration from this source, or else counts nothing and says how long to wait.
 pub fn Windows.admit(edit self, source: Addr, now: MonotonicTime) -> Decision {
-  claim @limit == old @limit and @max_sources() == (old self).max_sources()
+  claim @limit == old @limit and @max_sources() == (old self).max_sources() and @latest == now
   claim @history
     == if result is :allowed {
       old @history + [Admission { source, time: now }]
@@ -332,8 +370,31 @@ pub fn Windows.admit(edit self, source: Addr, now: MonotonicTime) -> Decision {
     (result is :allowed) == (old self).is_open_at(source, micros_of(now))
   }
 
+  claim if (old self).would_admit(source, micros_of(now)) { result is :allowed }
+
+  // From the end of a wait on, the source would be admitted. If its own window is what's full, that
+  // doesn't open any sooner.
   claim if result is :wait(wait) and (old self).is_current(now) {
-    @is_open_at(source, micros_of(now) + wait.micros())
+    0s < wait <= @limit.per and every t: Int {
+      if t >= micros_of(now) + wait.micros() { @would_admit(source, t) }
+    }
+  }
+
+  claim if result is :wait(wait)
+      and (old self).is_current(now)
+      and (old self).has_room_for(source) {
+    every t: Int {
+      if micros_of(now) <= t < micros_of(now) + wait.micros() { not @is_open_at(source, t) }
+    }
+  }
+
+  // A refusal takes nothing from anybody, and that includes the source itself.
+  claim if result is :wait(_) {
+    every anybody: Addr, t: Int {
+      if t >= micros_of(now) {
+        @would_admit(anybody, t) == (old self).would_admit(anybody, t)
+      }
+    }
   }
 
   // No source can close another's window.
@@ -347,6 +408,7 @@ pub fn Windows.admit(edit self, source: Addr, now: MonotonicTime) -> Decision {
   @latest = now
   if @by_source.peek_index(source) is none
       and not open_window(edit @by_source, source, @limit, now) {
+    proof opens_after_period(self, now)
     return :wait(@limit.per)
   }
 

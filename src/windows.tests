@@ -29,21 +29,58 @@ test "a crowd of sources can't push out a window that's in use" {
   expect windows.by_source.size() == 2
 }
 
+test "a busy window doesn't keep newcomers from an idle one behind it" {
+  var windows = Windows.new(limit, max_sources: 2)
+  start = Clock.monotonic()
+  for source in [u32(1), 1] { expect windows.admit(:v4(source), start) == :allowed }
+  expect windows.admit(:v4(2), start + 5s) == :allowed
+  expect windows.admit(:v4(1), start + 9s) == :wait(1s)
+
+  // The second source's window is now the least recently used, but only the first's is idle.
+  expect windows.admit(:v4(3), start + 10s) == :wait(10s)
+  expect windows.admit(:v4(3), start + 10s) == :allowed
+}
+
+// NOTES.md asks whether a ticket should do more than this.
+test "a newcomer's ticket holds no place against a busy source, but is good once that rests" {
+  var windows = Windows.new(limit, max_sources: 1), now = Clock.monotonic()
+  for _ in 0..20 {
+    expect windows.admit(:v4(1), now) == :allowed
+    expect windows.admit(:v4(2), now + 1s) == :wait(10s)
+    now += 10s
+  }
+
+  for other in 3..100 {
+    expect windows.admit(:v4(u32(other)), now - 1s) == :wait(10s)
+  }
+
+  expect windows.admit(:v4(2), now + 1s) == :allowed
+}
+
 test "windows agree with a plain history" (attempts: List<Attempt>) {
   max_sources = each(1, 2, 4)
   var windows = Windows.new(limit, max_sources), now = Clock.monotonic()
   var history = List<(Source, MonotonicTime)>()
+  var places = List<Source>()  // The least recently used comes first.
   for Attempt { after_seconds, source } in attempts {
     now += after_seconds * 1s
     recent = history.filter(((_, time)) => now - time < 10s)
     own = recent.filter(((other, _)) => other == source)
+    places.retain(other => other != source)
+    if places.size < max_sources {
+      places.push(source)
+    } else {
+      oldest = places.remove(0)
+      places.push(if recent.any(((other, _)) => other == oldest) { oldest } else { source })
+    }
+
     decision = windows.admit(:v4(source), now)
     if own.size == 2 {
       expect decision == :wait(own[0].1 + 10s - now)
-    } else if own.size == 1 or recent.is_empty() or max_sources == 4 {
+    } else if own.size == 1 or recent.is_empty() or places.has(source) {
       expect decision == :allowed
     } else {
-      expect decision is :allowed or decision == :wait(10s)
+      expect decision == :wait(10s)
     }
 
     if decision is :allowed { history.push((source, now)) }
