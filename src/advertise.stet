@@ -2,9 +2,10 @@
 import json { Json }
 import net
 import tasks
-import ./radius { Outcome }
+import ./neighbours { Neighbour }
+import ./radius { Outcome, Radius }
 import ./schedule { Schedule }
-import ./topics { Radii, Topic }
+import ./topics { Contact, Radii, Topic }
 
 // One line of output. README.md describes the fields.
 data Report is Json { advertise: Text, accepted: Int, throttled: Int, silent: Int, radius: Int }
@@ -26,21 +27,113 @@ fn Answer.is_running_ticket(self, now: MonotonicTime) -> Bool {
   @outcome.reply is some(:ticket(wait)) and now < @arrived + wait
 }
 
+// Returns the time at which the next round starts, or none if the task is canceled first.
+fn wait_for_round(schedule: Schedule) -> MonotonicTime? {
+  claim if result is some(started) { last Clock.monotonic returned started }
+
+  due = try schedule.next_due()
+  if tasks.sleep(max(due - Clock.monotonic(), 0s)) is :woke { Clock.monotonic() } else { none }
+}
+
+fn register_at(socket: net.Socket, topic: Topic, contact: Contact, timeout: Duration) -> Answer {
+  claim Contact.ask.calls.size <= 1
+  claim before Contact.ask(asked, _, request, _) {
+    asked == contact and request == :register(topic.id)
+  }
+
+  claim Contact.ask returned result.outcome
+  claim after Contact.ask returned _ { Clock.monotonic returned result.arrived }
+
+  outcome = contact.ask(socket, :register(topic.id), timeout)
+  Answer { outcome, arrived: Clock.monotonic() }
+}
+
+fn run_round(socket: net.Socket, topic: Topic, nodes: [Int], timeout: Duration) -> List<Answer> {
+  // No answer is lost or made up.
+  claim every register_at returned answer { result.has(answer) }
+  claim every answer in result { register_at returned answer }
+
+  tasks.map(nodes, node => {
+    contact = topic.contacts.get(node) else panic("the schedule has a node for each contact")
+    register_at(socket, topic, contact, timeout)
+  })
+}
+
+// Whether any round so far brought a nearby node's ticket that hadn't ended by `started`.
+spec fn is_held(radius: Radius, started: MonotonicTime) -> Bool {
+  any run_round returned answers {
+    any answer in answers {
+      radius.is_nearby(answer.outcome.distance)
+        and answer.outcome.reply is some(:ticket(wait))
+        and started < answer.arrived + wait
+    }
+  }
+}
+
 // Prints a line for each round of registrations, until the task is canceled.
 pub fn keep_advertising(socket: net.Socket, topic: Topic, timeout: Duration, copies: Int) {
-  var schedule = Schedule.new(topic.contacts.size, copies, Clock.monotonic())
+  claim never uses Neighbour.ask except [run_round]
+
+  // A round starts when its wait ends, and adapts the radius once before the next.
+  claim before Schedule.due(_, started) {
+    last wait_for_round returned some(time) and time == started
+  }
+
+  claim before run_round(_, registered, nodes, _) {
+    registered.id == topic.id
+      and last Schedule.due returned nodes
+      and Radii.adapt.calls.size == run_round.calls.size
+  }
+
+  claim before Radii.adapt(adapted, _) {
+    adapted == topic.id and Radii.adapt.calls.size + 1 == run_round.calls.size
+  }
+
+  // Whatever the radius is by then, it moves by README.md's table.
+  claim before Radii.adapt(_, outcomes) {
+    last Schedule.due(_, started) returned _
+      and last run_round returned answers
+      and every radius: Radius {
+        radius.after(outcomes).value
+          == radius.value_after(answers.map(answer => answer.outcome), is_held(radius, started))
+      }
+  }
+
+  // While we're waiting out a ticket from inside the radius, no round widens it.
+  claim before Radii.adapt(_, outcomes) {
+    last Schedule.due(_, started) returned _ and every run_round returned answers {
+      every answer in answers {
+        every radius: Radius {
+          if answer.outcome.reply is some(:ticket(wait))
+              and started < answer.arrived + wait
+              and answer.outcome.distance <= radius.value {
+            radius.after(outcomes).value <= radius.value
+          }
+        }
+      }
+    }
+  }
+
+  var started = Clock.monotonic()
+  var schedule = Schedule.new(topic.contacts.size, copies, started)
   var earlier = List<Answer>()
-  while schedule.next_due() is some(due)
-      and tasks.sleep(max(due - Clock.monotonic(), 0s)) is :woke {
-    started = Clock.monotonic()
+  while wait_for_round(schedule) is some(woke) {
+    invariant every answer in earlier {
+      any run_round returned answers { answers.has(answer) }
+    }
+
+    invariant every run_round returned answers {
+      every answer in answers {
+        if answer.is_running_ticket(started) { earlier.has(answer) }
+      }
+    }
+
+    // A ticket that has ended is dropped, so no later round may start before that end.
+    if woke < started { panic("the monotonic clock never goes back") }
+    started = woke
     earlier.retain(answer => answer.is_running_ticket(started))
     nodes = schedule.due(started)
-    answers = tasks.map(nodes, node => {
-      contact = topic.contacts.get(node) else panic("the schedule has a node for each contact")
-      outcome = contact.ask(socket, :register(topic.id), timeout)
-      Answer { outcome, arrived: Clock.monotonic() }
-    })
-
+    answers = run_round(socket, topic, nodes, timeout)
     if tasks.is_canceled() { return }
     now = Clock.monotonic()
     round = answers.map(answer => answer.outcome)

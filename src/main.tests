@@ -303,6 +303,10 @@ table reply_for(move: Move) -> Reply? {
   :stay_silent       => none
 }
 
+fn is_running_ticket(heard: Heard, scripts: [Script], now: MonotonicTime) -> Bool {
+  heard.reply is some(:ticket(wait)) and now < heard.time + scripts[heard.neighbour].delay + wait
+}
+
 // A plain model of the rule in README.md, which works from what the neighbours heard and said.
 fn radius_after(radius: Int, scripts: [Script], earlier: [Heard], round: [Heard]) -> Int {
   is_nearby = scripts.map(script => {
@@ -310,14 +314,12 @@ fn radius_after(radius: Int, scripts: [Script], earlier: [Heard], round: [Heard]
   })
 
   replies = round.filter(heard => is_nearby[heard.neighbour]).filter_map(heard => heard.reply)
-  is_ticket_running = earlier.any(heard => {
-    is_nearby[heard.neighbour]
-      and heard.reply is some(:ticket(wait))
-      and round[0].time < heard.time + scripts[heard.neighbour].delay + wait
+  is_held = earlier.any(heard => {
+    is_nearby[heard.neighbour] and is_running_ticket(heard, scripts, round[0].time)
   })
 
   if replies.any(reply => reply is :registered(_, [_, ..])) { return max(radius - 1, 248) }
-  if is_ticket_running or replies.any(reply => reply is :ticket(_)) { return radius }
+  if is_held or replies.any(reply => reply is :ticket(_)) { return radius }
   if replies.is_empty() { radius } else { min(radius + 1, 256) }
 }
 
@@ -338,6 +340,9 @@ test "every round of registrations moves the radius as a plain model does" (
   for line in lines {
     asked = ["accepted", "throttled", "silent"].sum(field => numbers([line], field)[0])
     round = heard[done..done + asked]
+    waited_out = heard[..done].filter(each => is_running_ticket(each, scripts, round[0].time))
+    expect not round.any(next => waited_out.any(each => each.neighbour == next.neighbour))
+
     radius = radius_after(radius, scripts, heard[..done], round)
     expect numbers([line], "radius") == [radius]
     expect numbers([line], "throttled") == [round.count(each => each.reply is some(:ticket(_)))]

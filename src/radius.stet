@@ -47,19 +47,32 @@ fn Radius.has_nearby(self, outcomes: [Outcome], finding: Finding) -> Bool {
   outcomes.any(outcome => outcome.distance <= @reach() and outcome.finding() == finding)
 }
 
+pub spec fn Radius.is_nearby(self, distance: Distance) -> Bool {
+  distance <= @value or distance <= @nearest
+}
+
+// README.md's table, in terms of the replies. `is_held` is its row for a ticket that was running.
+pub spec fn Radius.value_after(self, round: [Outcome], is_held: Bool) -> Int {
+  has_advertisers = any each in round {
+    @is_nearby(each.distance) and each.reply is some(:listed([_, ..]) | :registered(_, [_, ..]))
+  }
+
+  has_ticket = any each in round { @is_nearby(each.distance) and each.reply is some(:ticket(_)) }
+  has_empty = any each in round {
+    @is_nearby(each.distance) and each.reply is some(:listed([]) | :registered(_, []))
+  }
+
+  if has_advertisers { return max(@value - 1, @bounds.low) }
+  if has_ticket or is_held { return @value }
+  if has_empty { min(@value + 1, @bounds.high) } else { @value }
+}
+
 // Returns the radius after one round of requests, which moves it by at most one step.
 pub fn Radius.after(self, round: [Outcome]) -> Radius {
   claim result.bounds == @bounds and result.nearest == @nearest
 
   // It shrinks when nearby nodes return advertisers, and widens when they return none.
-  claim result.value
-    == if @has_nearby(round, :advertisers) {
-      max(@value - 1, @bounds.low)
-    } else if @has_nearby(round, :nobody) and not @has_nearby(round, :throttled) {
-      min(@value + 1, @bounds.high)
-    } else {
-      @value
-    }
+  claim result.value == @value_after(round, is_held: false)
 
   // Tickets and silence alone move nothing.
   claim if round.all(outcome => outcome.reply is some(:ticket(_)) | none) { result == self }

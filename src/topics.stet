@@ -8,6 +8,8 @@ import ./wire { Request }
 pub data Contact { node: Neighbour, distance: Distance }
 
 pub fn Contact.ask(self, socket: net.Socket, request: Request, timeout: Duration) -> Outcome {
+  claim result.distance == @distance and Neighbour.ask(@node, _, request, _) returned result.reply
+
   Outcome { distance: @distance, reply: @node.ask(socket, request, timeout) }
 }
 
@@ -49,5 +51,10 @@ pub fn Estimates.of(self, topic: Id) -> Radius {
 }
 
 pub fn Estimates.adapt(edit self, topic: Id, round: [Outcome]) {
+  claim (old @by_topic).get(topic) is some(before) and @by_topic.get(topic) == before.after(round)
+  claim every other: Id {
+    other == topic or @by_topic.get(other) == (old @by_topic).get(other)
+  }
+
   @by_topic[topic] = @of(topic).after(round)
 }
