@@ -23,6 +23,9 @@ claim never uses Udp.receive except [server.serve]
 claim never uses Udp.reply except [server.serve]
 claim never uses Udp.send except [Neighbour.ask]
 
+// These functions' claims cover every move of a radius.
+claim never uses Radii.adapt except [search.search, advertise.keep_advertising]
+
 const program: Literal = "radius-node"
 const max_registrations = 100_000
 

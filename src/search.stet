@@ -3,8 +3,10 @@ import addr { Endpoint }
 import json { Json }
 import net
 import tasks
+import ./id { Id }
+import ./neighbours { Neighbour }
 import ./radius { Outcome }
-import ./topics { Radii, Topic }
+import ./topics { Contact, Radii, Topic }
 
 // One line of output. README.md describes the fields.
 data Report is Json {
@@ -35,9 +37,48 @@ fn Report.add_round(edit self, answers: [Answer]) {
   @first_found_us = finds.map(answer => answer.elapsed.micros()).min()
 }
 
+// Asks each of these nodes at once. `started` is when the search began.
+fn run_round(
+  socket: net.Socket,
+  topic: Id,
+  ring: [Contact],
+  timeout: Duration,
+  started: MonotonicTime,
+) -> List<Answer> {
+  claim before Contact.ask(contact, _, request, _) {
+    ring.has(contact) and request == :lookup(topic)
+  }
+
+  // No outcome is lost or made up.
+  claim every Contact.ask returned outcome { result.any(answer => answer.outcome == outcome) }
+  claim every answer in result { Contact.ask returned answer.outcome }
+  claim every contact in ring { Contact.ask(contact) called }
+
+  tasks.map(ring, contact => {
+    outcome = contact.ask(socket, :lookup(topic), timeout)
+    Answer { outcome, elapsed: Clock.monotonic() - started }
+  })
+}
+
 // Asks all nodes within the radius at once, and then one ring further out at a time, until some
 // node lists an advertiser or the widest radius has been covered.
 fn search(socket: net.Socket, topic: Topic, timeout: Duration) -> Report {
+  claim never uses Neighbour.ask except [run_round]
+
+  // Each round of lookups adapts the topic's radius once, by all its own outcomes and no others.
+  claim before run_round(_, sought, _, _, _) {
+    sought == topic.id and Radii.adapt.calls.size == run_round.calls.size
+  }
+
+  claim before Radii.adapt(adapted, outcomes) {
+    adapted == topic.id
+      and Radii.adapt.calls.size + 1 == run_round.calls.size
+      and last run_round returned answers
+      and outcomes == answers.map(answer => answer.outcome)
+  }
+
+  claim if succeeds { Radii.adapt.calls.size == run_round.calls.size }
+
   started = Clock.monotonic()
   var report = Report { search: topic.name }, unasked = topic.contacts[..]
   while unasked.first() is some(next)
@@ -45,11 +86,7 @@ fn search(socket: net.Socket, topic: Topic, timeout: Duration) -> Report {
       and not tasks.is_canceled() {
     reach = max(Radii.of(topic.id).value, next.distance)
     ring_size = unasked.partition_point(contact => contact.distance <= reach)
-    answers = tasks.map(unasked[..ring_size], contact => {
-      outcome = contact.ask(socket, :lookup(topic.id), timeout)
-      Answer { outcome, elapsed: Clock.monotonic() - started }
-    })
-
+    answers = run_round(socket, topic.id, unasked[..ring_size], timeout, started)
     Radii.adapt(topic.id, answers.map(answer => answer.outcome))
     report.add_round(answers)
     unasked = unasked[ring_size..]
