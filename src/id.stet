@@ -34,7 +34,14 @@ pub fn Id.of(name: Str) -> Id {
 }
 
 // As a sort key, this puts ids in order of their distance from `other`.
-pub fn Id.xor(self, other: Id) -> List<u64> { List.filled_by(4, i => @words[i] ^ other.words[i]) }
+pub fn Id.xor(self, other: Id) -> [u64; 4] {
+  [
+    @words[0] ^ other.words[0],
+    @words[1] ^ other.words[1],
+    @words[2] ^ other.words[2],
+    @words[3] ^ other.words[3],
+  ]
+}
 
 // Positions count from 1 at the lowest bit, which leaves 0 for equal ids.
 pub type Distance = Int where 0 <= it <= 256

@@ -27,12 +27,16 @@ pub fn Outcome.finding(self) -> Finding {
 }
 
 // `nearest` is the distance from the topic to the nearest node.
-pub type Radius { pub readonly value: Distance, pub readonly bounds: Bounds, nearest: Distance }
+pub type Radius {
+  pub readonly value: Distance,
+  pub readonly bounds: Bounds,
+  pub readonly nearest: Distance,
+}
   claim @bounds.low <= @value <= @bounds.high
 
 pub fn Radius.new(value: Distance, bounds: Bounds, nearest: Distance) -> Radius {
   require bounds.low <= value <= bounds.high
-  claim result.value == value and result.bounds == bounds
+  claim result.value == value and result.bounds == bounds and result.nearest == nearest
 
   Radius { value, bounds, nearest }
 }
