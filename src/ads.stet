@@ -25,6 +25,7 @@ pub type Ads {
   claim is_in_order(@history) and every each in @history { each.expires <= @latest + @lifetime }
   claim is_queue_of(@registrations.items(), @history, @latest)
   claim is_index_of(@expiries_by_topic, @registrations.items(), @latest)
+  claim has_no_empty_topic(@expiries_by_topic)
 
 // Whether an advertiser has a registration for a topic whose lifetime hasn't ended by `now`.
 pub spec fn is_live(
@@ -85,6 +86,7 @@ pub fn Ads.new(lifetime: Period, capacity: Size) -> Ads {
 
 // Removes a registration's advertiser, unless it has renewed since.
 fn forget(edit index: Expiries, expired: Registration) {
+  claim if has_no_empty_topic(old index) { has_no_empty_topic(index) }
   claim every topic: Id, advertiser: Endpoint {
     before = expiry_of(old index, topic, advertiser)
     is_expired = before is some(expires) and Registration { topic, advertiser, expires } == expired
@@ -108,7 +110,7 @@ fn Ads.remove_expired(edit self, now: MonotonicTime) {
   if now < @latest { panic("the monotonic clock never goes back") }
   @latest = now
   while @registrations.first() is some(oldest) and oldest.expires <= now {
-    invariant @registrations.size <= @capacity
+    invariant @registrations.size <= @capacity and has_no_empty_topic(@expiries_by_topic)
     invariant is_queue_of(@registrations.items(), @history, now)
     invariant is_index_of(@expiries_by_topic, @registrations.items(), now)
 
@@ -211,6 +213,12 @@ spec fn is_queue_of(queue: [Registration], history: [Registration], now: Monoton
 
 spec fn expiry_of(index: Expiries, topic: Id, advertiser: Endpoint) -> MonotonicTime? {
   if index.get(topic) is some(expiries) { expiries.get(advertiser) } else { none }
+}
+
+spec fn has_no_empty_topic(index: Expiries) -> Bool {
+  every topic: Id {
+    if index.get(topic) is some(expiries) { not expiries.is_empty() }
+  }
 }
 
 // The index has only expiries that are in the queue, and none earlier than an unexpired one there.

@@ -12,6 +12,11 @@ pub fn Registrar.new(take stored: Ads, take by_source: Windows, seed: Int) -> Re
   Registrar { ads: stored, windows: by_source, rng: random.new(seed) }
 }
 
+// This holds of each new reading of the monotonic clock.
+spec fn Registrar.is_current(self, now: MonotonicTime) -> Bool {
+  @windows.is_current(now) and @ads.latest <= now
+}
+
 // Whether a registration from this source is sure to be accepted at `t`, in microseconds, if no
 // other is before then.
 spec fn Registrar.would_accept(self, source: Addr, t: Int) -> Bool {
@@ -25,6 +30,13 @@ pub fn Registrar.answer(
   now: MonotonicTime,
 ) -> Reply {
   spec source = sender.address.unmapped()
+
+  // A clock that was sound for this request is sound for the next.
+  claim every later: MonotonicTime {
+    if (old self).is_current(now) and windows.is_in_clock_range(later) and now <= later {
+      @is_current(later)
+    }
+  }
 
   // No source registers more often than its window allows.
   claim @windows.limit == old @windows.limit
@@ -118,4 +130,18 @@ pub fn Registrar.answer(
       :registered(@ads.lifetime, @ads.sample(topic, sender, now, edit @rng))
     }
   }
+}
+
+// No request can make a registrar panic. This is only here to be proved, since the claim can't have
+// a condition, and nothing proves that the clock is sound.
+pub fn answers_any_request(
+  edit registrar: Registrar,
+  request: Request,
+  sender: Endpoint,
+  now: MonotonicTime,
+) {
+  proved require registrar.is_current(now)
+  claim never panics
+
+  _ = registrar.answer(request, sender, now)
 }

@@ -16,6 +16,9 @@ spec fn is_latest(body: wire.Body, sender: Endpoint) -> Bool {
     and sender == Endpoint { address: endpoint.address.unmapped(), port: endpoint.port }
 }
 
+// Returns false if the task is canceled.
+fn let_others_run() -> Bool { tasks.yield_now() }
+
 // Runs until the task is canceled, and fails if the socket does.
 pub fn serve(socket: net.Socket, edit registrar: Registrar) {
   // The registrar is given the request that came, its sender and a reading of the clock.
@@ -54,8 +57,17 @@ pub fn serve(socket: net.Socket, edit registrar: Registrar) {
 
   claim before Udp.reply(_, _, _) { Udp.reply.calls.size < Udp.receive.calls.size }
 
+  // Nothing that a datagram says ends the loop, and nor does a reply that can't be sent.
+  claim if succeeds {
+    last let_others_run returned false or last Udp.receive returned :canceled
+  }
+
+  claim if fails {
+    last Udp.receive returned :closed or last Udp.receive returned :malformed
+  }
+
   var datagram = List<u8>()
-  while tasks.yield_now() {
+  while let_others_run() {
     datagram.clear()
     peer = match Udp.receive(socket, edit datagram, wire.request_size) {
       :ok(_, from) => from

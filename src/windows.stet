@@ -76,7 +76,7 @@ pub spec fn Windows.is_current(self, now: MonotonicTime) -> Bool {
   @latest <= now and is_in_clock_range(now)
 }
 
-spec fn is_in_clock_range(now: MonotonicTime) -> Bool { 0 <= micros_of(now) <= 1 << 53 }
+pub spec fn is_in_clock_range(now: MonotonicTime) -> Bool { 0 <= micros_of(now) <= 1 << 53 }
 
 // How many registrations a source's window counts at `t`.
 spec fn used(cache: Cache, source: Addr, limit: WindowLimit, t: Int) -> Int {

@@ -199,6 +199,7 @@ fn read_message(edit input: Cursor) -> Message {
 
 // Returns none for anything that isn't a whole message.
 pub fn decode(datagram: [u8]) -> Message? {
+  claim never panics
   claim if result is some(message) and message.body is :request(_) { datagram.size == request_size }
 
   var input = cursor.new(datagram)
