@@ -154,6 +154,17 @@ test "a silent node doesn't add to the time until the first advertiser is found"
   expect numbers(lines, "silent") == [1] and numbers(lines, "first_found_us")[0] < 100_000
 }
 
+test "the time until the first advertiser is found is that of the quickest list" {
+  scripts = [300ms, 100ms].map(delay => Script { distance: 252, replies: [found], delay })
+  expect 100_000 <= numbers(run_among(scripts, "--search chat", 7s), "first_found_us")[0] < 200_000
+}
+
+test "a peer that can't be sent to counts as silent, and doesn't widen the radius" {
+  // The node's socket is IPv4.
+  lines = run_among([], "--search chat --advertise chat --peer [2001:db8::1]:9000", 7s)
+  expect numbers(lines, "silent") == [1, 1, 1] and numbers(lines, "radius") == [252, 252, 252]
+}
+
 test "a search that's stopped prints nothing" {
   scripts = [Script { distance: 252, replies: [none] }]
   expect run_among(scripts, "--search chat --timeout 1m", 7s).is_empty() and times_asked(0) == 1

@@ -26,9 +26,17 @@ pub type OpenCalls { by_serial: Map<u64, Call> = Map() }
 
 const answered = tasks.Notify.new()
 
+spec fn OpenCalls.has_same_others(self, before: OpenCalls, serial: u64) -> Bool {
+  every other: u64 {
+    other == serial or @by_serial.get(other) == before.by_serial.get(other)
+  }
+}
+
 pub fn OpenCalls.new() -> OpenCalls { OpenCalls {} }
 
 fn OpenCalls.open(edit self, serial: u64, to: Endpoint, request: Request) {
+  claim @by_serial.get(serial) == Call { to, request } and @has_same_others(old self, serial)
+
   @by_serial[serial] = Call { to, request }
 }
 
@@ -41,6 +49,14 @@ table can_answer(request: Request, reply: Reply) -> Bool {
 
 // Ignores a reply that's late, repeated, of the wrong kind or not from the node that was asked.
 pub fn OpenCalls.deliver(edit self, serial: u64, sender: Endpoint, reply: Reply) {
+  claim @has_same_others(old self, serial)
+  claim @by_serial.has(serial) == (old @by_serial).has(serial)
+  claim if (old @by_serial).get(serial) is some(call) {
+    is_right_kind = reply is :ticket(_) or (reply is :listed(_)) == (call.request is :lookup(_))
+    counts = call.reply is none and sender == call.to and is_right_kind
+    @by_serial.get(serial) == if counts { Call { ..call, reply } } else { call }
+  }
+
   edit call = @by_serial.get(serial) else return
   if call.to != sender or call.reply is not none or not can_answer(call.request, reply) { return }
   call.reply = reply
@@ -49,11 +65,27 @@ pub fn OpenCalls.deliver(edit self, serial: u64, sender: Endpoint, reply: Reply)
 
 fn OpenCalls.is_answered(self, serial: u64) -> Bool { @by_serial.get(serial)?.reply is not none }
 
-fn OpenCalls.close(edit self, serial: u64) -> Reply? { @by_serial.swap_remove(serial)?.reply }
+fn OpenCalls.close(edit self, serial: u64) -> Reply? {
+  claim result == (old @by_serial).get(serial)?.reply
+  claim not @by_serial.has(serial) and @has_same_others(old self, serial)
+
+  @by_serial.swap_remove(serial)?.reply
+}
 
 // Sends one request, and returns none if no reply comes in time. It goes from the node's own
 // socket, since a registrar advertises the address that the request came from.
 pub fn Neighbour.ask(self, socket: net.Socket, request: Request, timeout: Duration) -> Reply? {
+  // The result is whatever was delivered for the serial number that the request went out with.
+  claim before Udp.send(_, _, _, bytes) {
+    last Calls.open(opened, to, sent) returned _
+      and to == @endpoint
+      and sent == request
+      and bytes == request.encode(opened)
+  }
+
+  claim Udp.send called and Calls.open.calls.size == 1
+  claim last Calls.open(opened, _, _) returned _ and Calls.close(opened) returned result
+
   serial = u64(random_id(Int.max_value()))
   Calls.open(serial, @endpoint, request)
   match Udp.send(socket, @peer.host, @peer.port, request.encode(serial)) {

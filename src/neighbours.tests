@@ -16,6 +16,13 @@ test "only the first fitting reply from the node that was asked counts" {
   expect calls.close(7) == :ticket(4s)
 }
 
+test "a lookup isn't answered by a registration's reply" {
+  var calls = OpenCalls.new()
+  calls.open(7, asked, :lookup(chat))
+  calls.deliver(7, asked, :registered(60s, []))
+  expect calls.close(7) is none
+}
+
 test "a late reply leaves nothing behind" {
   var calls = OpenCalls.new()
   calls.open(7, asked, :lookup(chat))
