@@ -65,6 +65,11 @@ fn read_topics(names: [Text], options: Options) -> List<Topic> fails cli.Error {
 }
 
 fn new_registrar(options: Options) -> Registrar {
+  claim result.windows.limit
+    == WindowLimit { n: options.per_window, per: options.window, exact: 64 }
+  claim result.windows.max_sources() == options.max_sources
+  claim result.ads.lifetime == options.ad_lifetime and result.ads.capacity == 100_000
+
   limit = WindowLimit { n: options.per_window, per: options.window }
   Registrar.new(
     Ads.new(options.ad_lifetime, max_registrations),
@@ -74,6 +79,10 @@ fn new_registrar(options: Options) -> Registrar {
 }
 
 fn new_estimates(topics: [Topic], options: Options) -> Estimates {
+  claim every _, radius in result.by_topic {
+    radius.bounds.low == options.min_radius and radius.bounds.high == options.max_radius
+  }
+
   bounds = Bounds { low: options.min_radius, high: options.max_radius }
   Estimates.new(topics, options.start_radius else (bounds.low + bounds.high) / 2, bounds)
 }

@@ -1,6 +1,7 @@
 // These tests run the real main on a simulated network and clock.
 import fake_net { Network }
 import json
+import net
 import tasks
 import server/scenarios {
   checkpoint, run_command, send_sigterm, udp_connect_to, udp_listen_at, wait, write_bytes,
@@ -52,6 +53,33 @@ test "of sources that register at once, only a window's worth get in until their
     some(:ticket(time)) = ask("late", :register(chat)) else panic("the window is full")
     wait(time)
     expect ask("late", :register(chat)) is some(:registered(_, _))
+  })
+}
+
+// Registers from a new port of this address.
+fn register_from(address: net.Host) -> Reply {
+  :ok(socket) = Udp.listen(address, 0) else panic("no port is free")
+  _ = Udp.send(socket, "127.0.0.1", 8090, Request.register(chat).encode(7))
+  var datagram = List<u8>()
+  _ = Udp.receive(socket, edit datagram, 2000)
+  some(:reply(reply)) = wire.decode(datagram)?.body else panic("no reply came")
+  reply
+}
+
+test "each address has a window of the size that the options give, up to --max-sources" {
+  flags = "--listen 127.0.0.1:8090 --window 7s --per-window 2 --max-sources 2 --ad-lifetime 3s"
+  scenarios.run(main, settings: flags.words().list(), () => {
+    for _ in 0..2 { expect register_from("127.0.0.2") is :registered(3s, _) }
+    expect register_from("127.0.0.3") is :registered(3s, _)
+    expect register_from("127.0.0.4") == :ticket(7s)
+
+    wait(4s)
+    :ticket(time) = register_from("127.0.0.2") else panic("the window is full")
+    expect 2900ms < time <= 3s
+    expect register_from("127.0.0.3") == :registered(3s, [])
+
+    wait(time)
+    expect register_from("127.0.0.2") is :registered(_, _)
   })
 }
 
@@ -372,6 +400,13 @@ test "the order of the peers, and one that's listed twice, make no difference" {
   for i in 0..2 {
     expect times_asked(i) == if copies == 8 or nearer == i { 1 } else { 0 }
   }
+}
+
+test "a peer that's given in its IPv4-mapped form is the same node" {
+  script = Script { distance: 252, replies: [accepted_alone] }
+  mapped = "[::ffff:127.0.0.1]:{Int(scripted.ports([script])[0])}"
+  lines = run_among([script], "--advertise chat --peer {mapped}", 1s)
+  expect numbers(lines, "accepted") == [1] and numbers(lines, "silent") == [0]
 }
 
 test "a topic's registrations and searches share one radius" {

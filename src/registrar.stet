@@ -6,7 +6,7 @@ import ./ads { Ads, Registration }
 import ./windows { Admission, Windows }
 import ./wire { Period, Reply, Request }
 
-pub type Registrar { ads: Ads, windows: Windows, rng: Rng }
+pub type Registrar { pub readonly ads: Ads, pub readonly windows: Windows, rng: Rng }
 
 pub fn Registrar.new(take stored: Ads, take by_source: Windows, seed: Int) -> Registrar {
   Registrar { ads: stored, windows: by_source, rng: random.new(seed) }

@@ -59,7 +59,7 @@ pub fn Topic.of(name: Str, nodes: [Neighbour], max_radius: Distance) -> Topic? {
 // A topic's searches and registrations share its radius.
 pub shared port Radii = Estimates { of, adapt }
 
-pub type Estimates { by_topic: Map<Id, Radius> }
+pub type Estimates { pub readonly by_topic: Map<Id, Radius> }
 
 pub fn Estimates.new(topics: [Topic], start: Distance, bounds: Bounds) -> Estimates {
   require bounds.low <= start <= bounds.high
