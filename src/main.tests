@@ -389,6 +389,27 @@ test "every round of registrations moves the radius as a plain model does" (
   }
 }
 
+type AnyReplies = List<Reply?> where 1 <= it.size <= 4
+
+test "no reply stops a node that's searching and advertising, or takes it outside its bounds" (
+  first: AnyReplies,
+  second: AnyReplies,
+) {
+  scripts = [Script { distance: 251, replies: first }, Script { distance: 253, replies: second }]
+  flags = "--advertise chat --search chat --search-pause 300ms --min-radius 251 --max-radius 253"
+  lines = run_among(scripts, "{flags} --timeout 100ms", 2s)
+  expect lines.count(line => line.contains("search")) >= 3
+  expect numbers(lines, "radius").all(radius => 251 <= radius <= 253)
+
+  // However short a wait or a lifetime, a node is registered at no more than once in 100 ms.
+  for neighbour in 0..2 {
+    heard =
+      Traffic.all().filter(each => each.neighbour == neighbour and each.request is :register(_))
+    expect not heard.is_empty()
+    for i in 1..heard.size { expect heard[i].time - heard[i - 1].time >= 100ms }
+  }
+}
+
 test "the order of the peers, and one that's listed twice, make no difference" {
   script = Script { distance: 252, replies: [accepted_alone] }
   addresses = scripted.ports([script, script]).map(port => "127.0.0.1:{Int(port)}")
