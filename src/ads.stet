@@ -176,8 +176,6 @@ fn others_from(expiries: Map<Endpoint, MonotonicTime>, start: Int, asker: Endpoi
 
   var advertisers = List<Endpoint>()
   for offset in 0..expiries.size {
-    invariant every advertiser in advertisers { advertiser != asker and expiries.has(advertiser) }
-    invariant has_no_repeats(advertisers)
     invariant every at in 0..expiries.size {
       is_passed = start <= at < start + offset or at + expiries.size < start + offset
       advertisers.has(expiries.key_at(at)) == (is_passed and expiries.key_at(at) != asker)

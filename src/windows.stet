@@ -172,10 +172,6 @@ pub proof fn has_room_in_small_network(windows: Windows, network: [Addr], source
   require every each in windows.history { network.has(each.source) }
   claim windows.has_room_for(source)
 
-  prove every entry in windows.by_source.entries {
-    value_of(windows.by_source, entry.key) is not none
-  }
-
   pigeonhole(windows.by_source.entries, entry => entry.key, network)
 }
 

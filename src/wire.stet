@@ -125,7 +125,6 @@ fn encode_advertisers(advertisers: Advertisers) -> List<u8> {
   var output: List<u8> = [u8(advertisers.size)]
   for i, advertiser in advertisers {
     invariant output == [u8(advertisers.size)] + advertisers[..i].flat_map(endpoint_bytes)
-    invariant output.size == 1 + 18 * i
 
     write_endpoint(edit output, advertiser)
   }
