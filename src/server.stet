@@ -46,7 +46,7 @@ pub fn serve(socket: net.Socket, edit registrar: Registrar) {
     }
   }
 
-  // Each request is answered before the next datagram is read, and no datagram gets two replies.
+  // Each request is answered before the next datagram is read.
   claim before Udp.receive(_, _, _) {
     after Udp.receive(_, received, _) returned :ok(_, from) {
       if wire.decode(received)?.body is some(:request(_)) and from.endpoint() is not none {
@@ -55,7 +55,16 @@ pub fn serve(socket: net.Socket, edit registrar: Registrar) {
     }
   }
 
-  claim before Udp.reply(_, _, _) { Udp.reply.calls.size < Udp.receive.calls.size }
+  // No datagram is counted twice, gets two replies or is mixed with an earlier one.
+  claim before Registrar.answer(_, _, _, _) {
+    after Registrar.answer returned _ { Udp.receive called }
+  }
+
+  claim before Udp.reply(_, _, _) {
+    after Udp.reply returned _ { Udp.receive called }
+  }
+
+  claim before Udp.receive(_, buffer, _) { buffer.is_empty() }
 
   // Nothing that a datagram says ends the loop, and nor does a reply that can't be sent.
   claim if succeeds {
