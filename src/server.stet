@@ -26,8 +26,12 @@ pub fn serve(socket: net.Socket, edit registrar: Registrar) {
     is_latest(:request(request), sender) and last Clock.monotonic returned time and time == now
   }
 
-  // A reply is delivered as it came, with its real sender.
-  claim before Calls.deliver(_, sender, reply) { is_latest(:reply(reply), sender) }
+  // A reply is delivered as it came, with its real sender and serial number.
+  claim before Calls.deliver(serial, sender, reply) {
+    is_latest(:reply(reply), sender)
+      and last wire.decode returned some(message)
+      and message.serial == serial
+  }
 
   // The sender gets the registrar's answer, in no more bytes than it sent.
   claim before Udp.reply(_, to, bytes) {
