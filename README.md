@@ -67,30 +67,72 @@ Advertisers are a byte for their count, at most 16, and then 16 bytes of address
 each. An IPv4 address is in its IPv4-mapped form.
 
 ## What's proved and what's tested
+### The radius
 Proved:
 - The log distance is the position of the highest differing bit. It's symmetric, and zero only for
-  equal ids.
-- No outcome moves a radius outside its bounds.
+  equal ids. A topic's nodes are the peers within `--max-radius`, in order of that distance.
+- No outcome moves a radius outside its bounds, which are those of the options.
 - Tickets and silence alone never move a radius, a ticket from inside the radius keeps that round
   from widening it, and adding a ticket to a round never causes a move.
-- The running tickets that a round is given stop it from widening the radius if one is from a nearby
-  node, and make no other difference. Keeping track of them is only tested.
-- No address gets more registrations accepted in any period of `--window` than `--per-window`,
-  however many other addresses come. One that keeps to that is let through by its window whenever
-  the table of windows has a place for it.
-- When a ticket's wait ends, the source's window is open, unless it has registered again meanwhile.
-  This assumes a monotonic clock, and each registration checks that the clock hasn't gone back.
-- No reply is larger than a request has to be.
-- The program's own indexes and arithmetic can't fail, apart from 64-bit counts. Its few calls of
-  `panic` say what they assume, and libraries aren't covered.
+- Each round of lookups or registrations moves its topic's radius by the table above, using the
+  replies that the round got. Nothing else moves it.
+- For registrations, that covers every ticket that the advertiser has been given for the topic. A
+  nearby node's running ticket stops a round from widening the radius, and once none is running,
+  empty replies widen it. A search goes by its own round's tickets alone.
 
-Only tested:
-- That the options and each datagram's sender reach those rules, and that a message, a ticket's wait
-  included, reads back as it was written.
-- Which nodes are nearby, which tickets are running when a round starts, and the table above. A
-  plain model checks those for registrations among generated neighbours.
-- That a ticket is no longer than it has to be when the source's own window is what's full.
-- That advertisements are found until they expire, and not after.
-- Searching and advertising, among scripted neighbours, on a simulated network that loses, repeats
-  and reorders datagrams, and with 300 real nodes.
+The proofs stop at the rounds that are run. Which nodes are asked, when, and what's printed are only
+tested, and so is that an advertiser stays away until its ticket ends.
+
+### Windows and tickets
+Proved:
+- No address gets more registrations accepted in any period of `--window` than `--per-window`,
+  however many other addresses come.
+- An address that keeps to that is accepted, if the node has room for the advertisement and the
+  address has a place in the table of windows. With a `--per-window` above 64, it has to keep to it
+  over a period that's longer by a 64th, plus 1 ms.
+- An address has a place while one of its registrations is in its window, and always does if no more
+  than `--max-sources` addresses register.
+- A source that returns when its ticket ends, or later, is accepted, unless the node has accepted
+  some registration meanwhile. Another address's can't close its window, but can take the last room
+  for an advertisement, or the place that it needs. **So in a table that's full of busy sources, a
+  newcomer can get tickets without end** (NOTES.md).
+- A ticket lasts at most `--window` or `--ad-lifetime`, whichever is longer. If the source has a
+  place and there's room for its advertisement, the ticket ends just as its window opens.
+
+Which window a newcomer replaces, when some are idle and some aren't, is only tested.
+
+### Advertisements
+Proved:
+- A reply lists only nodes that were accepted for the topic and whose lifetime hasn't ended. It
+  lists each once, and never the asker. It lists all the others, unless it already has 16.
+- A lookup is never throttled, and a registration that gets a ticket stores and renews nothing.
+
+That each of over 16 advertisers is listed sooner or later is only tested.
+
+### Datagrams
+Proved:
+- Every request and reply reads back as it was written, unless it lists an IPv6 address that's
+  IPv4-mapped. So a ticket's datagram says the whole wait that the proofs above are about.
+- Each request that's read from a sender with an address is answered once, by those rules, at that
+  sender, and in no more bytes than it had.
+- Only the first reply of the right kind from the node that was asked counts, and it's unchanged.
+- No datagram ends the loop that reads them, and no request makes the code that decodes or decides
+  it panic.
+- Elsewhere, the program's own indexes and arithmetic can't fail, apart from 64-bit counts. Its few
+  calls of `panic` say what they assume, and libraries aren't covered.
+
+The proofs stop at the socket. That datagrams have the layout given above, that a request goes to
+the right peer and its reply is picked up, and that no reply stops a search or an advertiser are
+only tested.
+
+### Assumed, and checked at run time
+The proofs about time assume that the monotonic clock never goes back, and reads from 0 to about 285
+years. Each request and each round of registrations checks that it hasn't gone back, and panics if it
+has.
+
+### Also only tested
+- That main starts all this with the options that it was given, and keeps one set of windows,
+  advertisements and radii for the whole run.
+- Searching and advertising, among scripted and generated neighbours, on a simulated network that
+  loses, repeats and reorders datagrams, and with 300 real nodes.
 - A real node with 12,000 sources, 100,000 registrations and malformed datagrams. It took 33 MB.
