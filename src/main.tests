@@ -410,6 +410,28 @@ test "no reply stops a node that's searching and advertising, or takes it outsid
   }
 }
 
+type TopicCount = Int where 1 <= it <= 60
+type PeerCount = Int where 1 <= it <= 30
+
+test "however many requests are due at once, each is sent and each reply is counted" (
+  topic_count: TopicCount,
+  peer_count: PeerCount,
+  is_searching: Bool,
+  has_silent_peer: Bool,
+) {
+  (role, reply) = if is_searching { ("search", ticket) } else { ("advertise", accepted_alone) }
+  dead = if has_silent_peer { 1 } else { 0 }
+  scripts = List.filled(dead, Script { distance: 256, replies: [none] })
+    + List.filled(peer_count, Script { distance: 256, replies: [reply] })
+
+  topics = List.filled_by(topic_count, i => "--{role} {i}").join(" ")
+  lines = run_among(scripts, "{topics} --min-radius 256 --copies 99 --search-pause 2s", 3s)
+  expect numbers(lines, "silent") == List.filled(topic_count, dead)
+  expect numbers(lines, if is_searching { "throttled" } else { "accepted" })
+    == List.filled(topic_count, peer_count)
+  expect Traffic.all().size == topic_count * scripts.size
+}
+
 test "the order of the peers, and one that's listed twice, make no difference" {
   script = Script { distance: 252, replies: [accepted_alone] }
   addresses = scripted.ports([script, script]).map(port => "127.0.0.1:{Int(port)}")
