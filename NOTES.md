@@ -45,6 +45,9 @@
   `--timeout` plus 100 ms after that node's ticket has ended, and the radius can widen in between.
 - A search asks each node at most once. A ticket in reply to a lookup counts as throttled, and
   doesn't delay the next search.
-- Only the first reply from the address that was asked counts, and only within `--timeout`.
+- A node's requests go out 64 at a time, and each makes way for another when it's answered or 2 ms
+  have passed. So a round with more than that, or beside other topics' rounds, takes a little longer.
+- Only the first reply from the address that was asked counts, and only within `--timeout` of when
+  the request went out.
 - A node refuses to start, with exit code 2, if a peer is given by name and not by IP address, or if
   no peer is within `--max-radius` of one of its topics.

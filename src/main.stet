@@ -4,13 +4,14 @@ must only panic explicitly
 import cli
 import net
 import rate_limit { WindowLimit }
+import semaphore { Semaphore }
 import serving
 import settings
 import tasks
 import ./ads { Ads }
 import ./advertise
 import ./id { Distance }
-import ./neighbours { Calls, Neighbour, OpenCalls }
+import ./neighbours { Calls, Neighbour, OpenCalls, Turns }
 import ./radius { Bounds }
 import ./registrar { Registrar }
 import ./search
@@ -89,7 +90,9 @@ fn new_estimates(topics: [Topic], options: Options) -> Estimates {
 
 fn run(socket: net.Socket, searched: [Topic], advertised: [Topic], options: Options) {
   var registrar = new_registrar(options)
-  with Calls = OpenCalls.new(), Radii = new_estimates(searched + advertised, options) {
+  with Calls = OpenCalls.new(),
+      Turns = Semaphore.new(neighbours.turns_at_once),
+      Radii = new_estimates(searched + advertised, options) {
     _ = tasks.all(
       () => server.serve(socket, edit registrar),
       () => tasks.each_index(searched.size, i => {

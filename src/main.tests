@@ -432,6 +432,17 @@ test "however many requests are due at once, each is sent and each reply is coun
   expect Traffic.all().size == topic_count * scripts.size
 }
 
+test "requests to silent nodes go out 64 at a time, and each gets its whole timeout" {
+  topics = List.filled_by(100, i => "--advertise {i}").join(" ")
+  scripts = List.filled(3, Script { distance: 256, replies: [none] })
+  lines = run_among(scripts, topics, 507ms)
+  heard = Traffic.all()
+  expect heard.map(each => each.time - heard[0].time) == List.filled_by(300, i => i / 64 * 2ms)
+
+  // The last 44 requests went out after 8 ms, so their topics are still waiting.
+  expect lines.size == 256 / 3
+}
+
 test "the order of the peers, and one that's listed twice, make no difference" {
   script = Script { distance: 252, replies: [accepted_alone] }
   addresses = scripted.ports([script, script]).map(port => "127.0.0.1:{Int(port)}")

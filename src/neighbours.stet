@@ -2,6 +2,7 @@
 import addr { Endpoint }
 import clock { random_id }
 import net
+import semaphore { Semaphore }
 import settings
 import tasks
 import ./id { Id }
@@ -72,6 +73,39 @@ fn OpenCalls.close(edit self, serial: u64) -> Reply? {
   @by_serial.swap_remove(serial)?.reply
 }
 
+// Requests take turns to go out, or the replies to a large burst would overflow the socket before
+// any was read. A turn ends with the reply, or after `max_turn` so that silent nodes delay little.
+pub shared port Turns = Semaphore
+
+pub const turns_at_once = 64
+const max_turn = 2ms
+
+fn wait_for_reply(serial: u64, timeout: Duration) {
+  _ = answered.derive(Int.wrap(serial)).wait_until(timeout, () => Calls.is_answered(serial))
+}
+
+// Uses one turn. Returns the deadline for the reply, or none if the request couldn't be sent.
+fn Neighbour.send(
+  self,
+  socket: net.Socket,
+  request: Request,
+  serial: u64,
+  timeout: Duration,
+) -> MonotonicTime? {
+  match Udp.send(socket, @peer.host, @peer.port, request.encode(serial)) {
+    :sent => {
+      deadline = Clock.monotonic() + timeout
+      wait_for_reply(serial, min(timeout, max_turn))
+      deadline
+    }
+    :canceled => none
+    :refused | :closed | :timed_out | :malformed => {
+      Log.line("couldn't send to {@endpoint}")
+      none
+    }
+  }
+}
+
 // Sends one request, and returns none if no reply comes in time. It goes from the node's own
 // socket, since a registrar advertises the address that the request came from.
 pub fn Neighbour.ask(self, socket: net.Socket, request: Request, timeout: Duration) -> Reply? {
@@ -83,16 +117,19 @@ pub fn Neighbour.ask(self, socket: net.Socket, request: Request, timeout: Durati
       and bytes == request.encode(opened)
   }
 
-  claim Udp.send called and Calls.open.calls.size == 1
+  // It goes out unless the task is canceled before its turn.
+  claim (Udp.send called or semaphore.with_permit failed _) and Calls.open.calls.size == 1
   claim last Calls.open(opened, _, _) returned _ and Calls.close(opened) returned result
 
   serial = u64(random_id(Int.max_value()))
   Calls.open(serial, @endpoint, request)
-  match Udp.send(socket, @peer.host, @peer.port, request.encode(serial)) {
-    :sent => _ = answered.derive(Int(serial)).wait_until(timeout, () => Calls.is_answered(serial))
-    :canceled => {}
-    :refused | :closed | :timed_out | :malformed => Log.line("couldn't send to {@endpoint}")
+  deadline = semaphore.with_permit(
+    Turns,
+    () => @send(socket, request, serial, timeout),
+  ) catch tasks.CancelReason(_) {
+    none
   }
 
+  if deadline is some(time) { wait_for_reply(serial, time - Clock.monotonic()) }
   Calls.close(serial)
 }
