@@ -229,6 +229,24 @@ test "an advertiser waits out a ticket, and registers at the next nearest node m
   expect numbers(lines, "radius") == [252, 252, 251, 250]
 }
 
+// A round that asks one of these lasts for the whole of --timeout.
+const dead_peers = [251, 252, 253].map(distance => Script { distance, replies: [none] })
+
+test "dead peers don't keep an advertisement from being renewed before it expires" {
+  scripts = [Script { distance: 250, replies: [Reply.registered(6s, [])] }] + dead_peers
+  _ = run_among(scripts, "--advertise chat --copies 2 --timeout 2s", 30s)
+  times = Traffic.all().filter(heard => heard.neighbour == 0).map(heard => heard.time)
+  for i in 1..times.size { expect times[i] - times[i - 1] < 6s }
+  expect times.size >= 5
+}
+
+test "dead peers delay the return after a ticket by no more than one timeout" {
+  scripts = [Script { distance: 250, replies: [Reply.ticket(150ms)] }] + dead_peers
+  _ = run_among(scripts, "--advertise chat --copies 2", 2s)
+  times = Traffic.all().filter(heard => heard.neighbour == 0).map(heard => heard.time)
+  expect 150ms <= times[1] - times[0] <= 650ms
+}
+
 const accepted_briefly: Reply? = Reply.registered(1s, [])
 
 // With the default radius of 252, both are nearby.
