@@ -360,6 +360,14 @@ table reply_for(move: Move) -> Reply? {
   :stay_silent       => none
 }
 
+fn scripts_for(neighbours: Neighbourhood) -> List<Script> {
+  neighbours.map(drawn => Script {
+    distance: drawn.distance,
+    replies: drawn.moves.map(move => reply_for(move)),
+    delay: if drawn.is_slow { 300ms } else { 0s },
+  })
+}
+
 fn is_running_ticket(heard: Heard, scripts: [Script], now: MonotonicTime) -> Bool {
   heard.reply is some(:ticket(wait)) and now < heard.time + scripts[heard.neighbour].delay + wait
 }
@@ -384,12 +392,7 @@ test "every round of registrations moves the radius as a plain model does" (
   neighbours: Neighbourhood,
   copies: Copies,
 ) {
-  scripts = neighbours.map(drawn => Script {
-    distance: drawn.distance,
-    replies: drawn.moves.map(move => reply_for(move)),
-    delay: if drawn.is_slow { 300ms } else { 0s },
-  })
-
+  scripts = scripts_for(neighbours)
   lines = run_among(scripts, "--advertise chat --copies {copies}", 7s)
   heard = Traffic.all()
   expect not lines.is_empty()
@@ -404,6 +407,32 @@ test "every round of registrations moves the radius as a plain model does" (
     expect numbers([line], "radius") == [radius]
     expect numbers([line], "throttled") == [round.count(each => each.reply is some(:ticket(_)))]
     done += asked
+  }
+}
+
+test "whatever the other nodes do, an advertiser returns within a timeout of when it should" (
+  neighbours: Neighbourhood,
+) {
+  scripts = scripts_for(neighbours)
+  _ = run_among(scripts, "--advertise chat --timeout 1s", 12s)
+  heard = Traffic.all()
+  for neighbour, script in scripts {
+    visits = heard.filter(each => each.neighbour == neighbour)
+    expect not visits.is_empty()
+    for i, visit in visits {
+      pause = match visit.reply {
+        some(:registered(lifetime, _)) => lifetime / 2
+        some(:ticket(wait)) => script.delay + wait
+        else => 1s + 5s
+      }
+
+      due = visit.time + max(pause, script.delay + 100ms)
+      if visits.get(i + 1) is some(next) {
+        expect due <= next.time <= due + 1s
+      } else {
+        expect heard[0].time + 12s <= due + 1s
+      }
+    }
   }
 }
 
