@@ -41,8 +41,9 @@
   again after 5 s. It never returns to a node for one topic within 100 ms.
 - While a node is throttled or silent, an advertiser also registers at the next nearest, out to
   `--max-radius`. That node's reply counts toward the radius only if it's nearby.
-- An advertiser counts its pauses from the end of a round. So it may return to a node up to
-  `--timeout` plus 100 ms after that node's ticket has ended, and the radius can widen in between.
+- A topic has one round of registrations at a time, and a silent node makes it last for `--timeout`.
+  So an advertiser may return to a node that much later. Keep `--timeout` below half of the peers'
+  `--ad-lifetime`, or advertisements can expire before they're renewed.
 - A search asks each node at most once. A ticket in reply to a lookup counts as throttled, and
   doesn't delay the next search.
 - A node's requests go out 64 at a time, and each makes way for another when it's answered or 2 ms

@@ -4,7 +4,7 @@ import net
 import tasks
 import ./neighbours { Neighbour }
 import ./radius { Outcome, Radius }
-import ./schedule { Schedule }
+import ./schedule { Schedule, Times }
 import ./topics { Contact, Radii, Topic }
 
 // One line of output. README.md describes the fields.
@@ -135,9 +135,11 @@ pub fn keep_advertising(socket: net.Socket, topic: Topic, timeout: Duration, cop
     nodes = schedule.due(started)
     answers = run_round(socket, topic, nodes, timeout)
     if tasks.is_canceled() { return }
-    now = Clock.monotonic()
+    ended = Clock.monotonic()
     round = answers.map(answer => answer.outcome)
-    for i, node in nodes { schedule.record(node, round[i].reply, now) }
+    for i, node in nodes {
+      schedule.record(node, round[i].reply, Times { started, arrived: answers[i].arrived, ended })
+    }
 
     // A node whose ticket is running isn't asked, but it's as throttled as if it had been.
     Radii.adapt(topic.id, round + earlier.map(answer => answer.outcome))

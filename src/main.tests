@@ -312,15 +312,17 @@ test "a search asks a node whose ticket is running, and widens the radius" {
 }
 
 test "a ticket runs from its arrival, and holds any round that starts before it ends" {
-  // The ticket arrives at 0.1 s. The stand-in's rounds are from 0 to 0.4 s, and 0.9 to 1.3 s.
-  (time, radius) = each((799ms, 253), (800ms, 253), (801ms, 252))
+  // The ticket arrives at 100 ms. The silent node makes the second round start at 500 ms.
+  (time, radii) =
+    each((399ms, [252, 253][..]), (400ms, [252, 253][..]), (401ms, [252, 252, 253][..]))
+
   scripts = [
-    Script { ..busy, replies: [Reply.ticket(time), ticket], delay: 100ms },
-    Script { ..stand_in, delay: 400ms },
+    Script { ..busy, replies: [Reply.ticket(time), accepted_alone], delay: 100ms },
+    stand_in,
+    Script { distance: 253, replies: [none] },
   ]
 
-  lines = run_among(scripts, "--advertise chat --copies 2", 1350ms)
-  expect numbers(lines, "radius") == [252, radius]
+  expect numbers(run_among(scripts, "--advertise chat", 750ms), "radius") == radii
 }
 
 test "a ticket's node is nearby or not by the radius that a search left during the round" {
@@ -329,7 +331,7 @@ test "a ticket's node is nearby or not by the radius that a search left during t
 
   // The silent node makes the second round last from 7 to 9 s.
   scripts = [
-    Script { distance: 251, replies: [Reply.registered(10s, [])] }.with_lookups(listed),
+    Script { distance: 251, replies: [Reply.registered(14s, [])] }.with_lookups(listed),
     Script { distance: 252, replies: [none] }.with_lookups(listed),
     Script { ..busy, distance: 254 },
   ]

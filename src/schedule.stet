@@ -38,18 +38,22 @@ pub fn Schedule.due(self, now: MonotonicTime) -> List<Int> {
 
 pub fn Schedule.next_due(self) -> MonotonicTime? { @wanted().map(visit => visit.due).min() }
 
-// An advertisement is renewed halfway through its lifetime, which leaves time to try again.
-pub fn Schedule.record(edit self, node: Int, reply: Reply?, now: MonotonicTime) {
-  pause = match reply {
-    some(:registered(lifetime, _)) => lifetime / 2
-    some(:ticket(wait)) => wait
+// When a round started and ended, and when one node's reply arrived in it.
+pub data Times { started: MonotonicTime, arrived: MonotonicTime, ended: MonotonicTime }
+
+// An advertisement is renewed halfway through its lifetime, which leaves time to try again. That
+// goes by the round's start, so nodes that accepted together are renewed together.
+pub fn Schedule.record(edit self, node: Int, reply: Reply?, times: Times) {
+  due = match reply {
+    some(:registered(lifetime, _)) => times.started + lifetime / 2
+    some(:ticket(wait)) => times.arrived + wait
     some(:listed(_)) => panic("a registration is never answered by a list")
-    none => retry_after_silence
+    none => times.ended + retry_after_silence
   }
 
   edit visit = @visits.get(node) else panic("the node came from `due`")
   visit = Visit {
-    due: now + max(pause, min_pause),
+    due: max(due, times.arrived + min_pause),
     is_unavailable: reply is not some(:registered(_, _)),
   }
 }
