@@ -1,3 +1,5 @@
+import sim
+
 type Topic = chat | mail
 type Port = u16 where it <= 3
 type Pause = Int where 0 <= it <= 11
@@ -44,4 +46,30 @@ test "every advertiser of a crowded topic gets listed" {
   }
 
   expect seen.size == 40 and not seen.has(node(0))
+}
+
+// A copy of a Map has as large a table, so this counts the room that expired entries left too.
+fn memory_of(ads: Ads) -> Int {
+  var copies = List<Ads>()
+  sim.bytes_allocated(() => copies.push(copy ads))
+}
+
+// Registers this many advertisers for a topic, and waits until they've expired. One advertiser
+// of each topic from 0 to `topic` renews meanwhile.
+fn come_and_go(edit ads: Ads, topic: Int, crowd: Int, edit now: MonotonicTime) {
+  for port in 1..=crowd { ads.add(Id.of("{topic}"), node(u16(port)), now) }
+  for _ in 0..2 {
+    for kept in 0..=topic { ads.add(Id.of("{kept}"), node(0), now) }
+    now += ads.lifetime / 2
+  }
+
+  expect ads.time_until_room(now) is none
+}
+
+test "a topic that was crowded gives its memory back, though one advertiser stays" {
+  var ads = Ads.new(10s, capacity: 1100), now = Clock.monotonic()
+  come_and_go(edit ads, topic: 0, crowd: 1000, edit now)
+  before = memory_of(ads)
+  for topic in 1..=20 { come_and_go(edit ads, topic, crowd: 1000, edit now) }
+  expect memory_of(ads) - before < 20 * 1000
 }
