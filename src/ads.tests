@@ -73,3 +73,14 @@ test "a topic that was crowded gives its memory back, though one advertiser stay
   for topic in 1..=20 { come_and_go(edit ads, topic, crowd: 1000, edit now) }
   expect memory_of(ads) - before < 20 * 1000
 }
+
+type Crowd = Int where 0 <= it <= 400
+type Crowds = List<Crowd> where it.size <= 30
+
+test "memory goes by the registrations that are held, whatever came before" (crowds: Crowds) {
+  var ads = Ads.new(10s, capacity: 500), now = Clock.monotonic()
+  for topic, crowd in crowds {
+    come_and_go(edit ads, topic, crowd, edit now)
+    expect memory_of(ads) <= 1000 * (ads.registrations.size + 1)
+  }
+}
