@@ -16,6 +16,7 @@ pub type Ads {
   pub readonly capacity: Size,
   expiries_by_topic: Expiries = Map(),
   registrations: Deque<Registration> = Deque(),
+  expired_since_shrink: Size = 0,
   pub readonly latest: MonotonicTime = MonotonicTime.distant_past(),
   pub readonly history: ProofOnly<List<Registration>> = proof_only([]),
 }
@@ -102,6 +103,17 @@ fn forget(edit index: Expiries, expired: Registration) {
   if expiries.is_empty() { index.swap_remove(expired.topic) }
 }
 
+// A Map keeps its room when entries leave, so each topic would stay as large as it ever was.
+fn shrink(edit index: Expiries) {
+  claim if has_no_empty_topic(old index) { has_no_empty_topic(index) }
+  claim every topic: Id, advertiser: Endpoint {
+    expiry_of(index, topic, advertiser) == expiry_of(old index, topic, advertiser)
+  }
+
+  for _, edit expiries in index { expiries.shrink_to_fit() }
+  index.shrink_to_fit()
+}
+
 fn Ads.remove_expired(edit self, now: MonotonicTime) {
   claim @is_later(old self, now)
   claim every each in @registrations.items() { now < each.expires }
@@ -109,6 +121,7 @@ fn Ads.remove_expired(edit self, now: MonotonicTime) {
 
   if now < @latest { panic("the monotonic clock never goes back") }
   @latest = now
+  held_before = @registrations.size
   while @registrations.first() is some(oldest) and oldest.expires <= now {
     invariant @registrations.size <= @capacity and has_no_empty_topic(@expiries_by_topic)
     invariant is_queue_of(@registrations.items(), @history, now)
@@ -116,6 +129,16 @@ fn Ads.remove_expired(edit self, now: MonotonicTime) {
 
     @registrations.pop_front()
     forget(edit @expiries_by_topic, oldest)
+  }
+
+  // Waiting for this many spreads the cost, and keeps memory in proportion to what's held.
+  expired = @expired_since_shrink + held_before - @registrations.size
+  if expired > @registrations.size {
+    shrink(edit @expiries_by_topic)
+    @registrations.shrink_to_fit()
+    @expired_since_shrink = 0
+  } else {
+    @expired_since_shrink = expired
   }
 }
 
