@@ -7,6 +7,18 @@
    refuse a source that keeps to its allowance, forget registrations that still count (against rule
    5), or keep more than `--max-sources` windows. So for now, set `--max-sources` to at least the
    number of addresses that register.
+2. Should a node's topics take turns at a window? Today they compete, and a renewal has no priority.
+   With the default options, a peer can keep 30 of one node's topics renewed. With more, and no
+   other peer to stand in, some advertisements lapse, and some topics may never be accepted. Taking
+   turns would spread the gaps over all topics. For now, raise `--per-window` to suit.
+3. Should the radius get past nearby nodes that are all dead? Today silence moves nothing, and nodes
+   further out don't count. So the radius stays, and every search waits for `--timeout` before it
+   asks the next ring: 500 ms in place of under 1 ms. Counting the nearest nodes that answer as
+   nearby would mend that, but would let a lost ticket widen the radius.
+4. Should a renewal take more of a node's room? Today it does, until the earlier registration
+   expires. So with a `--per-window` that allows it, one address can renew one advertisement 100,000
+   times and shut out everyone else, renewals too. With the default options it takes 1,667
+   addresses. The alternative is to count advertisements, and always have room for a renewal.
 
 ## Rules that must always hold
 1. The log distance between two ids is the position of their highest differing bit. It's the same
@@ -47,8 +59,10 @@
 - A search asks each node at most once. A ticket in reply to a lookup counts as throttled, and
   doesn't delay the next search.
 - A node's requests go out 64 at a time, and each makes way for another when it's answered or 2 ms
-  have passed. So a round with more than that, or beside other topics' rounds, takes a little longer.
+  have passed. So a round with more than that, or beside other topics' rounds, takes a little
+  longer.
 - Only the first reply from the address that was asked counts, and only within `--timeout` of when
   the request went out.
+- If nothing reads a node's output, it stops answering for up to 5 s a minute, and drops lines.
 - A node refuses to start, with exit code 2, if a peer is given by name and not by IP address, or if
   no peer is within `--max-radius` of one of its topics.

@@ -53,7 +53,8 @@ It doesn't affect searches, and `throttled` counts it only in the round that it 
 
 ## The protocol
 A datagram is `TAR1`, a byte for its kind, an 8-byte serial number that the reply repeats, and a
-body. Numbers are big-endian, and times are 8 bytes of microseconds. Anything else is ignored.
+body. Numbers are big-endian, and times are 8 bytes of microseconds, up to 10^15 (31 years).
+Anything else is ignored.
 
 | Kind | Body |
 |-|-|
@@ -81,7 +82,7 @@ Proved:
   empty replies widen it. A search goes by its own round's tickets alone.
 
 The proofs stop at the rounds that are run. Which nodes are asked, when, and what's printed are only
-tested, and so is that an advertiser stays away until its ticket ends.
+tested. So is that an advertiser stays away until its ticket ends, and returns in time.
 
 ### Windows and tickets
 Proved:
@@ -135,4 +136,6 @@ has.
   advertisements and radii for the whole run.
 - Searching and advertising, among scripted and generated neighbours, on a simulated network that
   loses, repeats and reorders datagrams, and with 300 real nodes.
+- That a node with many topics loses no reply to its own bursts of requests.
+- That expired advertisements give their memory back.
 - A real node with 12,000 sources, 100,000 registrations and malformed datagrams. It took 33 MB.
