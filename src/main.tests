@@ -198,6 +198,62 @@ test "a search that's stopped prints nothing" {
   expect run_among(scripts, "--search chat --timeout 1m", 7s).is_empty() and times_asked(0) == 1
 }
 
+// Runs a node that searches from radius 248, among A, B and C, which are at distances 251, 252 and
+// 254. Returns its first four searches.
+fn four_searches(a: [Reply?], b: [Reply?], c: [Reply?], flags: Str = "") -> List<Text> {
+  scripts =
+    [(251, a), (252, b), (254, c)].map(((distance, replies)) => Script { distance, replies })
+  lines = run_among(scripts, "--search chat --start-radius 248 --search-pause 100ms {flags}", 5s)
+  lines[..4]
+}
+
+fn are_fast(lines: [Text]) -> List<Bool> {
+  numbers(lines, "first_found_us").map(time => time < 100_000)
+}
+
+test "only the first search waits for a dead nearest node before it asks the next" {
+  lines = four_searches([none], [found], [empty])
+  expect numbers(lines, "rounds") == [2, 1, 1, 1] and are_fast(lines) == [false, true, true, true]
+  expect numbers(lines, "first_found_us")[0] >= 500_000
+  expect numbers(lines, "asked") == [2, 2, 2, 2] and numbers(lines, "silent") == [1, 1, 1, 1]
+  expect numbers(lines, "radius") == [248, 248, 248, 248] and times_asked(2) == 0
+}
+
+test "a round takes in as many rings of quiet nodes as there are" {
+  lines = four_searches([none], [none], [found])
+  expect numbers(lines, "rounds") == [3, 1, 1, 1] and are_fast(lines) == [false, true, true, true]
+  expect numbers(lines, "asked") == [3, 3, 3, 3] and numbers(lines, "silent") == [2, 2, 2, 2]
+  expect numbers(lines, "radius") == [248, 248, 248, 248]
+}
+
+test "a quiet node that answers is asked alone again" {
+  lines = four_searches([none, none, found], [found], [empty])
+  expect numbers(lines, "rounds") == [2, 1, 1, 1]
+  expect numbers(lines, "asked") == [2, 2, 2, 1] and numbers(lines, "silent") == [1, 1, 0, 0]
+}
+
+test "a node that gives a ticket is no longer quiet" {
+  lines = four_searches([none, ticket], [empty], [found])
+  expect numbers(lines, "rounds") == [3, 2, 3, 3] and numbers(lines, "asked") == [3, 3, 3, 3]
+  expect numbers(lines, "silent") == [1, 0, 0, 0] and numbers(lines, "throttled") == [0, 1, 1, 1]
+  expect numbers(lines, "radius") == [248, 248, 248, 248]
+}
+
+test "a later round goes past quiet nodes too" {
+  lines = four_searches([empty], [none], [found])[..2]
+  expect numbers(lines, "rounds") == [3, 2] and are_fast(lines) == [false, true]
+  expect numbers(lines, "asked") == [3, 3] and numbers(lines, "silent") == [1, 1]
+  expect numbers(lines, "radius") == [249, 250]
+}
+
+test "a round of quiet nodes stops at --max-radius" {
+  lines = four_searches([none], [none], [found], "--max-radius 252")
+  expect numbers(lines, "rounds") == [2, 1, 1, 1]
+  expect numbers(lines, "asked") == [2, 2, 2, 2] and numbers(lines, "silent") == [2, 2, 2, 2]
+  expect lines.all(line => line.contains(`"advertisers":[]`))
+  expect numbers(lines, "radius") == [248, 248, 248, 248] and times_asked(2) == 0
+}
+
 const accepted_alone: Reply? = Reply.registered(60s, [])
 const accepted_with_others: Reply? = Reply.registered(60s, [ann])
 
