@@ -494,6 +494,128 @@ test "whatever the other nodes do, an advertiser returns within a timeout of whe
   }
 }
 
+// A reply of the wrong kind doesn't count, so it's the same as none.
+table LookupMove | reply: Reply? {
+  lists_nobody   | empty
+  lists_someone  | found
+  gives_ticket   | ticket
+  stays_silent   | none
+  answers_amiss  | accepted_alone
+}
+
+type LookupMoves = List<LookupMove> where 1 <= it.size <= 4
+data Searched { distance: Near, moves: LookupMoves }
+type Surroundings = List<Searched> where 1 <= it.size <= 6
+
+// A plain model of README.md's searches. `said` has what each node did with its lookups so far.
+data SearchModel { nodes: Surroundings, max_radius: Int, radius: Int, said: List<List<LookupMove>> }
+
+fn SearchModel.is_quiet(self, node: Int) -> Bool {
+  @said[node].last() is some(:stays_silent | :answers_amiss)
+}
+
+fn SearchModel.next_round(self, unasked: [Int]) -> List<Int> {
+  for reach in @radius..@max_radius {
+    round = unasked.filter(node => @nodes[node].distance <= reach)
+    if round.any(node => not @is_quiet(node)) { return round }
+  }
+
+  copy unasked
+}
+
+fn SearchModel.play(edit self, round: [Int]) -> List<LookupMove> {
+  var all = List<LookupMove>(), nearby = List<LookupMove>()
+  for node in round {
+    Searched { distance, moves } = @nodes[node]
+    move = moves[min(@said[node].size, moves.size - 1)]
+    @said[node].push(move)
+    all.push(move)
+    if distance <= @radius or @nodes.all(other => other.distance >= distance) { nearby.push(move) }
+  }
+
+  if nearby.has(:lists_someone) {
+    @radius = max(@radius - 1, 248)
+  } else if nearby.has(:lists_nobody) and not nearby.has(:gives_ticket) {
+    @radius = min(@radius + 1, @max_radius)
+  }
+
+  all
+}
+
+// Returns the nodes of each round, and all that they did.
+fn SearchModel.search(edit self) -> (List<List<Int>>, List<LookupMove>) {
+  var unasked = List.filled_by(@nodes.size, node => node)
+  unasked.retain(node => @nodes[node].distance <= @max_radius)
+  var rounds = List<List<Int>>(), moves = List<LookupMove>()
+  while not unasked.is_empty() and not moves.has(:lists_someone) {
+    round = @next_round(unasked)
+    moves.append(@play(round))
+    unasked.retain(node => not round.has(node))
+    rounds.push(round)
+  }
+
+  (rounds, moves)
+}
+
+test "every search asks nodes together, and moves the radius, as a plain model does" (
+  nodes: Surroundings,
+  widest: Near,
+) {
+  max_radius = max(widest, nodes.map(node => Int(node.distance)).min() else panic("there's a node"))
+  radius = each(248, min(252, max_radius))
+
+  // Since each reply takes time, the lookups that are heard at one time are one round.
+  scripts = nodes.map(node => {
+    Script { distance: node.distance, replies: node.moves.map(move => move.reply), delay: 10ms }
+  })
+
+  flags = "--search chat --search-pause 100ms --timeout 50ms"
+  lines = run_among(scripts, "{flags} --start-radius {radius} --max-radius {max_radius}", 3s)
+  expect lines.size >= 7
+
+  var model = SearchModel { nodes, max_radius, radius, said: List.filled(nodes.size, []) }
+  var expected = List<List<Int>>()
+  for line in lines {
+    (rounds, moves) = model.search()
+    expect numbers([line], "rounds") == [rounds.size] and numbers([line], "asked") == [moves.size]
+    expect numbers([line], "throttled") == [moves.count(move => move is :gives_ticket)]
+    expect numbers([line], "silent")
+      == [moves.count(move => move is :stays_silent | :answers_amiss)]
+    expect numbers([line], "radius") == [model.radius]
+    expect line.contains("10.0.0.1:1") == moves.has(:lists_someone)
+    expected.append(rounds)
+  }
+
+  traffic = Traffic.all()
+  heard =
+    traffic.chunks_by(each => each.time).map(round => round.map(each => each.neighbour).sorted())
+  expect heard[..expected.size] == expected
+}
+
+test "only lookups for a topic decide whether a node is quiet for it" {
+  others =
+    [(Request.register(chat), Reply.ticket(100ms)), (:lookup(Id.of("mail")), :listed([]))][..]
+  (nearest, later_rounds) = each(
+    (Script { distance: 251, replies: [none], fixed: others }, [1, 1, 1][..]),
+    (Script { distance: 251, replies: [none] }.with_lookups(:ticket(1s)), [2, 2, 2][..]),
+  )
+
+  scripts = [nearest, Script { distance: 252, replies: [found], fixed: others }]
+  flags = "--search chat --search mail --advertise chat --start-radius 248 --search-pause 100ms"
+  lines = run_among(scripts, flags, 3s).filter(line => line.contains(`"search":"chat"`))
+  expect numbers(lines[..4], "rounds") == [2] + later_rounds
+}
+
+test "a node whose replies come too late stays quiet" {
+  scripts = [
+    Script { distance: 251, replies: [found], delay: 550ms },
+    Script { distance: 252, replies: [found] },
+  ]
+
+  lines = run_among(scripts, "--search chat --start-radius 248 --search-pause 100ms", 2s)
+  expect numbers(lines, "rounds") == [2, 1, 1] and numbers(lines, "asked") == [2, 2, 2]
+}
+
 type AnyReplies = List<Reply?> where 1 <= it.size <= 4
 
 test "no reply stops a node that's searching and advertising, or takes it outside its bounds" (
