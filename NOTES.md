@@ -11,11 +11,7 @@
    With the default options, a peer can keep 30 of one node's topics renewed. With more, and no
    other peer to stand in, some advertisements lapse, and some topics may never be accepted. Taking
    turns would spread the gaps over all topics. For now, raise `--per-window` to suit.
-3. Should the radius get past nearby nodes that are all dead? Today silence moves nothing, and nodes
-   further out don't count. So the radius stays, and every search waits for `--timeout` before it
-   asks the next ring: 500 ms in place of under 1 ms. Counting the nearest nodes that answer as
-   nearby would mend that, but would let a lost ticket widen the radius.
-4. Should a renewal take more of a node's room? Today it does, until the earlier registration
+3. Should a renewal take more of a node's room? Today it does, until the earlier registration
    expires. So with a `--per-window` that allows it, one address can renew one advertisement 100,000
    times and shut out everyone else, renewals too. With the default options it takes 1,667
    addresses. The alternative is to count advertisements, and always have room for a renewal.
@@ -31,6 +27,8 @@
 7. No datagram stops a node, or makes it send back more bytes than it was sent.
 8. A throttled node is never counted as having no advertisers, for as long as its ticket is running.
 9. Once no nearby node's ticket is running, empty replies widen the radius.
+10. No round of a search asks only quiet peers and leaves another within `--max-radius` unasked.
+11. No ticket, silence or reply from a node that isn't nearby ever moves the radius.
 
 ## Other rules
 - A source is an IP address, whatever its port. So nodes that share an address share a window.
@@ -58,6 +56,7 @@
   `--ad-lifetime`, or advertisements can expire before they're renewed.
 - A search asks each node at most once. A ticket in reply to a lookup counts as throttled, and
   doesn't delay the next search.
+- A peer that can't be sent to counts as silent, so a lookup to it makes it quiet.
 - A node's requests go out 64 at a time, and each makes way for another when it's answered or 2 ms
   have passed. So a round with more than that, or beside other topics' rounds, takes a little
   longer.

@@ -51,6 +51,17 @@ That goes by the radius as the round ends, since a search may have moved it mean
 A ticket in reply to a registration runs from its arrival until its wait ends, for that topic alone.
 It doesn't affect searches, and `throttled` counts it only in the round that it came in.
 
+A peer is quiet for a topic if this node's latest lookup to it for that topic got no reply that
+counts. None starts quiet, and any reply to a later lookup for the topic ends it, a ticket too. If
+every node in a round of a search is quiet, the round takes in the next ring as well, and so on,
+until it has a node that isn't quiet or has covered `--max-radius`. That's still one round. Quiet
+peers are asked and counted like any others, and don't change which nodes are nearby.
+
+## Limits
+- A round lasts until its slowest reply, or `--timeout`. So the first search after a peer dies is
+  slow, unless another node in that round lists an advertiser. So is any search that has to go on
+  past a round with a dead node in it. A shorter `--timeout` shortens the wait.
+
 ## The protocol
 A datagram is `TAR1`, a byte for its kind, an 8-byte serial number that the reply repeats, and a
 body. Numbers are big-endian, and times are 8 bytes of microseconds, up to 10^15 (31 years).
@@ -81,8 +92,18 @@ Proved:
   nearby node's running ticket stops a round from widening the radius, and once none is running,
   empty replies widen it. A search goes by its own round's tickets alone.
 
-The proofs stop at the rounds that are run. Which nodes are asked, when, and what's printed are only
-tested. So is that an advertiser stays away until its ticket ends, and returns in time.
+The proofs stop at the rounds that are run. Which nodes an advertiser asks, when, and what's printed
+are only tested. So is that it stays away until its ticket ends, and returns in time.
+
+### Quiet peers
+Proved:
+- A round of a search has a peer that isn't quiet, or else goes out to the furthest peer within
+  `--max-radius`.
+- In choosing a round, a peer is left for later just if it's outside the radius, and further out
+  than an unasked peer that isn't quiet.
+
+Keeping track of which peers are quiet is only tested. So is that a search goes on until it finds an
+advertiser, and asks each node at most once.
 
 ### Windows and tickets
 Proved:

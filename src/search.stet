@@ -3,7 +3,7 @@ import addr { Endpoint }
 import json { Json }
 import net
 import tasks
-import ./id { Id }
+import ./id { Distance, Id }
 import ./neighbours { Neighbour }
 import ./radius { Outcome }
 import ./topics { Contact, Radii, Topic }
@@ -20,7 +20,7 @@ data Report is Json {
   radius: Int = 0,
 }
 
-data Answer { outcome: Outcome, elapsed: Duration }
+data Answer { node: Id, outcome: Outcome, elapsed: Duration }
 
 fn Report.add_round(edit self, answers: [Answer]) {
   @rounds += 1
@@ -56,13 +56,39 @@ fn run_round(
 
   tasks.map(ring, contact => {
     outcome = contact.ask(socket, :lookup(topic), timeout)
-    Answer { outcome, elapsed: Clock.monotonic() - started }
+    Answer { node: contact.node.id, outcome, elapsed: Clock.monotonic() - started }
   })
 }
 
-// Asks all nodes within the radius at once, and then one ring further out at a time, until some
-// node lists an advertiser or the widest radius has been covered.
-fn search(socket: net.Socket, topic: Topic, timeout: Duration) -> Report {
+// How many of the nodes that are left, nearest first, the next round asks. It takes all within the
+// radius, and then ring after ring until it has a node that isn't quiet.
+fn round_size(unasked: [Contact], radius: Distance, quiet: Set<Id>) -> Int {
+  proved require every j in 0..unasked.size {
+    every i in 0..j { unasked[i].distance <= unasked[j].distance }
+  }
+
+  claim 0 <= result <= unasked.size
+
+  // A round never asks only quiet nodes and leaves another unasked.
+  claim result == unasked.size or unasked[..result].any(contact => not quiet.has(contact.node.id))
+
+  // A node is left for later just if it's outside the radius, and further out than one that isn't
+  // quiet.
+  claim every at, contact in unasked {
+    (at >= result)
+      == (contact.distance > radius and any nearer in unasked {
+        nearer.distance < contact.distance and not quiet.has(nearer.node.id)
+      })
+  }
+
+  first = unasked.first_where(contact => not quiet.has(contact.node.id)) else return unasked.size
+  reach = max(radius, first.distance)
+  unasked.partition_point(contact => contact.distance <= reach)
+}
+
+// Asks a round of nodes at a time, going outward, until some node lists an advertiser or the widest
+// radius has been covered. `quiet` has the nodes whose latest lookup for this topic got no reply.
+fn search(socket: net.Socket, topic: Topic, timeout: Duration, edit quiet: Set<Id>) -> Report {
   claim never uses Neighbour.ask except [run_round]
 
   // Each round of lookups adapts the topic's radius once, by all its own outcomes and no others.
@@ -79,17 +105,28 @@ fn search(socket: net.Socket, topic: Topic, timeout: Duration) -> Report {
 
   claim if succeeds { Radii.adapt.calls.size == run_round.calls.size }
 
+  // A round that asks only quiet nodes goes out as far as the furthest.
+  claim before run_round(_, _, ring, _, _) {
+    ring.any(contact => not (old quiet).has(contact.node.id))
+      or (not ring.is_empty() and ring == topic.contacts.last_items(ring.size))
+  }
+
   started = Clock.monotonic()
   var report = Report { search: topic.name }, unasked = topic.contacts[..]
-  while unasked.first() is some(next)
-      and report.advertisers.is_empty()
-      and not tasks.is_canceled() {
-    reach = max(Radii.of(topic.id).value, next.distance)
-    ring_size = unasked.partition_point(contact => contact.distance <= reach)
+  var all_answers = List<Answer>()
+  while not unasked.is_empty() and report.advertisers.is_empty() and not tasks.is_canceled() {
+    invariant unasked == topic.contacts.last_items(unasked.size)
+
+    ring_size = round_size(unasked, Radii.of(topic.id).value, quiet)
     answers = run_round(socket, topic.id, unasked[..ring_size], timeout, started)
     Radii.adapt(topic.id, answers.map(answer => answer.outcome))
     report.add_round(answers)
+    all_answers.append(answers)
     unasked = unasked[ring_size..]
+  }
+
+  for Answer { node, outcome, .. } in all_answers {
+    if outcome.reply is none { quiet.add(node) } else { quiet.swap_remove(node) }
   }
 
   report.radius = Radii.of(topic.id).value
@@ -98,8 +135,9 @@ fn search(socket: net.Socket, topic: Topic, timeout: Duration) -> Report {
 
 // Prints a line for each search, until the task is canceled.
 pub fn keep_searching(socket: net.Socket, topic: Topic, timeout: Duration, pause: Duration) {
+  var quiet = Set<Id>()
   while tasks.sleep(pause) is :woke {
-    report = search(socket, topic, timeout)
+    report = search(socket, topic, timeout, edit quiet)
     if not tasks.is_canceled() { Console.print(json.encode(report)) }
   }
 }
