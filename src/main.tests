@@ -83,6 +83,30 @@ test "each address has a window of the size that the options give, up to --max-s
   })
 }
 
+test "a newcomer takes the place of an idle window, though its source has asked since" {
+  flags = "--listen 127.0.0.1:8090 --per-window 1 --window 3s --max-sources 2"
+  x: net.Host = "127.0.0.2"
+  y: net.Host = "127.0.0.3"
+  z: net.Host = "127.0.0.4"
+  scenarios.run(main, settings: flags.words().list(), () => {
+    expect register_from(x) is :registered(_, _)
+    wait(2s)
+    expect register_from(y) is :registered(_, _)
+    wait(100ms)
+    expect register_from(x) == :ticket(900ms)
+    wait(1400ms)
+    expect register_from(z) is :registered(_, _)
+
+    // Y and Z now hold both places, until Y's window is idle at 5 s.
+    wait(100ms)
+    expect register_from(x) == :ticket(3s)
+    wait(400ms)
+    expect register_from(y) == :ticket(1s)
+    wait(1200ms)
+    expect register_from(x) is :registered(_, _)
+  })
+}
+
 test "a lookup of an unknown topic lists nobody" {
   with_node(() => {
     expect exchange("ann", Request.lookup(chat).encode(7)) == Reply.listed([]).encode(7)

@@ -36,9 +36,10 @@ test "a busy window doesn't keep newcomers from an idle one behind it" {
   expect windows.admit(:v4(2), start + 5s) == :allowed
   expect windows.admit(:v4(1), start + 9s) == :wait(1s)
 
-  // The second source's window is now the least recently used, but only the first's is idle.
-  expect windows.admit(:v4(3), start + 10s) == :wait(10s)
+  // The first source has asked more recently than the second, but its window is idle first.
   expect windows.admit(:v4(3), start + 10s) == :allowed
+  expect windows.admit(:v4(4), start + 15s - 1us) == :wait(10s)
+  expect windows.admit(:v4(4), start + 15s) == :allowed
 }
 
 // NOTES.md asks whether a ticket should do more than this.
