@@ -68,7 +68,7 @@ pub spec fn Windows.has_room_for(self, source: Addr) -> Bool {
 // Whether a source is sure to be admitted at `t`, if nobody else is before then. An open window
 // isn't enough, since a source that has none also needs a free place, or an idle window to replace.
 pub spec fn Windows.would_admit(self, source: Addr, t: Int) -> Bool {
-  @is_open_at(source, t) and (@has_room_for(source) or are_all_idle(@by_source, @limit, t))
+  @is_open_at(source, t) and (@has_room_for(source) or has_idle_window(@by_source, @limit, t))
 }
 
 // This holds of each new reading of the monotonic clock.
@@ -92,8 +92,8 @@ spec fn started(cache: Cache, source: Addr, limit: WindowLimit, t: Int) -> Int {
   }
 }
 
-spec fn are_all_idle(cache: Cache, limit: WindowLimit, t: Int) -> Bool {
-  every source: Addr { used(cache, source, limit, t) == 0 }
+spec fn has_idle_window(cache: Cache, limit: WindowLimit, t: Int) -> Bool {
+  any entry in cache.entries { used(cache, entry.key, limit, t) == 0 }
 }
 
 spec fn is_intact(cache: Cache) -> Bool {
@@ -206,7 +206,7 @@ fn open_window(edit cache: Cache, newcomer: Addr, limit: WindowLimit, now: Monot
   claim is_intact(cache) and has_sound_windows(cache, limit, now)
   claim result == (value_of(cache, newcomer) is not none)
   claim if old cache.entries.size < old cache.max_entries
-      or are_all_idle(old cache, limit, micros_of(now)) {
+      or has_idle_window(old cache, limit, micros_of(now)) {
     result
   }
 

@@ -1,3 +1,5 @@
+import random
+
 type Source = u32 where it <= 3
 type Pause = Int where 0 <= it <= 11
 data Attempt { after_seconds: Pause, source: Source }
@@ -58,35 +60,49 @@ test "a newcomer's ticket holds no place against a busy source, but is good once
   expect windows.admit(:v4(2), now + 1s) == :allowed
 }
 
-test "windows agree with a plain history" (attempts: List<Attempt>) {
-  max_sources = each(1, 2, 4)
+// The model keeps no table. A source has a place unless `max_sources` others have a registration
+// that counts. Each attempt is the time since the one before, and its source.
+fn expect_plain_history(attempts: [(Duration, u32)], max_sources: Int) {
   var windows = Windows.new(limit, max_sources), now = Clock.monotonic()
-  var history = List<(Source, MonotonicTime)>()
-  var places = List<Source>()  // The least recently used comes first.
-  for Attempt { after_seconds, source } in attempts {
-    now += after_seconds * 1s
-    recent = history.filter(((_, time)) => now - time < 10s)
+  var recent = List<(u32, MonotonicTime)>()
+  for (pause, source) in attempts {
+    now += pause
+    recent.retain(((_, time)) => now - time < 10s)
     own = recent.filter(((other, _)) => other == source)
-    places.retain(other => other != source)
-    if places.size < max_sources {
-      places.push(source)
-    } else {
-      oldest = places.remove(0)
-      places.push(if recent.any(((other, _)) => other == oldest) { oldest } else { source })
-    }
+    busy = Set.of(recent.map(((other, _)) => other))
 
     decision = windows.admit(:v4(source), now)
     if own.size == 2 {
       expect decision == :wait(own[0].1 + 10s - now)
-    } else if own.size == 1 or recent.is_empty() or places.has(source) {
+    } else if own.size == 1 or busy.size < max_sources {
       expect decision == :allowed
     } else {
       expect decision == :wait(10s)
     }
 
-    if decision is :allowed { history.push((source, now)) }
+    if decision is :allowed { recent.push((source, now)) }
     expect windows.by_source.size() <= max_sources
   }
+}
+
+test "windows agree with a plain history" (attempts: List<Attempt>) {
+  timed = attempts.map(attempt => (attempt.after_seconds * 1s, u32(attempt.source)))
+  expect_plain_history(timed, max_sources: each(1, 2, 3, 4))
+}
+
+test "a large table that's often full agrees with a plain history" {
+  var rng = random.new(1)
+  attempts = List.filled_by(5000, _ => (rng.below(4) * 100ms, u32(rng.below(60))))
+  expect_plain_history(attempts, max_sources: each(10, 25, 40))
+}
+
+test "a window of over 64 keeps its place until its latest registration has left it" {
+  var windows = Windows.new(WindowLimit { n: 100, per: 64s }, max_sources: 1)
+  start = Clock.monotonic()
+  for i in 0..100 { expect windows.admit(:v4(1), start + i * 100ms) == :allowed }
+
+  expect windows.admit(:v4(2), start + 9900ms + 64s - 1us) == :wait(64s)
+  expect windows.admit(:v4(2), start + 9900ms + 65001ms) == :allowed
 }
 
 test "a window of over 64 counts a registration for at most a 64th longer, plus 1 ms" {
