@@ -29,6 +29,7 @@
 9. Once no nearby node's ticket is running, empty replies widen the radius.
 10. No round of a search asks only quiet peers and leaves another within `--max-radius` unasked.
 11. No ticket, silence or reply from a node that isn't nearby ever moves the radius.
+12. No newcomer is refused for lack of a place while a window is idle.
 
 ## Other rules
 - A source is an IP address, whatever its port. So nodes that share an address share a window.
@@ -40,9 +41,8 @@
 - A ticket is only a time to wait. It isn't shown on return, and doesn't reserve a place.
 - With a `--per-window` above 64, a registration may count for up to a 64th of `--window`, plus 1 ms,
   longer than the window.
-- When `--max-sources` windows are kept, a new source replaces the least recently used one if that's
-  idle. Otherwise the new source gets a ticket for a whole `--window`, and the busy window counts as
-  just used, so the next newcomer tries another.
+- When `--max-sources` windows are kept, a new source replaces an idle one, in which no accepted
+  registration still counts. If there's none, it gets a ticket for a whole `--window`.
 - A node holds up to 100,000 unexpired registrations, renewals included. Then it gives tickets that
   last until the oldest expires, and at least a whole `--window`.
 - A reply never lists the node that asked. If over 16 others advertise, it lists 16 of them, starting

@@ -61,6 +61,9 @@ peers are asked and counted like any others, and don't change which nodes are ne
 - A round lasts until its slowest reply, or `--timeout`. So the first search after a peer dies is
   slow, unless another node in that round lists an advertiser. So is any search that has to go on
   past a round with a dead node in it. A shorter `--timeout` shortens the wait.
+- A newcomer at a full table can make a node look through all its windows, if all have been used
+  again since it last looked. That took under 1 ms with the default `--max-sources`, and 0.2 s with
+  1,000,000.
 
 ## The protocol
 A datagram is `TAR1`, a byte for its kind, an 8-byte serial number that the reply repeats, and a
@@ -114,6 +117,8 @@ Proved:
   over a period that's longer by a 64th, plus 1 ms.
 - An address has a place while one of its registrations is in its window, and always does if no more
   than `--max-sources` addresses register.
+- A newcomer gets a place if any window is idle. So it's refused one only while `--max-sources`
+  addresses each have an accepted registration that may still count.
 - A source that returns when its ticket ends, or later, is accepted, unless the node has accepted
   some registration meanwhile. Another address's can't close its window, but can take the last room
   for an advertisement, or the place that it needs. **So in a table that's full of busy sources, a
@@ -121,7 +126,7 @@ Proved:
 - A ticket lasts at most `--window` or `--ad-lifetime`, whichever is longer. If the source has a
   place and there's room for its advertisement, the ticket ends just as its window opens.
 
-Which window a newcomer replaces, when some are idle and some aren't, is only tested.
+That a newcomer's ticket from a busy table is for a whole `--window` is only tested.
 
 ### Advertisements
 Proved:

@@ -68,7 +68,7 @@ fn read_topics(names: [Text], options: Options) -> List<Topic> fails cli.Error {
 fn new_registrar(options: Options) -> Registrar {
   claim result.windows.limit
     == WindowLimit { n: options.per_window, per: options.window, exact: 64 }
-  claim result.windows.max_sources() == options.max_sources
+  claim result.windows.max_sources == options.max_sources
   claim result.ads.lifetime == options.ad_lifetime and result.ads.capacity == 100_000
 
   limit = WindowLimit { n: options.per_window, per: options.window }

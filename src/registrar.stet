@@ -39,8 +39,7 @@ pub fn Registrar.answer(
   }
 
   // No source registers more often than its window allows.
-  claim @windows.limit == old @windows.limit
-    and @windows.max_sources() == (old @windows).max_sources()
+  claim @windows.limit == old @windows.limit and @windows.max_sources == old @windows.max_sources
   claim if result is :registered(_, _) {
     windows.recent(old @windows.history, source, @windows.limit.per, micros_of(now))
         < @windows.limit.n

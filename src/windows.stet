@@ -1,21 +1,27 @@
 // A registration window for each recent source address, within a fixed number of windows.
 import addr { Addr }
-import lru { Lru, value_of }
 import rate_limit { Decision, Window, WindowLimit, micros_of }
-
-type Cache = Lru<Addr, Window>
 
 pub data Admission { source: Addr, time: MonotonicTime }
 
+// `admitted` is the time of the source's latest registration, so the window is idle a period later.
+data Place { window: Window, admitted: MonotonicTime }
+
+type Places = Map<Addr, Place>
+
+// `queue` has one registration of each source that has a place, though not always its latest.
 // `latest` is the time of the latest call, and `history` has every registration ever admitted.
 pub type Windows {
   pub readonly limit: WindowLimit,
-  by_source: Cache,
+  pub readonly max_sources: Int,
+  by_source: Places = Map(),
+  queue: Heap<Admission> = Heap(),
   latest: MonotonicTime = MonotonicTime.distant_past(),
   pub readonly history: ProofOnly<List<Admission>> = proof_only([]),
 }
-  claim @limit.n >= 1
-  claim is_intact(@by_source) and has_sound_windows(@by_source, @limit, @latest)
+  claim @limit.n >= 1 and @max_sources >= 1 and @by_source.size <= @max_sources
+  claim has_sound_places(@by_source, @limit, @latest)
+  claim is_queue_of(@queue.items(), @by_source)
 
   // No registration is forgotten while it still counts.
   claim every source: Addr, t: Int {
@@ -33,7 +39,7 @@ pub type Windows {
 
   // Only a source that has been admitted takes up a place.
   claim every source: Addr {
-    if value_of(@by_source, source) is not none { @history.any(each => each.source == source) }
+    if @by_source.has(source) { @history.any(each => each.source == source) }
   }
 
 // How many of a source's registrations are less than `per` old at `t`, in microseconds.
@@ -59,10 +65,8 @@ pub spec fn Windows.is_open_at(self, source: Addr, t: Int) -> Bool {
   used(@by_source, source, @limit, t) < @limit.n
 }
 
-pub spec fn Windows.max_sources(self) -> Int { @by_source.max_entries }
-
 pub spec fn Windows.has_room_for(self, source: Addr) -> Bool {
-  value_of(@by_source, source) is not none or @by_source.entries.size < @max_sources()
+  @by_source.has(source) or @by_source.size < @max_sources
 }
 
 // Whether a source is sure to be admitted at `t`, if nobody else is before then. An open window
@@ -79,28 +83,21 @@ pub spec fn Windows.is_current(self, now: MonotonicTime) -> Bool {
 pub spec fn is_in_clock_range(now: MonotonicTime) -> Bool { 0 <= micros_of(now) <= 1 << 53 }
 
 // How many registrations a source's window counts at `t`.
-spec fn used(cache: Cache, source: Addr, limit: WindowLimit, t: Int) -> Int {
-  if value_of(cache, source) is some(window) { window.used_at(limit, t) } else { 0 }
+spec fn used(places: Places, source: Addr, limit: WindowLimit, t: Int) -> Int {
+  if places.get(source) is some(place) { place.window.used_at(limit, t) } else { 0 }
 }
 
 // How many of them are in groups that started within `span` of `t`, which is at least as many.
-spec fn started(cache: Cache, source: Addr, limit: WindowLimit, t: Int) -> Int {
-  if value_of(cache, source) is some(window) {
-    window.taken_in_recent_groups(span(limit), t)
+spec fn started(places: Places, source: Addr, limit: WindowLimit, t: Int) -> Int {
+  if places.get(source) is some(place) {
+    place.window.taken_in_recent_groups(span(limit), t)
   } else {
     0
   }
 }
 
-spec fn has_idle_window(cache: Cache, limit: WindowLimit, t: Int) -> Bool {
-  any entry in cache.entries { used(cache, entry.key, limit, t) == 0 }
-}
-
-spec fn is_intact(cache: Cache) -> Bool {
-  lru.is_well_formed(cache)
-    and lru.is_within_limits(cache)
-    and Int(cache.max_weight) == 0
-    and every entry in cache.entries { lru.never_expires(entry) }
+spec fn has_idle_window(places: Places, limit: WindowLimit, t: Int) -> Bool {
+  any source: Addr { places.has(source) and used(places, source, limit, t) == 0 }
 }
 
 spec fn is_sound(window: Window, limit: WindowLimit, now: MonotonicTime) -> Bool {
@@ -109,24 +106,45 @@ spec fn is_sound(window: Window, limit: WindowLimit, now: MonotonicTime) -> Bool
     and window.last_seen_micros() <= micros_of(now)
 }
 
-spec fn has_sound_windows(cache: Cache, limit: WindowLimit, now: MonotonicTime) -> Bool {
-  every source: Addr {
-    if value_of(cache, source) is some(window) { is_sound(window, limit, now) }
+// From `now` on, a window counts something just until its latest registration is a period old.
+spec fn Place.is_sound(self, limit: WindowLimit, now: MonotonicTime) -> Bool {
+  is_sound(@window, limit, now) and @admitted <= now and every t: Int {
+    if t >= micros_of(now) {
+      if t - micros_of(@admitted) < limit.per.micros() {
+        @window.used_at(limit, t) > 0
+      } else {
+        @window.used_at(limit, t) == 0
+      }
+    }
   }
 }
 
-spec fn has_same_others(cache: Cache, before: Cache, source: Addr) -> Bool {
-  every other: Addr {
-    other == source or identical(value_of(cache, other), value_of(before, other))
+spec fn has_sound_places(places: Places, limit: WindowLimit, now: MonotonicTime) -> Bool {
+  every source: Addr {
+    if places.get(source) is some(place) { place.is_sound(limit, now) }
   }
+}
+
+fn is_earlier(a: Admission, b: Admission) -> Bool { a.time < b.time }
+
+spec fn entries_of(queue: [Admission], source: Addr) -> Int {
+  queue.count(each => each.source == source)
+}
+
+spec fn is_queue_of(queue: [Admission], places: Places) -> Bool {
+  is_heap(queue, is_earlier)
+    and queue.size == places.size
+    and (every each in queue {
+      places.get(each.source) is some(place) and each.time <= place.admitted
+    })
+    and every source: Addr { entries_of(queue, source) == Int(places.has(source)) }
 }
 
 pub fn Windows.new(limit: WindowLimit, max_sources: Int) -> Windows {
-  require limit.n >= 1
-  claim result.limit == limit and result.history.is_empty()
-  claim result.max_sources() == max(max_sources, 1)
+  require limit.n >= 1 and max_sources >= 1
+  claim result.limit == limit and result.history.is_empty() and result.max_sources == max_sources
 
-  Windows { limit, by_source: Lru.new(max_entries: max_sources, max_weight: 0) }
+  Windows { limit, max_sources }
 }
 
 // After a whole period every window is idle, so any source would be admitted.
@@ -137,15 +155,7 @@ pub proof fn opens_after_period(windows: Windows, now: MonotonicTime) {
     }
   }
 
-  prove every source: Addr, t: Int {
-    if windows.is_current(now) and t >= micros_of(now) + windows.limit.per.micros() {
-      used(windows.by_source, source, windows.limit, t) == 0
-    }
-  } by {
-    if value_of(windows.by_source, source) is some(window) {
-      rate_limit.idle_stays_idle(window, windows.limit, t, t)
-    }
-  }
+  prove if windows.by_source.size > 0 { windows.by_source.has(windows.by_source.key_at(0)) }
 }
 
 // A source that keeps to its allowance finds its window open.
@@ -154,8 +164,8 @@ pub proof fn is_open_within_allowance(windows: Windows, source: Addr, now: Monot
   require counted(windows.history, source, windows.limit, micros_of(now)) < windows.limit.n
   claim windows.is_open_at(source, micros_of(now))
 
-  if value_of(windows.by_source, source) is some(window) {
-    rate_limit.used_within_recent_groups(window, windows.limit, micros_of(now))
+  if windows.by_source.get(source) is some(place) {
+    rate_limit.used_within_recent_groups(place.window, windows.limit, micros_of(now))
   }
 }
 
@@ -168,88 +178,90 @@ pub proof fn has_room_while_active(windows: Windows, source: Addr, now: Monotoni
 
 // In a network of no more than `max_sources` addresses, each of them always has a place.
 pub proof fn has_room_in_small_network(windows: Windows, network: [Addr], source: Addr) {
-  require network.size <= windows.max_sources() and network.has(source)
+  require network.size <= windows.max_sources and network.has(source)
   require every each in windows.history { network.has(each.source) }
   claim windows.has_room_for(source)
 
-  pigeonhole(windows.by_source.entries, entry => entry.key, network)
+  pigeonhole(windows.by_source.keys(), key => key, network)
 }
 
-// Adds a window without evicting another.
-fn insert(edit cache: Cache, source: Addr, window: Window) {
-  proved require is_intact(cache)
-  proved require value_of(cache, source) is none and cache.entries.size < cache.max_entries
-  claim is_intact(cache) and has_same_others(cache, old cache, source)
-  claim identical(value_of(cache, source), some(window))
-  claim cache.max_entries == old cache.max_entries
-    and cache.entries.size == old cache.entries.size + 1
-
-  _ = cache.put(source, window, weight: 0)
-}
-
-fn remove_oldest(edit cache: Cache) -> (Addr, Window) {
-  proved require is_intact(cache)
-  claim is_intact(cache) and has_same_others(cache, old cache, result.0)
-  claim identical(value_of(old cache, result.0), some(result.1))
-    and value_of(cache, result.0) is none
-  claim cache.max_entries == old cache.max_entries
-    and cache.entries.size == old cache.entries.size - 1
-
-  cache.pop_oldest() else panic("a full cache has an entry")
-}
-
-// Gives a new source a window, or returns false if there's no room. A window that still counts a
-// registration is never evicted, since its source would then start again with a whole allowance.
-fn open_window(edit cache: Cache, newcomer: Addr, limit: WindowLimit, now: MonotonicTime) -> Bool {
-  proved require is_intact(cache) and has_sound_windows(cache, limit, now)
-  proved require value_of(cache, newcomer) is none
-  claim is_intact(cache) and has_sound_windows(cache, limit, now)
-  claim result == (value_of(cache, newcomer) is not none)
-  claim if old cache.entries.size < old cache.max_entries
-      or has_idle_window(old cache, limit, micros_of(now)) {
-    result
+// However many addresses there have been, a source with an open window is admitted if fewer than
+// `max_sources` have a registration that may still count.
+pub proof fn admits_unless_crowded(
+  windows: Windows,
+  busy: [Addr],
+  source: Addr,
+  now: MonotonicTime,
+) {
+  require windows.is_current(now) and windows.is_open_at(source, micros_of(now))
+  require busy.size < windows.max_sources
+  require every other: Addr {
+    if counted(windows.history, other, windows.limit, micros_of(now)) > 0 { busy.has(other) }
   }
 
-  claim if not result {
-    cache.entries.size == old cache.entries.size and has_same_others(cache, old cache, newcomer)
+  claim windows.would_admit(source, micros_of(now))
+
+  if not has_idle_window(windows.by_source, windows.limit, micros_of(now)) {
+    prove every other, place in windows.by_source { busy.has(other) } by {
+      rate_limit.used_within_recent_groups(place.window, windows.limit, micros_of(now))
+    }
+
+    pigeonhole(windows.by_source.keys(), key => key, busy)
+  }
+}
+
+// Frees the place of an idle window, or returns false if there's none. A window that still counts a
+// registration is never evicted, since its source would then start again with a whole allowance.
+fn evict_idle(
+  edit places: Places,
+  edit queue: Heap<Admission>,
+  limit: WindowLimit,
+  now: MonotonicTime,
+) -> Bool {
+  proved require has_sound_places(places, limit, now) and is_queue_of(queue.items(), places)
+  claim has_sound_places(places, limit, now) and is_queue_of(queue.items(), places)
+  claim result == has_idle_window(old places, limit, micros_of(now))
+  claim if result { places.size == old places.size - 1 } else { identical(places, old places) }
+  claim every source: Addr {
+    if places.has(source) { identical(places.get(source), (old places).get(source)) }
   }
 
   claim every source: Addr, t: Int {
     if t >= micros_of(now) {
-      used(cache, source, limit, t) == used(old cache, source, limit, t)
+      used(places, source, limit, t) == used(old places, source, limit, t)
     }
   }
 
-  claim cache.max_entries == old cache.max_entries
-  claim every source: Addr {
-    if value_of(cache, source) is some(window) {
-      if source == newcomer {
-        window.is_new()
-      } else {
-        identical(value_of(old cache, source), some(window))
-      }
-    }
-  }
+  while queue.peek() is some(oldest) and now - oldest.time >= limit.per {
+    invariant identical(places, old places) and is_queue_of(queue.items(), places)
 
-  if cache.size() >= cache.max_entries {
-    (oldest, window) = remove_oldest(edit cache)
-    if not window.is_idle(limit, now) {
-      insert(edit cache, oldest, window)
-      return false
-    }
-
-    prove every t: Int {
-      if t >= micros_of(now) { window.used_at(limit, t) == 0 }
+    source = oldest.source
+    admitted = places.get(source)?.admitted else panic("a source in the queue has a place")
+    spec before = queue.items()
+    spec popped = oldest
+    queue.pop(is_earlier)
+    prove every other: Addr {
+      entries_of(queue.items(), other) == entries_of(before, other) - Int(other == source)
     } by {
-      rate_limit.idle_stays_idle(window, limit, micros_of(now), t)
+      count_join(queue.items(), [popped], each => each.source == other)
+    }
+
+    prove every each in queue.items() { each.source != source }
+    if now - admitted >= limit.per {
+      places.swap_remove(source)
+      return true
+    }
+
+    // It has registered since, so it's not tried again until that registration is a period old.
+    spec rest = queue.items()
+    queue.push(Admission { source, time: admitted }, is_earlier)
+    prove every other: Addr {
+      entries_of(queue.items(), other) == entries_of(rest, other) + Int(other == source)
     }
   }
 
-  fresh = Window.new()
-  prove every t: Int { fresh.is_well_formed(limit) and fresh.used_at(limit, t) == 0 }
-
-  insert(edit cache, newcomer, fresh)
-  true
+  proof heap_root_is_minimum(queue.items(), is_earlier)
+  false
 }
 
 // Says what a window's `try_take` does in terms of how much it counts from `now` on.
@@ -326,30 +338,26 @@ fn take_from(edit window: Window, limit: WindowLimit, now: MonotonicTime) -> Dec
   decision
 }
 
-fn take_in_place(
-  edit cache: Cache,
-  source: Addr,
-  limit: WindowLimit,
-  now: MonotonicTime,
-) -> Decision {
-  proved require is_intact(cache) and has_sound_windows(cache, limit, now)
-  claim is_intact(cache) and has_same_others(cache, old cache, source)
-  claim cache.max_entries == old cache.max_entries and cache.entries.size == old cache.entries.size
-  claim value_of(old cache, source) is some(before)
-    and value_of(cache, source) is some(after)
-    and is_take(before, after, limit, now, result)
+fn Place.try_take(edit self, limit: WindowLimit, now: MonotonicTime) -> Decision {
+  proved require @is_sound(limit, now) or @window.is_new()
+  proved require limit.n >= 1
+  claim @is_sound(limit, now) and is_take(old @window, @window, limit, now, result)
+  claim @admitted == if result is :allowed { now } else { old @admitted }
 
-  index = cache.find_index(source) else panic("the source has a window")
-  spec found = cache
-  decision = take_from(edit cache.value(index), limit, now)
-  proof lru.value_of_after_update(cache, found, index, source)
+  decision = take_from(edit @window, limit, now)
+  if decision is :allowed { @admitted = now }
+  prove every t: Int {
+    if t >= micros_of(now) + limit.per.micros() { @window.used_at(limit, t) == 0 }
+  } by {
+    rate_limit.idle_stays_idle(@window, limit, t, t)
+  }
 
   decision
 }
 
 // Counts a registration from this source, or else counts nothing and says how long to wait.
 pub fn Windows.admit(edit self, source: Addr, now: MonotonicTime) -> Decision {
-  claim @limit == old @limit and @max_sources() == (old self).max_sources() and @latest == now
+  claim @limit == old @limit and @max_sources == old @max_sources and @latest == now
   claim @history
     == if result is :allowed {
       old @history + [Admission { source, time: now }]
@@ -402,13 +410,30 @@ pub fn Windows.admit(edit self, source: Addr, now: MonotonicTime) -> Decision {
 
   if now < @latest { panic("the monotonic clock never goes back") }
   @latest = now
-  if @by_source.peek_index(source) is none
-      and not open_window(edit @by_source, source, @limit, now) {
+  is_new = not @by_source.has(source)
+  if is_new
+      and @by_source.size >= @max_sources
+      and not evict_idle(edit @by_source, edit @queue, @limit, now) {
     proof opens_after_period(self, now)
     return :wait(@limit.per)
   }
 
-  decision = take_in_place(edit @by_source, source, @limit, now)
+  edit place = @by_source.get_or_insert(source, Place { window: Window.new(), admitted: now })
+  prove every t: Int {
+    if t >= micros_of(now) {
+      place.window.taken_in_recent_groups(span(@limit), t)
+        == started(old @by_source, source, @limit, t)
+    }
+  }
+
+  decision = place.try_take(@limit, now)
+  prove every other: Addr, t: Int {
+    if other != source and t >= micros_of(now) {
+      started(@by_source, other, @limit, t) <= counted(@history, other, @limit, t)
+    }
+  }
+
+  if is_new { @queue.push(Admission { source, time: now }, is_earlier) }
   if decision is :allowed {
     @history = proof_only(@history + [Admission { source, time: now }])
   }

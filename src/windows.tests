@@ -28,7 +28,7 @@ test "a crowd of sources can't push out a window that's in use" {
 
   expect windows.admit(:v4(1), start + 2s) == :wait(8s)
   expect windows.admit(:v4(3), start + 11s) == :allowed
-  expect windows.by_source.size() == 2
+  expect windows.by_source.size == 2
 }
 
 test "a busy window doesn't keep newcomers from an idle one behind it" {
@@ -81,7 +81,7 @@ fn expect_plain_history(attempts: [(Duration, u32)], max_sources: Int) {
     }
 
     if decision is :allowed { recent.push((source, now)) }
-    expect windows.by_source.size() <= max_sources
+    expect windows.by_source.size <= max_sources
   }
 }
 
