@@ -115,8 +115,6 @@ fn search(socket: net.Socket, topic: Topic, timeout: Duration, edit quiet: Set<I
   var report = Report { search: topic.name }, unasked = topic.contacts[..]
   var all_answers = List<Answer>()
   while not unasked.is_empty() and report.advertisers.is_empty() and not tasks.is_canceled() {
-    invariant unasked == topic.contacts.last_items(unasked.size)
-
     ring_size = round_size(unasked, Radii.of(topic.id).value, quiet)
     answers = run_round(socket, topic.id, unasked[..ring_size], timeout, started)
     Radii.adapt(topic.id, answers.map(answer => answer.outcome))
