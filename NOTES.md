@@ -1,20 +1,7 @@
 # Notes
 
 ## Open questions
-1. Should a ticket hold a place for a newcomer when the table of windows is full? Today it doesn't.
-   Sources that keep registering keep their windows, so once there are `--max-sources` of them, a
-   newcomer gets ticket after ticket for as long as they go on. To let it in, a node would have to
-   refuse a source that keeps to its allowance, forget registrations that still count (against rule
-   5), or keep more than `--max-sources` windows. So for now, set `--max-sources` to at least the
-   number of addresses that register.
-2. Should a node's topics take turns at a window? Today they compete, and a renewal has no priority.
-   With the default options, a peer can keep 30 of one node's topics renewed. With more, and no
-   other peer to stand in, some advertisements lapse, and some topics may never be accepted. Taking
-   turns would spread the gaps over all topics. For now, raise `--per-window` to suit.
-3. Should a renewal take more of a node's room? Today it does, until the earlier registration
-   expires. So with a `--per-window` that allows it, one address can renew one advertisement 100,000
-   times and shut out everyone else, renewals too. With the default options it takes 1,667
-   addresses. The alternative is to count advertisements, and always have room for a renewal.
+None.
 
 ## Rules that must always hold
 1. The log distance between two ids is the position of their highest differing bit. It's the same

@@ -60,7 +60,20 @@ peers are asked and counted like any others, and don't change which nodes are ne
 ## Limits
 - A round lasts until its slowest reply, or `--timeout`. So the first search after a peer dies is
   slow, unless another node in that round lists an advertiser. So is any search that has to go on
-  past a round with a dead node in it. A shorter `--timeout` shortens the wait.
+  past a round with a dead node in it. A shorter `--timeout` shortens the wait, and a larger
+  `--min-radius` avoids it where that puts a live node with the advertisement in the first round.
+- A ticket holds no place in the table of windows. While `--max-sources` addresses keep registering,
+  a newcomer gets ticket after ticket. Set `--max-sources` to at least the number of addresses that
+  register.
+- A node's topics don't take turns at a peer's window, and a renewal has no priority. With the
+  default options, a peer can keep 30 of one node's topics renewed. With more, and no other peer to
+  stand in, some advertisements lapse, and some topics may never be accepted. Raise the peers'
+  `--per-window` to at least the number of topics, times `--window`, over half of `--ad-lifetime`.
+- A renewal takes room until the earlier registration expires, and a node has room for 100,000. So
+  with a large `--per-window`, one address can renew one advertisement until everyone else is shut
+  out. An address can hold `--per-window` registrations for each `--window`, or part of one, in
+  `--ad-lifetime`. That's 60 by default, so it takes 1,667 addresses. Keep `--per-window` low enough
+  that all the addresses that register can't hold 100,000 together.
 - A newcomer at a full table can make a node look through all its windows, if all have been used
   again since it last looked. That took under 1 ms with the default `--max-sources`, and 0.2 s with
   1,000,000.
@@ -102,11 +115,11 @@ are only tested. So is that it stays away until its ticket ends, and returns in 
 Proved:
 - A round of a search has a peer that isn't quiet, or else goes out to the furthest peer within
   `--max-radius`.
-- In choosing a round, a peer is left for later just if it's outside the radius, and further out
-  than an unasked peer that isn't quiet.
+- The rule that chooses a round leaves a peer for later just if it's outside the radius, and further
+  out than an unasked peer that isn't quiet.
 
-Keeping track of which peers are quiet is only tested. So is that a search goes on until it finds an
-advertiser, and asks each node at most once.
+Keeping track of which peers are quiet is only tested. So is that a search chooses each round by the
+current radius, goes on until it finds an advertiser, and asks each node at most once.
 
 ### Windows and tickets
 Proved:
@@ -122,7 +135,7 @@ Proved:
 - A source that returns when its ticket ends, or later, is accepted, unless the node has accepted
   some registration meanwhile. Another address's can't close its window, but can take the last room
   for an advertisement, or the place that it needs. **So in a table that's full of busy sources, a
-  newcomer can get tickets without end** (NOTES.md).
+  newcomer can get tickets without end** (see Limits).
 - A ticket lasts at most `--window` or `--ad-lifetime`, whichever is longer. If the source has a
   place and there's room for its advertisement, the ticket ends just as its window opens.
 

@@ -44,7 +44,6 @@ test "a busy window doesn't keep newcomers from an idle one behind it" {
   expect windows.admit(:v4(4), start + 15s) == :allowed
 }
 
-// NOTES.md asks whether a ticket should do more than this.
 test "a newcomer's ticket holds no place against a busy source, but is good once that rests" {
   var windows = Windows.new(limit, max_sources: 1), now = Clock.monotonic()
   for _ in 0..20 {
