@@ -1,7 +1,10 @@
 # Notes
 
 ## Open questions
-None.
+1. Should "no request is sent once the search has N" cut a round short? A round's lookups go out 64
+   at a time, so in a larger round the Nth advertiser can arrive while some still await their turn.
+   Those are sent all the same, since rounds are to be as without `--want`, and dropping them could
+   break rule 10. No page is requested, and no round starts, once the search has N.
 
 ## Rules that must always hold
 1. The log distance between two ids is the position of their highest differing bit. It's the same
@@ -17,6 +20,11 @@ None.
 10. No round of a search asks only quiet peers and leaves another within `--max-radius` unasked.
 11. No ticket, silence or reply from a node that isn't nearby ever moves the radius.
 12. No newcomer is refused for lack of a place while a window is idle.
+13. Reading a node to the finish lists each advertiser that stays live meanwhile exactly once, apart
+    from the asker, whoever else registers, renews or expires.
+14. A search never says `"all"` if any peer within `--max-radius` was throttled, silent or left
+    unread.
+15. No page, whatever its reply, moves the radius, and no peer can keep a search going forever.
 
 ## Other rules
 - A source is an IP address, whatever its port. So nodes that share an address share a window.
@@ -32,8 +40,8 @@ None.
   registration still counts. If there's none, it gets a ticket for a whole `--window`.
 - A node holds up to 100,000 unexpired registrations, renewals included. Then it gives tickets that
   last until the oldest expires, and at least a whole `--window`.
-- A reply never lists the node that asked. If over 16 others advertise, it lists 16 of them, starting
-  at a random one.
+- A reply never lists the node that asked. If over 16 others advertise, the reply to a lookup or a
+  registration lists 16 of them, starting at a random one.
 - An advertiser renews halfway through the lifetime, waits out a ticket, and tries a silent node
   again after 5 s. It never returns to a node for one topic within 100 ms.
 - While a node is throttled or silent, an advertiser also registers at the next nearest, out to
@@ -41,8 +49,10 @@ None.
 - A topic has one round of registrations at a time, and a silent node makes it last for `--timeout`.
   So an advertiser may return to a node that much later. Keep `--timeout` below half of the peers'
   `--ad-lifetime`, or advertisements can expire before they're renewed.
-- A search asks each node at most once. A ticket in reply to a lookup counts as throttled, and
-  doesn't delay the next search.
+- A search sends each node at most one lookup. A ticket in reply to a lookup or a page counts as
+  throttled, and doesn't delay the next search.
+- A page that's ignored for its order doesn't end the wait, so a sound one may still come in time.
+- `advertisers` is in the order of the requests that found them, and a round's are nearest first.
 - A peer that can't be sent to counts as silent, so a lookup to it makes it quiet.
 - A node's requests go out 64 at a time, and each makes way for another when it's answered or 2 ms
   have passed. So a round with more than that, or beside other topics' rounds, takes a little
