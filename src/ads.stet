@@ -2,12 +2,18 @@
 import addr { Endpoint }
 import random { Rng }
 import rate_limit { micros_of }
+import sorted { SortedMap }
 import ./id { Id }
+import ./position { Position }
 import ./wire { Advertisers, Period }
 
 pub data Registration { topic: Id, advertiser: Endpoint, expires: MonotonicTime }
 
 type Expiries = Map<Id, Map<Endpoint, MonotonicTime>>
+
+// A lookup starts at a random advertiser, which takes a Map, and a page starts at a position. All
+// topics share this, so that one with few advertisers holds no block of its own.
+type Order = SortedMap<(Id, Position), ()>
 
 // A renewal leaves the earlier registration in `registrations`, so both count toward `capacity`.
 // `latest` is the time of the latest call, and `history` has every registration ever added.
@@ -15,6 +21,7 @@ pub type Ads {
   pub readonly lifetime: Period,
   pub readonly capacity: Size,
   expiries_by_topic: Expiries = Map(),
+  order: Order = SortedMap.new(),
   registrations: Deque<Registration> = Deque(),
   expired_since_shrink: Size = 0,
   pub readonly latest: MonotonicTime = MonotonicTime.distant_past(),
@@ -86,7 +93,7 @@ pub fn Ads.new(lifetime: Period, capacity: Size) -> Ads {
 }
 
 // Removes a registration's advertiser, unless it has renewed since.
-fn forget(edit index: Expiries, expired: Registration) {
+fn forget(edit index: Expiries, edit order: Order, expired: Registration) {
   claim if has_no_empty_topic(old index) { has_no_empty_topic(index) }
   claim every topic: Id, advertiser: Endpoint {
     before = expiry_of(old index, topic, advertiser)
@@ -98,6 +105,7 @@ fn forget(edit index: Expiries, expired: Registration) {
   edit expiries = index.get(expired.topic) else return
   if expiries.get(expired.advertiser) == expired.expires {
     expiries.swap_remove(expired.advertiser)
+    _ = order.remove((expired.topic, Position.of(expired.advertiser)))
   }
 
   if expiries.is_empty() { index.swap_remove(expired.topic) }
@@ -128,7 +136,7 @@ fn Ads.remove_expired(edit self, now: MonotonicTime) {
     invariant is_index_of(@expiries_by_topic, @registrations.items(), now)
 
     @registrations.pop_front()
-    forget(edit @expiries_by_topic, oldest)
+    forget(edit @expiries_by_topic, edit @order, oldest)
   }
 
   // Waiting for this many spreads the cost, and keeps memory in proportion to what's held.
@@ -167,6 +175,7 @@ pub fn Ads.add(edit self, topic: Id, advertiser: Endpoint, now: MonotonicTime) {
   @remove_expired(now)
   added = Registration { topic, advertiser, expires: now + @lifetime }
   @expiries_by_topic.get_or_insert(topic, Map()).put(advertiser, added.expires)
+  _ = @order.put((topic, Position.of(advertiser)), ())
   @registrations.push_back(added)
   @history = proof_only(@history + [added])
 }
@@ -187,6 +196,31 @@ pub fn Ads.sample(
   expiries = @expiries_by_topic.get(topic) else return []
   if expiries.is_empty() { panic("a topic is removed with its last advertiser") }
   others_from(expiries, rng.below(expiries.size), asker)
+}
+
+// Lists a topic's first advertisers after `start`, in order, apart from the node that's asking.
+pub fn Ads.page(
+  edit self,
+  topic: Id,
+  start: Position,
+  asker: Endpoint,
+  now: MonotonicTime,
+) -> Advertisers {
+  claim @is_later(old self, now)
+
+  @remove_expired(now)
+  others_after(@order, topic, start, asker)
+}
+
+fn others_after(order: Order, topic: Id, start: Position, asker: Endpoint) -> Advertisers {
+  var advertisers = List<Endpoint>()
+  for entry in order.iter().greater_than((topic, start)) {
+    if entry.key.0 != topic or advertisers.size == wire.max_advertisers { break }
+    advertiser = entry.key.1.endpoint()
+    if advertiser != asker { advertisers.push(advertiser) }
+  }
+
+  advertisers
 }
 
 // Lists the keys other than `asker`, going round from position `start`, until a reply is full.

@@ -4,6 +4,7 @@ import sha256
 
 // The most significant word comes first.
 pub data Id { words: [u64; 4] }
+pub Id is Ordered
 
 pub spec fn Id.bytes(self) -> List<u8> {
   big_endian_bytes(Int(@words[0]), 8)

@@ -2,6 +2,7 @@
 import addr { Endpoint }
 import cursor { Cursor }
 import ./id { Id }
+import ./position { Position }
 
 const magic: [u8] = "TAR1"
 
@@ -97,14 +98,7 @@ fn read_duration(edit input: Cursor) -> Period {
 fn write_endpoint(edit output: List<u8>, endpoint: Endpoint) {
   claim output == old output + endpoint_bytes(endpoint)
 
-  (high, low) = match endpoint.address {
-    :v4(number) => (u64(0), 0xffff_0000_0000 | u64(number))
-    :v6(first, last) => (first, last)
-  }
-
-  output.put_be64(high)
-  output.put_be64(low)
-  output.put_be16(endpoint.port)
+  Position.of(endpoint).write(edit output)
 }
 
 fn read_endpoint(edit input: Cursor) -> Endpoint {
@@ -115,8 +109,7 @@ fn read_endpoint(edit input: Cursor) -> Endpoint {
     }
   }
 
-  address = addr.Addr.v6(input.be64(), input.be64()).unmapped()
-  Endpoint { address, port: input.be16() }
+  Position.read(edit input).endpoint()
 }
 
 fn encode_advertisers(advertisers: Advertisers) -> List<u8> {

@@ -1,0 +1,44 @@
+// The order in which pages list advertisers.
+import addr { Addr, Endpoint }
+import cursor { Cursor }
+
+// The 18 bytes that an advertiser is written as, though they needn't be any advertiser's.
+pub data Position { high: u64, low: u64, port: u16 }
+pub Position is Ordered
+
+pub const zeros = Position { high: 0, low: 0, port: 0 }
+
+pub fn Position.of(endpoint: Endpoint) -> Position {
+  (high, low) = match endpoint.address {
+    :v4(number) => (u64(0), 0xffff_0000_0000 | u64(number))
+    :v6(first, last) => (first, last)
+  }
+
+  Position { high, low, port: endpoint.port }
+}
+
+pub fn Position.endpoint(self) -> Endpoint {
+  Endpoint { address: Addr.v6(@high, @low).unmapped(), port: @port }
+}
+
+pub spec fn Position.bytes(self) -> List<u8> {
+  big_endian_bytes(Int(@high), 8) + big_endian_bytes(Int(@low), 8) + big_endian_bytes(Int(@port), 2)
+}
+
+pub fn Position.read(edit input: Cursor) -> Position {
+  claim every position: Position {
+    if (old input.rest).starts_with(position.bytes()) {
+      succeeds and result == position and old input.rest == position.bytes() + input.rest
+    }
+  }
+
+  Position { high: input.be64(), low: input.be64(), port: input.be16() }
+}
+
+pub fn Position.write(self, edit output: List<u8>) {
+  claim output == old output + @bytes()
+
+  output.put_be64(@high)
+  output.put_be64(@low)
+  output.put_be16(@port)
+}
