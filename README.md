@@ -86,13 +86,19 @@ Anything else is ignored.
 | Kind | Body |
 |-|-|
 | 1, lookup | The topic's 32-byte id, and padding to 320 bytes in all |
-| 2, listed | Advertisers, in reply to a lookup |
+| 2, listed | Advertisers, in reply to a lookup or a page |
 | 3, register | As for a lookup. It advertises the address and port that it came from |
 | 4, registered | The advertisement's lifetime, and then the topic's other advertisers |
 | 5, ticket | How long to wait |
+| 6, page | The topic's id, a position of 18 bytes that's written as an advertiser is, and padding to 320 bytes |
 
 Advertisers are a byte for their count, at most 16, and then 16 bytes of address and 2 of port for
 each. An IPv4 address is in its IPv4-mapped form.
+
+The reply to a page lists the topic's first 16 live advertisers whose 18 bytes sort strictly after
+the position, ascending, or all those if there are fewer. The asker is left out. The position needn't
+be an advertiser, and all zeros starts from the beginning. Like a lookup, a page is never throttled
+and uses no window.
 
 ## What's proved and what's tested
 ### The radius

@@ -15,7 +15,9 @@ pub spec fn Id.bytes(self) -> List<u8> {
 
 pub fn Id.read(edit input: Cursor) -> Id {
   claim every id: Id {
-    if (old input.rest).starts_with(id.bytes()) { succeeds and result == id }
+    if (old input.rest).starts_with(id.bytes()) {
+      succeeds and result == id and old input.rest == id.bytes() + input.rest
+    }
   }
 
   Id { words: [input.be64(), input.be64(), input.be64(), input.be64()] }

@@ -1,4 +1,5 @@
 // These tests run the real main on a simulated network and clock.
+import addr { Endpoint }
 import fake_net { Network }
 import json
 import net
@@ -7,6 +8,7 @@ import server/scenarios {
   checkpoint, run_command, send_sigterm, udp_connect_to, udp_listen_at, wait, write_bytes,
 }
 import ./id { Id }
+import ./position { Position }
 import ./scripted { Heard, Recording, Script, Traffic, chat, endpoint }
 import ./wire { Reply, Request }
 
@@ -56,15 +58,17 @@ test "of sources that register at once, only a window's worth get in until their
   })
 }
 
-// Registers from a new port of this address.
-fn register_from(address: net.Host) -> Reply {
-  :ok(socket) = Udp.listen(address, 0) else panic("no port is free")
-  _ = Udp.send(socket, "127.0.0.1", 8090, Request.register(chat).encode(7))
+fn ask_from(address: net.Host, port: net.Port, request: Request) -> Reply {
+  :ok(socket) = Udp.listen(address, port) else panic("the port is taken")
+  _ = Udp.send(socket, "127.0.0.1", 8090, request.encode(7))
   var datagram = List<u8>()
   _ = Udp.receive(socket, edit datagram, 2000)
   some(:reply(reply)) = wire.decode(datagram)?.body else panic("no reply came")
   reply
 }
+
+// Registers from a new port of this address.
+fn register_from(address: net.Host) -> Reply { ask_from(address, 0, :register(chat)) }
 
 test "each address has a window of the size that the options give, up to --max-sources" {
   flags = "--listen 127.0.0.1:8090 --window 7s --per-window 2 --max-sources 2 --ad-lifetime 3s"
@@ -104,6 +108,53 @@ test "a newcomer takes the place of an idle window, though its source has asked 
     expect register_from(y) == :ticket(1s)
     wait(1200ms)
     expect register_from(x) is :registered(_, _)
+  })
+}
+
+fn register_dot(n: Int, port: net.Port = 9000) {
+  expect ask_from(net.any_host("127.7.0.{n}"), port, :register(chat)) is :registered(_, _)
+}
+
+// The advertisers from 127.7.0.`first`:9000 to 127.7.0.`last`:9000.
+fn dots(first: Int, last: Int) -> List<Endpoint> {
+  List.filled_by(last - first + 1, i => endpoint("127.7.0.{first + i}:9000"))
+}
+
+fn dot(n: Int) -> Position { Position.of(dots(n, n)[0]) }
+
+fn page_from(start: Position, asker: net.Host = "127.7.1.1") -> List<Endpoint> {
+  :listed(page) = ask_from(asker, 9000, :page(chat, start)) else panic("a page is a list")
+  page
+}
+
+test "pages list a topic's advertisers in order, apart from the asker" {
+  with_node(() => {
+    for n in reverse 1..41 { register_dot(n) }
+    expect page_from(position.zeros) == dots(1, 16)
+    expect page_from(dot(16)) == dots(17, 32)
+    expect page_from(dot(32)) == dots(33, 40)
+    expect page_from(dot(40)).is_empty()
+    expect page_from(position.zeros, asker: "127.7.0.3") == dots(1, 2) + dots(4, 17)
+    expect exchange("ann", Request.page(chat, position.zeros).encode(7)[..319]).is_empty()
+  })
+}
+
+test "a page goes on from its position, though advertisers expire, renew and register" {
+  scenarios.run(main, settings: ["--listen", "127.0.0.1:8090", "--ad-lifetime", "2s"], () => {
+    for n in 1..=5 { register_dot(n) }
+    wait(1s)
+    for n in 6..=40 { register_dot(n) }
+    wait(500ms)
+    expect page_from(position.zeros) == dots(1, 16)
+
+    wait(700ms)
+    register_dot(30)
+    register_dot(16, port: 9001)
+    wait(300ms)
+    newcomer = [endpoint("127.7.0.16:9001")]
+    expect page_from(dot(16)) == newcomer + dots(17, 31)
+    expect page_from(dot(31)) == dots(32, 40)
+    expect page_from(dot(3)) == dots(6, 16) + newcomer + dots(17, 20)
   })
 }
 

@@ -30,6 +30,7 @@ pub fn Registrar.answer(
   now: MonotonicTime,
 ) -> Reply {
   spec source = sender.address.unmapped()
+  spec asker = Endpoint { address: source, port: sender.port }
 
   // A clock that was sound for this request is sound for the next.
   claim every later: MonotonicTime {
@@ -102,31 +103,34 @@ pub fn Registrar.answer(
     lifetime == @ads.lifetime
       and @ads.history
         == old @ads.history
-          + [Registration { topic: request.topic(), advertiser: sender, expires: now + lifetime }]
+          + [Registration { topic: request.topic(), advertiser: asker, expires: now + lifetime }]
   } else {
     @ads.history == old @ads.history
   }
 
-  // It's listed until that lifetime ends, and not after. A lookup is never throttled.
-  claim (result is :listed(_)) == (request is :lookup(_))
-  claim if result is :listed(listed) | :registered(_, listed) {
-    ads.is_listing(listed, @ads.history, request.topic(), sender, now)
+  // It's listed until that lifetime ends, and not after. A lookup or a page is never throttled.
+  claim (result is :listed(_)) == (request is :lookup(_) | :page(_, _))
+  claim if request is not :page(_, _) and result is :listed(listed) | :registered(_, listed) {
+    ads.is_listing(listed, @ads.history, request.topic(), asker, now)
   }
 
+  // Both forms of an IPv4 address have one position, so they have to be one advertiser.
+  node = Endpoint { address: sender.address.unmapped(), port: sender.port }
   match request {
-    :lookup(topic) => :listed(@ads.sample(topic, sender, now, edit @rng))
+    :lookup(topic) => :listed(@ads.sample(topic, node, now, edit @rng))
+    :page(topic, start) => :listed(@ads.page(topic, start, node, now))
     :register(topic) => {
       if @ads.time_until_room(now) is some(until_room) {
         proof windows.opens_after_period(@windows, now)
         return :ticket(max(until_room, @windows.limit.per))
       }
 
-      if @windows.admit(sender.address.unmapped(), now) is :wait(wait) {
+      if @windows.admit(node.address, now) is :wait(wait) {
         return :ticket(Period.of(wait) else panic("a window's wait is positive"))
       }
 
-      @ads.add(topic, sender, now)
-      :registered(@ads.lifetime, @ads.sample(topic, sender, now, edit @rng))
+      @ads.add(topic, node, now)
+      :registered(@ads.lifetime, @ads.sample(topic, node, now, edit @rng))
     }
   }
 }

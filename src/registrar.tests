@@ -1,5 +1,6 @@
 import rate_limit { WindowLimit }
 import ./id { Id }
+import ./position
 
 const chat = Id.of("chat")
 
@@ -54,4 +55,28 @@ test "an advertisement is found to the last microsecond of its latest renewal" {
   expect registrar.answer(:register(chat), node(1), start + 31s) is :ticket(_)
   expect registrar.answer(:lookup(chat), node(2), start + 90s - 1us) == :listed([node(1)])
   expect registrar.answer(:lookup(chat), node(2), start + 90s) == :listed([])
+}
+
+test "a page is never throttled, and uses no window" {
+  var registrar = new_registrar(capacity: 2)
+  now = Clock.monotonic()
+  page = Request.page(chat, position.zeros)
+  expect registrar.answer(page, node(1), now) == :listed([])
+  for address in [u32(1), 2] {
+    expect registrar.answer(:register(chat), node(address), now) is :registered(_, _)
+  }
+
+  // This source's window is closed, and the node is full.
+  expect registrar.answer(page, node(1), now) == :listed([node(2)])
+}
+
+test "an IPv4-mapped sender is the same advertiser and the same asker" {
+  var registrar = new_registrar(capacity: 9)
+  start = Clock.monotonic()
+  page = Request.page(chat, position.zeros)
+  mapped = Endpoint { address: :v6(0, 0xffff_0000_0001), port: 1 }
+  _ = registrar.answer(:register(chat), node(1), start)
+  expect registrar.answer(:register(chat), mapped, start + 30s) == :registered(60s, [])
+  expect registrar.answer(page, mapped, start + 60s) == :listed([])
+  expect registrar.answer(page, node(2), start + 60s) == :listed([node(1)])
 }

@@ -13,11 +13,11 @@ pub const max_advertisers = 16
 
 pub type Advertisers = List<Endpoint> where it.size <= max_advertisers
 pub type Period = Duration where it >= 0s
-pub type Request = lookup(topic: Id) | register(topic: Id)
+pub type Request = lookup(topic: Id) | register(topic: Id) | page(topic: Id, start: Position)
 
 pub spec fn Request.topic(self) -> Id {
   match self {
-    :lookup(topic) | :register(topic) => topic
+    :lookup(topic) | :register(topic) | :page(topic, _) => topic
   }
 }
 
@@ -38,6 +38,7 @@ table Kind   | code: u8 {
   register   | 3
   registered | 4
   ticket     | 5
+  page       | 6
 }
 
 pub data Malformed {}
@@ -57,10 +58,12 @@ pub fn Request.encode(self, serial: u64) -> List<u8> {
   (kind, topic) = match self {
     :lookup(id) => (Kind.lookup, id)
     :register(id) => (Kind.register, id)
+    :page(id, _) => (Kind.page, id)
   }
 
   var output = header(kind, serial)
   topic.write(edit output)
+  if self is :page(_, start) { start.write(edit output) }
   output.grow_to(request_size, 0)
   output
 }
@@ -181,6 +184,7 @@ fn read_message(edit input: Cursor) -> Message {
   body: Body = match kind {
     :lookup => :request(:lookup(Id.read(edit input)))
     :register => :request(:register(Id.read(edit input)))
+    :page => :request(:page(Id.read(edit input), Position.read(edit input)))
     :listed => :reply(:listed(read_advertisers(edit input)))
     :registered => :reply(:registered(read_duration(edit input), read_advertisers(edit input)))
     :ticket => :reply(:ticket(read_duration(edit input)))
@@ -252,6 +256,7 @@ spec fn Request.bytes(self, serial: u64) -> List<u8> {
   match self {
     :lookup(topic) => header_bytes(:lookup, serial) + topic.bytes()
     :register(topic) => header_bytes(:register, serial) + topic.bytes()
+    :page(topic, start) => header_bytes(:page, serial) + topic.bytes() + start.bytes()
   }
 }
 

@@ -28,6 +28,12 @@ test "messages have the layout that README.md gives" {
     == "54415231010000000000000007"
       + "0000000000000001000000000000000200000000000000030000000000000004"
       + "00".repeat(275)
+  start = Position.of(endpoint("10.0.0.1:9000"))
+  expect codec.hex(Request.page(Id { words: [1, 2, 3, 4] }, start).encode(7))
+    == "54415231060000000000000007"
+      + "0000000000000001000000000000000200000000000000030000000000000004"
+      + "00000000000000000000ffff0a0000012328"
+      + "00".repeat(257)
   expect codec.hex(Reply.listed([endpoint("10.0.0.1:9000")]).encode(7))
     == "54415231020000000000000007" + "01" + "00000000000000000000ffff0a0000012328"
   expect codec.hex(Request.register(Id.of("chat")).encode(7)).starts_with("5441523103")
@@ -38,7 +44,8 @@ test "messages have the layout that README.md gives" {
 
 test "a message that's cut short or has bytes left over is refused" {
   reply = Reply.registered(1s, [endpoint("10.0.0.1:9000"), endpoint("[2001:db8::1]:1")])
-  for datagram in [Request.lookup(Id.of("chat")).encode(1), reply.encode(1)] {
+  page = Request.page(Id.of("chat"), position.zeros)
+  for datagram in [Request.lookup(Id.of("chat")).encode(1), page.encode(1), reply.encode(1)] {
     for size in 0..datagram.size { expect decode(datagram[..size]) is none }
     expect decode(datagram + [0]) is none
   }
@@ -46,7 +53,7 @@ test "a message that's cut short or has bytes left over is refused" {
 
 test "a datagram of another protocol, or of an unknown kind, is refused" {
   var datagram = Request.lookup(Id.of("chat")).encode(1)
-  (at, byte) = each((0, u8('t')), (3, u8('2')), (4, u8(0)), (4, u8(6)))
+  (at, byte) = each((0, u8('t')), (3, u8('2')), (4, u8(0)), (4, u8(7)))
   datagram[at] = byte
   expect decode(datagram) is none
 }

@@ -64,7 +64,7 @@ def send_noise():
     rng = random.Random(1)
     with source(0) as noisy, source(1) as client:
         for n in range(20_000):
-            header = b"TAR1" + bytes([rng.randrange(7)])
+            header = b"TAR1" + bytes([rng.randrange(8)])
             noisy.sendto(header + rng.randbytes(rng.choice([0, 9, 16, 35, 315, 316, 9000])), NODE)
             if n % 10 == 0:
                 kind, body = ask(client, LOOKUP, "chat")
