@@ -98,7 +98,8 @@ each. An IPv4 address is in its IPv4-mapped form.
 The reply to a page lists the topic's first 16 live advertisers whose 18 bytes sort strictly after
 the position, ascending, or all those if there are fewer. The asker is left out. The position needn't
 be an advertiser, and all zeros starts from the beginning. Like a lookup, a page is never throttled
-and uses no window.
+and uses no window. An asker ignores a page that isn't strictly ascending and wholly after its
+position.
 
 ## What's proved and what's tested
 ### The radius

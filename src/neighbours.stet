@@ -42,19 +42,26 @@ fn OpenCalls.open(edit self, serial: u64, to: Endpoint, request: Request) {
 }
 
 table can_answer(request: Request, reply: Reply) -> Bool {
-  _            | :ticket(_)        => true
-  :lookup(_)   | :listed(_)        => true
-  :register(_) | :registered(_, _) => true
-  _            | _                 => false
+  _               | :ticket(_)        => true
+  :lookup(_)      | :listed(_)        => true
+  :page(_, start) | :listed(page)     => start.can_start(page)
+  :register(_)    | :registered(_, _) => true
+  _               | _                 => false
 }
 
-// Ignores a reply that's late, repeated, of the wrong kind or not from the node that was asked.
+// Ignores a reply that's late, repeated, of the wrong kind or not from the node that was asked, and
+// a page that's out of order.
 pub fn OpenCalls.deliver(edit self, serial: u64, sender: Endpoint, reply: Reply) {
   claim @has_same_others(old self, serial)
   claim @by_serial.has(serial) == (old @by_serial).has(serial)
   claim if (old @by_serial).get(serial) is some(call) {
-    is_right_kind = reply is :ticket(_) or (reply is :listed(_)) == (call.request is :lookup(_))
-    counts = call.reply is none and sender == call.to and is_right_kind
+    is_right_kind =
+      reply is :ticket(_) or (reply is :listed(_)) == (call.request is not :register(_))
+    is_in_order = if call.request is :page(_, start) and reply is :listed(page) {
+      start.precedes(page)
+    }
+
+    counts = call.reply is none and sender == call.to and is_right_kind and is_in_order
     @by_serial.get(serial) == if counts { Call { ..call, reply } } else { call }
   }
 

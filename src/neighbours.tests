@@ -1,3 +1,5 @@
+import ./position { Position }
+
 const asked = Endpoint { address: :v4(1), port: 1 }
 const chat = Id.of("chat")
 
@@ -29,4 +31,21 @@ test "a late reply leaves nothing behind" {
   expect calls.close(7) is none
   calls.deliver(7, asked, :listed([]))
   expect calls.by_serial.is_empty()
+}
+
+fn at(port: u16) -> Endpoint { Endpoint { ..asked, port } }
+
+test "a page that isn't strictly ascending from its position is ignored, and a later one counts" {
+  var calls = OpenCalls.new()
+  calls.open(7, asked, :page(chat, Position.of(at(5))))
+  for page in [[at(5)][..], [at(4), at(6)], [at(6), at(6)], [at(6), at(8), at(7)], [at(6), at(4)]] {
+    calls.deliver(7, asked, :listed(page))
+  }
+
+  calls.deliver(7, asked, :registered(60s, [at(6)]))
+  expect not calls.is_answered(7)
+
+  reply = each(Reply.listed([]), Reply.listed([at(6), at(8)]), Reply.ticket(1s))
+  calls.deliver(7, asked, reply)
+  expect calls.close(7) == reply
 }

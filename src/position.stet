@@ -21,6 +21,27 @@ pub fn Position.endpoint(self) -> Endpoint {
   Endpoint { address: Addr.v6(@high, @low).unmapped(), port: @port }
 }
 
+// Whether these are strictly ascending, and all come after this position.
+pub spec fn Position.precedes(self, listed: [Endpoint]) -> Bool {
+  every j in 0..listed.size {
+    self < Position.of(listed[j])
+      and every i in 0..j { Position.of(listed[i]) < Position.of(listed[j]) }
+  }
+}
+
+pub fn Position.can_start(self, page: [Endpoint]) -> Bool {
+  claim result == @precedes(page)
+
+  var previous = self
+  for advertiser in page {
+    next = Position.of(advertiser)
+    if next <= previous { return false }
+    previous = next
+  }
+
+  true
+}
+
 pub spec fn Position.bytes(self) -> List<u8> {
   big_endian_bytes(Int(@high), 8) + big_endian_bytes(Int(@low), 8) + big_endian_bytes(Int(@port), 2)
 }
