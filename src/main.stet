@@ -16,6 +16,7 @@ import ./radius { Bounds }
 import ./registrar { Registrar }
 import ./search
 import ./server
+import ./tally { Want }
 import ./topics { Estimates, Radii, Topic }
 import ./windows { Windows }
 
@@ -41,6 +42,7 @@ data Options is cli.Cli {
   copies: Count = 8,            // how many nodes to keep each advertisement at
   search: List<Text>,           // a topic to search for, again and again
   search_pause: Interval = 5s,  // how long to wait before each search
+  want: Want?,                  // how many advertisers each search goes on for
   timeout: Interval = 500ms,    // how long to wait for a reply
   min_radius: Distance = 248,   // the least that a topic's radius can be
   max_radius: Distance = 256,   // the most that it can be
@@ -96,7 +98,13 @@ fn run(socket: net.Socket, searched: [Topic], advertised: [Topic], options: Opti
     _ = tasks.all(
       () => server.serve(socket, edit registrar),
       () => tasks.each_index(searched.size, i => {
-        search.keep_searching(socket, searched[i], options.timeout, options.search_pause)
+        search.keep_searching(
+          socket,
+          searched[i],
+          options.want,
+          options.timeout,
+          options.search_pause,
+        )
       }),
       () => tasks.each_index(advertised.size, i => {
         advertise.keep_advertising(socket, advertised[i], options.timeout, options.copies)

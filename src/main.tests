@@ -329,6 +329,61 @@ test "a round of quiet nodes stops at --max-radius" {
   expect numbers(lines, "radius") == [248, 248, 248, 248] and times_asked(2) == 0
 }
 
+// The advertisers from 10.0.0.`first`:1 to 10.0.0.`last`:1.
+fn span(first: Int, last: Int) -> List<Endpoint> {
+  List.filled_by(last - first + 1, i => endpoint("10.0.0.{first + i}:1"))
+}
+
+fn listing(advertisers: [Endpoint]) -> Reply { :listed(copy advertisers) }
+
+// A search's line, as a reader of README.md would take it.
+data Line is json.Json {
+  advertisers: List<Endpoint>,
+  first_found_us: Int?,
+  rounds: Int,
+  asked: Int,
+  throttled: Int,
+  silent: Int,
+  radius: Int,
+  enough_us: Int?,
+}
+
+fn Line.found(self) -> List<Endpoint> { @advertisers.sorted_by(Position.of) }
+
+fn searches_among(scripts: [Script], flags: Str) -> List<Line> {
+  lines = run_among(scripts, "--search chat --search-pause 100ms {flags}", 3s)
+  lines.map(line => json.decode<Line>(line))
+}
+
+fn is_fast(micros: Int?) -> Bool { micros is some(time) and time < 100_000 }
+
+test "a search goes on until it has as many different advertisers as it wants" {
+  lines = four_searches([listing(span(1, 2))], [none], [listing(span(2, 3))], "--want 3")
+  [first, second, ..] = lines.map(line => json.decode<Line>(line)) else panic("there are four")
+  expect first.found() == span(1, 3) and (first.rounds, first.asked, first.silent) == (3, 3, 1)
+  expect is_fast(first.first_found_us) and first.enough_us is some(time) and time >= 500_000
+  expect second.rounds == 2 and is_fast(second.enough_us)
+}
+
+test "a search that can't find as many as it wants has no time for that" {
+  lines = four_searches([listing(span(1, 2))], [none], [listing(span(2, 3))], "--want 4")
+  expect numbers(lines, "asked") == [3, 3, 3, 3]
+  expect not lines.any(line => line.contains("enough_us"))
+}
+
+test "the time until there are enough goes by when replies came, and counts each advertiser once" {
+  scripts = [
+    Script { distance: 250, replies: [listing(span(1, 4))], delay: 300ms },
+    Script { distance: 251, replies: [listing(span(1, 2))], delay: 200ms },
+    Script { distance: 252, replies: [listing(span(1, 1) + span(1, 1))], delay: 100ms },
+  ]
+
+  (want, tenths) = each((1, 1), (2, 2), (3, 3), (4, 3))
+  line = searches_among(scripts, "--want {want}")[0]
+  expect line.advertisers == span(1, 4) and line.first_found_us.map(time => time / 100_000) == 1
+  expect line.enough_us.map(time => time / 100_000) == tenths
+}
+
 const accepted_alone: Reply? = Reply.registered(60s, [])
 const accepted_with_others: Reply? = Reply.registered(60s, [ann])
 
@@ -804,6 +859,9 @@ test "options that can't work are refused" {
     ("--max-radius 257", "--max-radius"),
     ("--per-window 0", "--per-window"),
     ("--window 0s", "--window"),
+    ("--want 0", "--want"),
+    ("--want 100001", "--want"),
+    ("--want many", "--want"),
     ("--peer localhost:9000", "--peer needs an IP address"),
     ("--search chat", "no --peer is within --max-radius"),
   )

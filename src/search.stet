@@ -1,41 +1,11 @@
 // Searches for a topic's advertisers, in rings around its hash.
-import addr { Endpoint }
-import json { Json }
+import json
 import net
 import tasks
 import ./id { Distance, Id }
 import ./neighbours { Neighbour }
-import ./radius { Outcome }
+import ./tally { Answer, Report, Tally, Want }
 import ./topics { Contact, Radii, Topic }
-
-// One line of output. README.md describes the fields.
-data Report is Json {
-  search: Text,
-  advertisers: List<Endpoint> = [],
-  first_found_us: Int? = none,
-  rounds: Int = 0,
-  asked: Int = 0,
-  throttled: Int = 0,
-  silent: Int = 0,
-  radius: Int = 0,
-}
-
-data Answer { node: Id, outcome: Outcome, elapsed: Duration }
-
-fn Report.add_round(edit self, answers: [Answer]) {
-  @rounds += 1
-  for Answer { outcome, .. } in answers {
-    @asked += 1
-    if outcome.finding() is :throttled { @throttled += 1 }
-    if outcome.finding() is :silent { @silent += 1 }
-    if outcome.reply is some(:listed(list)) {
-      for advertiser in list { _ = @advertisers.push_unique(advertiser) }
-    }
-  }
-
-  finds = answers.filter(answer => answer.outcome.finding() is :advertisers)
-  @first_found_us = finds.map(answer => answer.elapsed.micros()).min()
-}
 
 // Asks each of these nodes at once. `started` is when the search began.
 fn run_round(
@@ -86,9 +56,15 @@ fn round_size(unasked: [Contact], radius: Distance, quiet: Set<Id>) -> Int {
   unasked.partition_point(contact => contact.distance <= reach)
 }
 
-// Asks a round of nodes at a time, going outward, until some node lists an advertiser or the widest
+// Asks a round of nodes at a time, going outward, until there are enough advertisers or the widest
 // radius has been covered. `quiet` has the nodes whose latest lookup for this topic got no reply.
-fn search(socket: net.Socket, topic: Topic, timeout: Duration, edit quiet: Set<Id>) -> Report {
+fn search(
+  socket: net.Socket,
+  topic: Topic,
+  want: Want?,
+  timeout: Duration,
+  edit quiet: Set<Id>,
+) -> Report {
   claim never uses Neighbour.ask except [run_round]
 
   // Each round of lookups adapts the topic's radius once, by all its own outcomes and no others.
@@ -112,13 +88,13 @@ fn search(socket: net.Socket, topic: Topic, timeout: Duration, edit quiet: Set<I
   }
 
   started = Clock.monotonic()
-  var report = Report { search: topic.name }, unasked = topic.contacts[..]
+  var found = Tally.new(want), unasked = topic.contacts[..]
   var all_answers = List<Answer>()
-  while not unasked.is_empty() and report.advertisers.is_empty() and not tasks.is_canceled() {
+  while not unasked.is_empty() and not found.has_enough() and not tasks.is_canceled() {
     ring_size = round_size(unasked, Radii.of(topic.id).value, quiet)
     answers = run_round(socket, topic.id, unasked[..ring_size], timeout, started)
     Radii.adapt(topic.id, answers.map(answer => answer.outcome))
-    report.add_round(answers)
+    found.add_round(answers)
     all_answers.append(answers)
     unasked = unasked[ring_size..]
   }
@@ -127,15 +103,20 @@ fn search(socket: net.Socket, topic: Topic, timeout: Duration, edit quiet: Set<I
     if outcome.reply is none { quiet.add(node) } else { quiet.swap_remove(node) }
   }
 
-  report.radius = Radii.of(topic.id).value
-  report
+  found.report(topic.name, Radii.of(topic.id).value)
 }
 
 // Prints a line for each search, until the task is canceled.
-pub fn keep_searching(socket: net.Socket, topic: Topic, timeout: Duration, pause: Duration) {
+pub fn keep_searching(
+  socket: net.Socket,
+  topic: Topic,
+  want: Want?,
+  timeout: Duration,
+  pause: Duration,
+) {
   var quiet = Set<Id>()
   while tasks.sleep(pause) is :woke {
-    report = search(socket, topic, timeout, edit quiet)
+    report = search(socket, topic, want, timeout, edit quiet)
     if not tasks.is_canceled() { Console.print(json.encode(report)) }
   }
 }

@@ -1,0 +1,73 @@
+// What a search has asked and found so far, and the line that it prints.
+import addr { Endpoint }
+import json { Json }
+import ./id { Distance, Id }
+import ./radius { Outcome }
+
+pub type Want = Int where 1 <= it <= 100_000
+
+// `elapsed` is the time from the start of the search until the outcome.
+pub data Answer { node: Id, outcome: Outcome, elapsed: Duration }
+
+// `arrivals` has how long each advertiser took to come for the first time.
+pub type Tally {
+  pub readonly want: Want?,
+  pub readonly arrivals: Map<Endpoint, Duration> = Map(),
+  rounds: Int = 0,
+  asked: Int = 0,
+  throttled: Int = 0,
+  silent: Int = 0,
+}
+
+pub fn Tally.new(want: Want?) -> Tally { Tally { want } }
+
+// Without `--want`, one advertiser is enough.
+pub fn Tally.has_enough(self) -> Bool { @arrivals.size >= (@want else 1) }
+
+fn Tally.add(edit self, answer: Answer) {
+  if answer.outcome.finding() is :throttled { @throttled += 1 }
+  if answer.outcome.finding() is :silent { @silent += 1 }
+  if answer.outcome.reply is some(:listed(list)) {
+    // A round's answers are in order of distance, and not of time.
+    for advertiser in list {
+      edit arrival = @arrivals.get_or_insert(advertiser, answer.elapsed)
+      arrival = min(arrival, answer.elapsed)
+    }
+  }
+}
+
+pub fn Tally.add_round(edit self, answers: [Answer]) {
+  @rounds += 1
+  @asked += answers.size
+  for answer in answers { @add(answer) }
+}
+
+// One line of output. README.md describes the fields.
+pub data Report is Json {
+  search: Text,
+  advertisers: List<Endpoint>,
+  first_found_us: Int?,
+  rounds: Int,
+  asked: Int,
+  throttled: Int,
+  silent: Int,
+  radius: Int,
+  enough_us: Int? = none,
+}
+
+pub fn Tally.report(self, topic: Str, radius: Distance) -> Report {
+  times = @arrivals.map((_, arrival) => arrival.micros()).sorted()
+  report = Report {
+    search: topic,
+    advertisers: @arrivals.keys(),
+    first_found_us: times.first(),
+    rounds: @rounds,
+    asked: @asked,
+    throttled: @throttled,
+    silent: @silent,
+    radius,
+  }
+
+  want = @want else return report
+  Report { ..report, enough_us: times.get(want - 1) }
+}
