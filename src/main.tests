@@ -345,6 +345,7 @@ data Line is json.Json {
   throttled: Int,
   silent: Int,
   radius: Int,
+  pages: Int?,
   enough_us: Int?,
 }
 
@@ -382,6 +383,97 @@ test "the time until there are enough goes by when replies came, and counts each
   line = searches_among(scripts, "--want {want}")[0]
   expect line.advertisers == span(1, 4) and line.first_found_us.map(time => time / 100_000) == 1
   expect line.enough_us.map(time => time / 100_000) == tenths
+}
+
+// Each page that a reading of these advertisers asks for, with a real node's reply.
+fn pages_of(held: [Endpoint]) -> List<(Request, Reply)> {
+  List.filled_by(held.size / 16 + 1, page => {
+    start = if page == 0 { position.zeros } else { Position.of(held[16 * page - 1]) }
+    (Request.page(chat, start), listing(held[16 * page..].first_items(16)))
+  })
+}
+
+// A neighbour that answers a lookup with the highest 16 of these, and has a page for each 16.
+fn holder(distance: Int, held: [Endpoint]) -> Script {
+  fixed = [(Request.lookup(chat), listing(held.last_items(16)))] + pages_of(held)
+  Script { distance, replies: [none], fixed }
+}
+
+// After this many pages, the holder gives `reply` for any other.
+fn Script.failing_after(self, pages: Int, reply: Reply?) -> Script {
+  Script { ..self, fixed: copy @fixed.first_items(1 + pages), replies: [reply] }
+}
+
+// A, B and C, which are at distances 251, 252 and 254.
+fn holders(a: [Endpoint], b: [Endpoint]) -> List<Script> {
+  [holder(251, a), holder(252, b), holder(254, [])]
+}
+
+fn Line.counts(self) -> (Int, Int, Int?) { (@rounds, @asked, @pages) }
+
+fn page_after(n: Int) -> Request { :page(chat, Position.of(span(n, n)[0])) }
+
+const chat_lookup = Request.lookup(chat)
+const first_page = Request.page(chat, position.zeros)
+
+fn first_requests(count: Int) -> List<(Int, Request)> {
+  Traffic.all()[..count].map(heard => (heard.neighbour, heard.request))
+}
+
+test "a search reads a node whose list was full, until it has enough" {
+  line = searches_among(holders(span(1, 40), []), "--start-radius 248 --want 30")[0]
+  expect line.found() == span(1, 16) + span(25, 40) and line.counts() == (1, 1, 1)
+  expect (line.throttled, line.silent) == (0, 0)
+  expect first_requests(3) == [(0, chat_lookup), (0, first_page), (0, chat_lookup)]
+}
+
+test "a search that has enough from its lookups reads nobody" {
+  line = searches_among(holders(span(1, 40), []), "--start-radius 248 --want 16")[0]
+  expect line.found() == span(25, 40) and line.counts() == (1, 1, 0)
+  expect line.enough_us is not none and line.enough_us == line.first_found_us
+}
+
+test "without --want, a search reads nobody, and prints no more fields" {
+  line = run_among(holders(span(1, 40), []), "--search chat --start-radius 248", 6s)[0]
+  expect json.decode<Line>(line).advertisers == span(25, 40) and Traffic.all().size == 1
+  expect line.ends_with(`,"rounds":1,"asked":1,"throttled":0,"silent":0,"radius":248}`)
+}
+
+test "a node is read to the finish before the next round" {
+  line = searches_among(holders(span(1, 32), span(30, 35)), "--start-radius 248 --want 100")[0]
+  expect first_requests(5) == [
+    (0, chat_lookup),
+    (0, first_page),
+    (0, page_after(16)),
+    (0, page_after(32)),
+    (1, chat_lookup),
+  ]
+  expect line.found() == span(1, 35) and line.counts() == (3, 3, 3) and line.enough_us is none
+  expect (line.throttled, line.silent, line.radius) == (0, 0, 248)
+}
+
+test "a ticket, silence or a repeated page ends a node's reading, and doesn't make it quiet" {
+  (reply, throttled) = each((ticket, 1), (none, 0), (some(listing(span(1, 16))), 0))
+  var scripts = holders(span(1, 32), span(30, 35))
+  scripts[0] = scripts[0].failing_after(1, reply)
+  lines = searches_among(scripts, "--start-radius 248 --want 100")
+  for line in lines[..2] {
+    expect line.found() == span(1, 35) and line.counts() == (3, 3, 2)
+    expect (line.throttled, line.silent, line.radius) == (throttled, 1 - throttled, 248)
+  }
+}
+
+test "a round's nodes are read one at a time, nearest first" {
+  line = searches_among(holders(span(1, 20), span(11, 40)), "--start-radius 252 --want 38")[0]
+  expect first_requests(5)[2..] == [(0, first_page), (0, page_after(16)), (1, first_page)]
+  expect line.found() == span(1, 40) and line.counts() == (1, 2, 3) and times_asked(2) == 0
+  expect (line.throttled, line.silent, line.radius) == (0, 0, 251)
+}
+
+test "a node with more pages than a search wants is left, and so is a search that's stopped" {
+  scripts = [Script { ..holder(251, span(1, 250)), delay: 100ms }]
+  lines = run_among(scripts, "--search chat --search-pause 1s --want 100", 3050ms)
+  expect numbers(lines, "pages") == [6] and Traffic.all().size == 7 + 4
 }
 
 const accepted_alone: Reply? = Reply.registered(60s, [])

@@ -4,6 +4,7 @@ import net
 import tasks
 import ./id { Distance, Id }
 import ./neighbours { Neighbour }
+import ./position { Position }
 import ./tally { Answer, Report, Tally, Want }
 import ./topics { Contact, Radii, Topic }
 
@@ -28,6 +29,25 @@ fn run_round(
     outcome = contact.ask(socket, :lookup(topic), timeout)
     Answer { node: contact.node.id, outcome, elapsed: Clock.monotonic() - started }
   })
+}
+
+// Asks a node for one page after another, until one isn't full or there are enough advertisers.
+// Pages ascend, so a node's are all different, and it can't make this go on forever.
+fn read_node(
+  socket: net.Socket,
+  topic: Id,
+  contact: Contact,
+  timeout: Duration,
+  started: MonotonicTime,
+  edit found: Tally,
+) {
+  var start = position.zeros
+  while not found.has_enough() {
+    outcome = contact.ask(socket, :page(topic, start), timeout)
+    answer = Answer { node: contact.node.id, outcome, elapsed: Clock.monotonic() - started }
+    found.add_page(answer)
+    start = Position.of(answer.last_if_full() else return)
+  }
 }
 
 // How many of the nodes that are left, nearest first, the next round asks. It takes all within the
@@ -56,8 +76,9 @@ fn round_size(unasked: [Contact], radius: Distance, quiet: Set<Id>) -> Int {
   unasked.partition_point(contact => contact.distance <= reach)
 }
 
-// Asks a round of nodes at a time, going outward, until there are enough advertisers or the widest
-// radius has been covered. `quiet` has the nodes whose latest lookup for this topic got no reply.
+// Asks a round of nodes at a time, going outward, and reads those whose lists were full, until
+// there are enough advertisers or the widest radius has been covered. `quiet` has the nodes whose
+// latest lookup for this topic got no reply.
 fn search(
   socket: net.Socket,
   topic: Topic,
@@ -65,7 +86,7 @@ fn search(
   timeout: Duration,
   edit quiet: Set<Id>,
 ) -> Report {
-  claim never uses Neighbour.ask except [run_round]
+  claim never uses Neighbour.ask except [run_round, read_node]
 
   // Each round of lookups adapts the topic's radius once, by all its own outcomes and no others.
   claim before run_round(_, sought, _, _, _) {
@@ -95,6 +116,12 @@ fn search(
     answers = run_round(socket, topic.id, unasked[..ring_size], timeout, started)
     Radii.adapt(topic.id, answers.map(answer => answer.outcome))
     found.add_round(answers)
+    for i, answer in answers {
+      if answer.last_if_full() is not none {
+        read_node(socket, topic.id, unasked[i], timeout, started, edit found)
+      }
+    }
+
     all_answers.append(answers)
     unasked = unasked[ring_size..]
   }

@@ -3,11 +3,18 @@ import addr { Endpoint }
 import json { Json }
 import ./id { Distance, Id }
 import ./radius { Outcome }
+import ./wire
 
 pub type Want = Int where 1 <= it <= 100_000
 
 // `elapsed` is the time from the start of the search until the outcome.
 pub data Answer { node: Id, outcome: Outcome, elapsed: Duration }
+
+// Returns the last advertiser of a list that's full, which the node may have more than.
+pub fn Answer.last_if_full(self) -> Endpoint? {
+  some(:listed(list)) = @outcome.reply else return none
+  if list.size == wire.max_advertisers { list.last() } else { none }
+}
 
 // `arrivals` has how long each advertiser took to come for the first time.
 pub type Tally {
@@ -15,6 +22,7 @@ pub type Tally {
   pub readonly arrivals: Map<Endpoint, Duration> = Map(),
   rounds: Int = 0,
   asked: Int = 0,
+  pages: Int = 0,
   throttled: Int = 0,
   silent: Int = 0,
 }
@@ -42,6 +50,11 @@ pub fn Tally.add_round(edit self, answers: [Answer]) {
   for answer in answers { @add(answer) }
 }
 
+pub fn Tally.add_page(edit self, answer: Answer) {
+  @pages += 1
+  @add(answer)
+}
+
 // One line of output. README.md describes the fields.
 pub data Report is Json {
   search: Text,
@@ -52,6 +65,7 @@ pub data Report is Json {
   throttled: Int,
   silent: Int,
   radius: Int,
+  pages: Int? = none,
   enough_us: Int? = none,
 }
 
@@ -69,5 +83,5 @@ pub fn Tally.report(self, topic: Str, radius: Distance) -> Report {
   }
 
   want = @want else return report
-  Report { ..report, enough_us: times.get(want - 1) }
+  Report { ..report, pages: @pages, enough_us: times.get(want - 1) }
 }
