@@ -347,6 +347,7 @@ data Line is json.Json {
   radius: Int,
   pages: Int?,
   enough_us: Int?,
+  ended: Text?,
 }
 
 fn Line.found(self) -> List<Endpoint> { @advertisers.sorted_by(Position.of) }
@@ -363,6 +364,7 @@ test "a search goes on until it has as many different advertisers as it wants" {
   [first, second, ..] = lines.map(line => json.decode<Line>(line)) else panic("there are four")
   expect first.found() == span(1, 3) and (first.rounds, first.asked, first.silent) == (3, 3, 1)
   expect is_fast(first.first_found_us) and first.enough_us is some(time) and time >= 500_000
+  expect first.pages == 0 and first.ended == "enough"
   expect second.rounds == 2 and is_fast(second.enough_us)
 }
 
@@ -370,6 +372,7 @@ test "a search that can't find as many as it wants has no time for that" {
   lines = four_searches([listing(span(1, 2))], [none], [listing(span(2, 3))], "--want 4")
   expect numbers(lines, "asked") == [3, 3, 3, 3]
   expect not lines.any(line => line.contains("enough_us"))
+  expect lines.all(line => line.contains(`"ended":"partial"`))
 }
 
 test "the time until there are enough goes by when replies came, and counts each advertiser once" {
@@ -423,13 +426,13 @@ fn first_requests(count: Int) -> List<(Int, Request)> {
 test "a search reads a node whose list was full, until it has enough" {
   line = searches_among(holders(span(1, 40), []), "--start-radius 248 --want 30")[0]
   expect line.found() == span(1, 16) + span(25, 40) and line.counts() == (1, 1, 1)
-  expect (line.throttled, line.silent) == (0, 0)
+  expect (line.throttled, line.silent) == (0, 0) and line.ended == "enough"
   expect first_requests(3) == [(0, chat_lookup), (0, first_page), (0, chat_lookup)]
 }
 
 test "a search that has enough from its lookups reads nobody" {
   line = searches_among(holders(span(1, 40), []), "--start-radius 248 --want 16")[0]
-  expect line.found() == span(25, 40) and line.counts() == (1, 1, 0)
+  expect line.found() == span(25, 40) and line.counts() == (1, 1, 0) and line.ended == "enough"
   expect line.enough_us is not none and line.enough_us == line.first_found_us
 }
 
@@ -449,7 +452,7 @@ test "a node is read to the finish before the next round" {
     (1, chat_lookup),
   ]
   expect line.found() == span(1, 35) and line.counts() == (3, 3, 3) and line.enough_us is none
-  expect (line.throttled, line.silent, line.radius) == (0, 0, 248)
+  expect (line.throttled, line.silent, line.radius) == (0, 0, 248) and line.ended == "all"
 }
 
 test "a ticket, silence or a repeated page ends a node's reading, and doesn't make it quiet" {
@@ -458,7 +461,7 @@ test "a ticket, silence or a repeated page ends a node's reading, and doesn't ma
   scripts[0] = scripts[0].failing_after(1, reply)
   lines = searches_among(scripts, "--start-radius 248 --want 100")
   for line in lines[..2] {
-    expect line.found() == span(1, 35) and line.counts() == (3, 3, 2)
+    expect line.found() == span(1, 35) and line.counts() == (3, 3, 2) and line.ended == "partial"
     expect (line.throttled, line.silent, line.radius) == (throttled, 1 - throttled, 248)
   }
 }
@@ -467,7 +470,7 @@ test "a round's nodes are read one at a time, nearest first" {
   line = searches_among(holders(span(1, 20), span(11, 40)), "--start-radius 252 --want 38")[0]
   expect first_requests(5)[2..] == [(0, first_page), (0, page_after(16)), (1, first_page)]
   expect line.found() == span(1, 40) and line.counts() == (1, 2, 3) and times_asked(2) == 0
-  expect (line.throttled, line.silent, line.radius) == (0, 0, 251)
+  expect (line.throttled, line.silent, line.radius) == (0, 0, 251) and line.ended == "enough"
 }
 
 test "a node with more pages than a search wants is left, and so is a search that's stopped" {
@@ -814,6 +817,110 @@ test "every search asks nodes together, and moves the radius, as a plain model d
   expect heard[..expected.size] == expected
 }
 
+// A node holds `count` advertisers from `first` on, and gives `answered` replies before its fault.
+type Held = Int where 0 <= it <= 50
+type Answered = Int where 0 <= it <= 7
+type Fault = gives_ticket | stays_silent | repeats_itself
+data Holding { distance: Near, first: Held, count: Held, answered: Answered, fault: Fault }
+type Holdings = List<Holding> where 1 <= it.size <= 5
+type Wanted = Int where 1 <= it <= 110
+
+fn Holding.held(self) -> List<Endpoint> { span(@first + 1, @first + @count) }
+
+fn Holding.script(self) -> Script {
+  fault: Reply? = match @fault {
+    :gives_ticket => ticket
+    :repeats_itself if @answered >= 2 => listing(@held().first_items(16))
+    else => none
+  }
+
+  Script { ..holder(@distance, @held()).failing_after(@answered - 1, fault), delay: 1ms }
+}
+
+fn Holding.move(self) -> LookupMove {
+  if @answered == 0 {
+    return if @fault is :gives_ticket { :gives_ticket } else { :stays_silent }
+  }
+
+  if @count == 0 { :lists_nobody } else { :lists_someone }
+}
+
+// A plain model of a search with --want. `finished` counts the nodes that have nobody left to list.
+data WantModel {
+  want: Int,
+  seen: Set<Endpoint> = Set(),
+  lookups: Int = 0,
+  pages: List<(Int, Request)> = [],
+  faults: List<Fault> = [],
+  finished: Int = 0,
+}
+
+fn WantModel.look_up(edit self, holding: Holding) {
+  @lookups += 1
+  if holding.answered == 0 { return @faults.push(holding.fault) }
+  @seen.extend(holding.held().last_items(16))
+  if holding.count < 16 { @finished += 1 }
+}
+
+fn WantModel.read(edit self, node: Int, holding: Holding) {
+  if holding.answered == 0 or holding.count < 16 { return }
+  for page in 0..=holding.count / 16 {
+    if @seen.size >= @want { return }
+    @pages.push((node, if page == 0 { first_page } else { page_after(holding.first + 16 * page) }))
+    if holding.answered == 1 + page { return @faults.push(holding.fault) }
+    @seen.extend(holding.held()[16 * page..].first_items(16))
+  }
+
+  @finished += 1
+}
+
+test "every search with --want asks, finds and ends as a plain model does" (
+  holdings: Holdings,
+  want: Wanted,
+  start: Near,
+) {
+  scripts = holdings.map(holding => holding.script())
+  lines = searches_among(scripts, "--want {want} --start-radius {start} --timeout 200ms")
+  ids = scripted.ports(scripts).map(port => Id.of("127.0.0.1:{Int(port)}"))
+  nodes: Surroundings =
+    holdings.map(each => Searched { distance: each.distance, moves: [each.move()] })
+  var rings = SearchModel {
+    nodes,
+    max_radius: 256,
+    radius: start,
+    said: List.filled(nodes.size, []),
+  }
+
+  var pages = List<(Int, Request)>()
+  expect lines.size >= 2
+  for line in lines {
+    var model = WantModel { want }, rounds = 0
+    var unasked = List.filled_by(nodes.size, node => node).sorted_by(node => ids[node].xor(chat))
+    while not unasked.is_empty() and model.seen.size < want {
+      round = rings.next_round(unasked)
+      _ = rings.play(round)
+      for node in round { model.look_up(holdings[node]) }
+      for node in round { model.read(node, holdings[node]) }
+      unasked.retain(node => not round.has(node))
+      rounds += 1
+    }
+
+    expect line.found() == model.seen.keys().sorted_by(Position.of) and line.radius == rings.radius
+    expect line.counts() == (rounds, model.lookups, model.pages.size)
+    expect line.throttled == model.faults.count(fault => fault is :gives_ticket)
+    expect line.silent == model.faults.size - line.throttled
+    is_enough = model.seen.size >= want
+    expect (line.enough_us is not none) == is_enough
+    expect line.ended
+      == if is_enough { "enough" } else if model.finished == nodes.size { "all" } else { "partial" }
+    pages.append(model.pages)
+  }
+
+  heard = Traffic.all().filter(each => each.request is :page(_, _))
+  expect heard[..pages.size].map(each => (each.neighbour, each.request)) == pages
+  for i in 1..heard.size { expect heard[i].time - heard[i - 1].time >= 1ms }
+}
+
 test "only lookups for a topic decide whether a node is quiet for it" {
   others =
     [(Request.register(chat), Reply.ticket(100ms)), (:lookup(Id.of("mail")), :listed([]))][..]
@@ -940,6 +1047,35 @@ test "nodes find every advertiser, though datagrams are lost, repeated and reord
     for i, node in nodes {
       expect node.exit_code() is none
       for j, address in addresses { expect node.stdout().contains(address) == (j < 2 and j != i) }
+    }
+  })
+}
+
+test "searches that read a node at once each find all who stay, though others come and go" {
+  flags = "--search chat --search-pause 100ms --want 1000 --peer 127.0.0.1:8090"
+  scenarios.run(main, autostart: false, () => {
+    _node = scenarios.start_command("--listen 127.0.0.1:8090 --ad-lifetime 4s")
+    wait(100ms)
+    for n in 1..=60 { register_dot(2 * n, port: 9001) }
+    wait(2s)
+    for n in 1..=120 { register_dot(n) }
+    Network.set_faults(fake_net.Faults { duplicates_per_1000: 200, max_datagram_delay_ms: 20 })
+    searchers =
+      [9001, 9002, 9003].map(port => scenarios.start_command("--listen 127.0.0.1:{port} {flags}"))
+
+    // The first 60 expire halfway through this.
+    for n in 1..=30 {
+      register_dot(4 * n, port: 9002)
+      wait(80ms)
+    }
+
+    for searcher in searchers {
+      lines = searcher.stdout().lines().map(line => json.decode<Line>(line))
+      expect lines.size >= 5
+      for line in lines {
+        expect line.ended == "all"
+          and line.found().filter(each => each.port == 9000) == dots(1, 120)
+      }
     }
   })
 }

@@ -130,7 +130,7 @@ fn search(
     if outcome.reply is none { quiet.add(node) } else { quiet.swap_remove(node) }
   }
 
-  found.report(topic.name, Radii.of(topic.id).value)
+  found.report(topic, Radii.of(topic.id).value)
 }
 
 // Prints a line for each search, until the task is canceled.

@@ -3,6 +3,7 @@ import addr { Endpoint }
 import json { Json }
 import ./id { Distance, Id }
 import ./radius { Outcome }
+import ./topics { Topic }
 import ./wire
 
 pub type Want = Int where 1 <= it <= 100_000
@@ -55,6 +56,14 @@ pub fn Tally.add_page(edit self, answer: Answer) {
   @add(answer)
 }
 
+pub type Ending is Json = enough | all | partial
+
+// A search that's short reads every full list, and only a ticket or silence stops it early.
+fn Tally.ending(self, peers: Size) -> Ending {
+  if @has_enough() { return :enough }
+  if @asked == peers and @throttled == 0 and @silent == 0 { :all } else { :partial }
+}
+
 // One line of output. README.md describes the fields.
 pub data Report is Json {
   search: Text,
@@ -67,12 +76,13 @@ pub data Report is Json {
   radius: Int,
   pages: Int? = none,
   enough_us: Int? = none,
+  ended: Ending? = none,
 }
 
-pub fn Tally.report(self, topic: Str, radius: Distance) -> Report {
+pub fn Tally.report(self, topic: Topic, radius: Distance) -> Report {
   times = @arrivals.map((_, arrival) => arrival.micros()).sorted()
   report = Report {
-    search: topic,
+    search: topic.name,
     advertisers: @arrivals.keys(),
     first_found_us: times.first(),
     rounds: @rounds,
@@ -83,5 +93,10 @@ pub fn Tally.report(self, topic: Str, radius: Distance) -> Report {
   }
 
   want = @want else return report
-  Report { ..report, pages: @pages, enough_us: times.get(want - 1) }
+  Report {
+    ..report,
+    pages: @pages,
+    enough_us: times.get(want - 1),
+    ended: @ending(topic.contacts.size),
+  }
 }
