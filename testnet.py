@@ -4,11 +4,24 @@
 Any other options, such as --min-radius 252, are passed to every node.
 """
 import argparse
+import hashlib
 import json
+import os
 import statistics
 import subprocess
 import tempfile
 import time
+
+
+def distance_from_topic(address):
+    node, topic = (hashlib.sha256(name.encode()).digest() for name in [address, "chat"])
+    return int.from_bytes(node, "big") ^ int.from_bytes(topic, "big")
+
+
+def wait_until_listening(process, output):
+    """Also returns if the node has exited, which is reported at the end."""
+    while process.poll() is None and b"listening" not in os.pread(output.fileno(), 4096, 0):
+        time.sleep(0.001)
 
 
 def run(program, nodes, advertisers, seconds, port, flags):
@@ -18,23 +31,32 @@ def run(program, nodes, advertisers, seconds, port, flags):
     """
     addresses = [f"127.1.{n // 250}.{n % 250 + 1}:{port}" for n in range(nodes)]
     peers = [f"--peer={address}" for address in addresses]
-    started = []
-    try:
-        for n, address in enumerate(addresses):
-            roles = ["--search=chat"] + (["--advertise=chat"] if n < advertisers else [])
+    started = {}
+
+    def start(group, roles):
+        for address in group:
             output = tempfile.TemporaryFile()
             command = [program, f"--listen={address}", *peers, *roles, *flags]
-            process = subprocess.Popen(command, stdout=output, stderr=output)
-            started.append((address, process, output))
+            started[address] = subprocess.Popen(command, stdout=output, stderr=output), output
+        for address in group:
+            wait_until_listening(*started[address])
+
+    try:
+        start(addresses[advertisers:], ["--search=chat"])
+
+        # An advertiser registers as it starts, at the nearest nodes, which may be advertisers too.
+        for address in sorted(addresses[:advertisers], key=distance_from_topic):
+            start([address], ["--search=chat", "--advertise=chat"])
         time.sleep(seconds)
     finally:
-        for _, process, _ in started:
+        for process, _ in started.values():
             process.terminate()
-        for _, process, _ in started:
+        for process, _ in started.values():
             process.wait()
 
     reports = {}
-    for address, process, output in started:
+    for address in addresses:
+        process, output = started[address]
         output.seek(0)
         text = output.read().decode()
         if process.returncode != 0:
