@@ -65,17 +65,33 @@ def run(program, nodes, advertisers, seconds, port, flags):
     return reports
 
 
+def median_of(row, field):
+    """The median of the searches that have this field."""
+    times = [each[field] for each in row if field in each]
+    return round(statistics.median(times)) if times else "-"
+
+
+def want_columns(row):
+    found = statistics.mean(len(each["advertisers"]) for each in row)
+    endings = [each["ended"] for each in row]
+    enough, everyone, partial = map(endings.count, ["enough", "all", "partial"])
+    return f" {found:17.1f} {median_of(row, 'enough_us'):>17} {enough:7} {everyone:6} {partial:8}"
+
+
 def summarize(reports):
     """Prints a row for the nodes' first searches, one for their second, and so on."""
     searches = [[each for each in lines if "search" in each] for lines in reports.values()]
-    print("search  nodes  found  median us  mean asked  mean radius")
+    has_want = any("ended" in each for own in searches for each in own)
+    more = "  mean advertisers  median enough us  enough    all  partial" if has_want else ""
+    print(f"search  nodes  found  median us  mean asked  mean radius{more}")
     for n in range(max(map(len, searches))):
         row = [own[n] for own in searches if n < len(own)]
-        times = [each["first_found_us"] for each in row if each["advertisers"]]
-        median = round(statistics.median(times)) if times else "-"
+        found = sum(1 for each in row if each["advertisers"])
+        median = median_of(row, "first_found_us")
         asked = statistics.mean(each["asked"] for each in row)
         radius = statistics.mean(each["radius"] for each in row)
-        print(f"{n + 1:6} {len(row):6} {len(times):6} {median:>10} {asked:11.1f} {radius:12.1f}")
+        more = want_columns(row) if has_want else ""
+        print(f"{n + 1:6} {len(row):6} {found:6} {median:>10} {asked:11.1f} {radius:12.1f}{more}")
 
     rounds = [each for lines in reports.values() for each in lines if "advertise" in each]
     for outcome in ["accepted", "throttled", "silent"]:
