@@ -34,6 +34,8 @@ pub type Ads {
   claim is_queue_of(@registrations.items(), @history, @latest)
   claim is_index_of(@expiries_by_topic, @registrations.items(), @latest)
   claim has_no_empty_topic(@expiries_by_topic)
+  claim is_order_of(@order, @expiries_by_topic) and @order.size <= @capacity
+  claim every each in @history { position.is_unmapped(each.advertiser) }
 
 // Whether an advertiser has a registration for a topic whose lifetime hasn't ended by `now`.
 pub spec fn is_live(
@@ -69,6 +71,27 @@ pub spec fn is_listing(
     and not listed.has(asker)
 }
 
+// Whether a reply lists a topic's first 16 live advertisers after `start`, ascending, or all of
+// them if there are fewer. The asker is left out.
+pub spec fn is_page(
+  listed: [Endpoint],
+  history: [Registration],
+  topic: Id,
+  start: Position,
+  asker: Endpoint,
+  now: MonotonicTime,
+) -> Bool {
+  are_all_live = every advertiser in listed { is_live(history, topic, advertiser, now) }
+  is_complete = every each in history {
+    at = Position.of(each.advertiser)
+    if each.topic == topic and each.advertiser != asker and now < each.expires and start < at {
+      listed.has(each.advertiser) or (listed.size == 16 and Position.of(listed[15]) < at)
+    }
+  }
+
+  are_all_live and is_complete and start.precedes(listed) and not listed.has(asker)
+}
+
 // How many registrations haven't expired at `t`, in microseconds.
 pub spec fn held(history: [Registration], t: Int) -> Int {
   history.count(each => t < micros_of(each.expires))
@@ -94,6 +117,8 @@ pub fn Ads.new(lifetime: Period, capacity: Size) -> Ads {
 
 // Removes a registration's advertiser, unless it has renewed since.
 fn forget(edit index: Expiries, edit order: Order, expired: Registration) {
+  proved require position.is_unmapped(expired.advertiser) and is_order_of(order, index)
+  claim is_order_of(order, index) and order.size <= old order.size
   claim if has_no_empty_topic(old index) { has_no_empty_topic(index) }
   claim every topic: Id, advertiser: Endpoint {
     before = expiry_of(old index, topic, advertiser)
@@ -134,6 +159,7 @@ fn Ads.remove_expired(edit self, now: MonotonicTime) {
     invariant @registrations.size <= @capacity and has_no_empty_topic(@expiries_by_topic)
     invariant is_queue_of(@registrations.items(), @history, now)
     invariant is_index_of(@expiries_by_topic, @registrations.items(), now)
+    invariant is_order_of(@order, @expiries_by_topic) and @order.size <= @capacity
 
     @registrations.pop_front()
     forget(edit @expiries_by_topic, edit @order, oldest)
@@ -168,11 +194,12 @@ pub fn Ads.time_until_room(edit self, now: MonotonicTime) -> Period? {
 
 // Adds or renews an advertisement. Ask `time_until_room` first.
 pub fn Ads.add(edit self, topic: Id, advertiser: Endpoint, now: MonotonicTime) {
-  proved require @has_room_at(micros_of(now))
+  proved require @has_room_at(micros_of(now)) and position.is_unmapped(advertiser)
   claim @history == old @history + [Registration { topic, advertiser, expires: now + @lifetime }]
   claim @latest == now and @lifetime == old @lifetime and @capacity == old @capacity
 
   @remove_expired(now)
+  proof order_is_no_larger(@order, @expiries_by_topic, @registrations.items(), now)
   added = Registration { topic, advertiser, expires: now + @lifetime }
   @expiries_by_topic.get_or_insert(topic, Map()).put(advertiser, added.expires)
   _ = @order.put((topic, Position.of(advertiser)), ())
@@ -207,16 +234,69 @@ pub fn Ads.page(
   now: MonotonicTime,
 ) -> Advertisers {
   claim @is_later(old self, now)
+  claim is_page(result, @history, topic, start, asker, now)
 
   @remove_expired(now)
   others_after(@order, topic, start, asker)
 }
 
 fn others_after(order: Order, topic: Id, start: Position, asker: Endpoint) -> Advertisers {
+  proved require order.is_valid()
+  claim start.precedes(result)
+  claim every advertiser in result {
+    advertiser != asker
+      and position.is_unmapped(advertiser)
+      and order.has((topic, Position.of(advertiser)))
+  }
+
+  claim every at: Position {
+    if order.has((topic, at)) and start < at and at.endpoint() != asker {
+      result.has(at.endpoint()) or (result.size == 16 and Position.of(result[15]) < at)
+    }
+  }
+
   var advertisers = List<Endpoint>()
-  for entry in order.iter().greater_than((topic, start)) {
+  later = order.iter().greater_than((topic, start))
+  spec entries = later.entries()
+  proof later.is_ascending_when_valid()
+  prove every j in 0..entries.size {
+    every i in 0..j { entries[i].key < entries[j].key }
+  } by {
+    unfold sorted.is_ascending(entries)
+  }
+
+  prove every at: Position {
+    if order.has((topic, at)) and start < at {
+      any entry in entries { entry.key == (topic, at) }
+    }
+  }
+
+  for done, entry in later {
+    invariant done <= entries.size and identical(_rest.remaining(), entries[done..])
+    invariant start.precedes(advertisers) and advertisers.size <= 16
+    invariant every advertiser in advertisers {
+      advertiser != asker
+        and position.is_unmapped(advertiser)
+        and order.has((topic, Position.of(advertiser)))
+    }
+
+    invariant every advertiser in advertisers {
+      done > 0 and (topic, Position.of(advertiser)) <= entries[done - 1].key
+    }
+
+    invariant every i in 0..done {
+      entries[i].key.1.endpoint() == asker or advertisers.has(entries[i].key.1.endpoint())
+    }
+
+    prove entry.key == entries[done].key and (topic, start) < entry.key and order.has(entry.key)
+    prove done == 0 or entries[done - 1].key < entry.key
+    prove every advertiser in advertisers { (topic, Position.of(advertiser)) < entry.key }
+    prove every i in done..entries.size { entry.key <= entries[i].key }
     if entry.key.0 != topic or advertisers.size == wire.max_advertisers { break }
     advertiser = entry.key.1.endpoint()
+    proof position.an_endpoint_keeps_its_position(entry.key.1)
+    prove (topic, Position.of(advertiser)) == entry.key
+    prove start.precedes(advertisers + [advertiser])
     if advertiser != asker { advertisers.push(advertiser) }
   }
 
@@ -288,4 +368,30 @@ spec fn is_index_of(index: Expiries, queue: [Registration], now: MonotonicTime) 
         or (expiry_of(index, each.topic, each.advertiser) is some(expires)
           and expires >= each.expires)
     }
+}
+
+// The order has just the advertisers that the index has.
+spec fn is_order_of(order: Order, index: Expiries) -> Bool {
+  order.is_valid() and every topic: Id, at: Position {
+    order.has((topic, at)) == (expiry_of(index, topic, at.endpoint()) is not none)
+  }
+}
+
+proof fn order_is_no_larger(
+  order: Order,
+  index: Expiries,
+  queue: [Registration],
+  now: MonotonicTime,
+) {
+  require is_order_of(order, index), is_index_of(index, queue, now)
+  claim order.size <= queue.size
+
+  order.is_ascending_when_valid()
+  keys = queue.map(each => (each.topic, Position.of(each.advertiser)))
+  prove every entry in order.entries() { keys.has(entry.key) } by {
+    prove order.has(entry.key)
+    position.an_endpoint_keeps_its_position(entry.key.1)
+  }
+
+  pigeonhole(order.entries(), entry => entry.key, keys)
 }

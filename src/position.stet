@@ -8,7 +8,14 @@ pub Position is Ordered
 
 pub const zeros = Position { high: 0, low: 0, port: 0 }
 
+// ::ffff:1.2.3.4 is another way to write 1.2.3.4, and has the same position.
+pub spec fn is_unmapped(endpoint: Endpoint) -> Bool {
+  endpoint.address == endpoint.address.unmapped()
+}
+
 pub fn Position.of(endpoint: Endpoint) -> Position {
+  claim if is_unmapped(endpoint) { result.endpoint() == endpoint }
+
   (high, low) = match endpoint.address {
     :v4(number) => (u64(0), 0xffff_0000_0000 | u64(number))
     :v6(first, last) => (first, last)
@@ -62,4 +69,8 @@ pub fn Position.write(self, edit output: List<u8>) {
   output.put_be64(@high)
   output.put_be64(@low)
   output.put_be16(@port)
+}
+
+pub proof fn an_endpoint_keeps_its_position(position: Position) {
+  claim Position.of(position.endpoint()) == position and is_unmapped(position.endpoint())
 }

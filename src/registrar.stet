@@ -2,6 +2,7 @@
 import addr { Addr, Endpoint }
 import random { Rng }
 import rate_limit { micros_of }
+import sorted
 import ./ads { Ads, Registration }
 import ./windows { Admission, Windows }
 import ./wire { Period, Reply, Request }
@@ -23,7 +24,8 @@ spec fn Registrar.would_accept(self, source: Addr, t: Int) -> Bool {
   @ads.has_room_at(t) and @windows.would_admit(source, t)
 }
 
-pub fn Registrar.answer(
+// The proof of `answers_any_request` needs this to be inline.
+pub inline fn Registrar.answer(
   edit self,
   request: Request,
   sender: Endpoint,
@@ -114,6 +116,10 @@ pub fn Registrar.answer(
     ads.is_listing(listed, @ads.history, request.topic(), asker, now)
   }
 
+  claim if request is :page(topic, start) and result is :listed(listed) {
+    ads.is_page(listed, @ads.history, topic, start, asker, now)
+  }
+
   // Both forms of an IPv4 address have one position, so they have to be one advertiser.
   node = Endpoint { address: sender.address.unmapped(), port: sender.port }
   match request {
@@ -144,7 +150,10 @@ pub fn answers_any_request(
   now: MonotonicTime,
 ) {
   proved require registrar.is_current(now)
-  claim never panics
+
+  // A SortedMap panics at 2^48 entries, which no proof outside it can rule out. But Ads claims that
+  // its own has no more than `capacity`, and main that this is 100,000.
+  claim never panics except [sorted.SortedMap.count_one_more]
 
   _ = registrar.answer(request, sender, now)
 }

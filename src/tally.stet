@@ -47,8 +47,10 @@ fn Tally.add(edit self, answer: Answer) {
 
 pub fn Tally.add_round(edit self, answers: [Answer]) {
   @rounds += 1
-  @asked += answers.size
-  for answer in answers { @add(answer) }
+  for answer in answers {
+    @asked += 1
+    @add(answer)
+  }
 }
 
 pub fn Tally.add_page(edit self, answer: Answer) {
