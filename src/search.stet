@@ -5,7 +5,8 @@ import tasks
 import ./id { Distance, Id }
 import ./neighbours { Neighbour }
 import ./position { Position }
-import ./tally { Answer, Report, Tally, Want }
+import ./radius { Outcome }
+import ./tally { Answer, Report, Tally, Want, is_miss }
 import ./topics { Contact, Radii, Topic }
 
 // Asks each of these nodes at once. `started` is when the search began.
@@ -24,11 +25,32 @@ fn run_round(
   claim every Contact.ask returned outcome { result.any(answer => answer.outcome == outcome) }
   claim every answer in result { Contact.ask returned answer.outcome }
   claim every contact in ring { Contact.ask(contact) called }
+  claim result.size == ring.size
+  claim every i, answer in result {
+    any Contact.ask(asked, _, _, _) returned outcome {
+      asked == ring[i] and outcome == answer.outcome
+    }
+  }
 
   tasks.map(ring, contact => {
     outcome = contact.ask(socket, :lookup(topic), timeout)
     Answer { node: contact.node.id, outcome, elapsed: Clock.monotonic() - started }
   })
+}
+
+spec fn is_full(outcome: Outcome) -> Bool {
+  outcome.reply is some(:listed(list)) and list.size == 16
+}
+
+// Whether this node has given a reply that isn't a ticket or a full list, and so has nobody left.
+spec fn is_finished(contact: Contact) -> Bool {
+  any Contact.ask(asked, _, _, _) returned outcome {
+    asked == contact and not is_miss(outcome) and not is_full(outcome)
+  }
+}
+
+spec fn has_any_miss() -> Bool {
+  any Contact.ask returned outcome { is_miss(outcome) }
 }
 
 // Asks a node for one page after another, until one isn't full or there are enough advertisers.
@@ -41,8 +63,35 @@ fn read_node(
   started: MonotonicTime,
   edit found: Tally,
 ) {
+  // It starts from all zeros, and only goes on from the end of a full page.
+  claim before Contact.ask(asked, _, request, _) {
+    asked == contact
+      and if last Contact.ask returned previous {
+        previous.reply is some(:listed(page))
+          and page.size == 16
+          and request == :page(topic, Position.of(page[15]))
+      } else {
+        request == :page(topic, position.zeros)
+      }
+  }
+
+  // It's only left unfinished if there's enough, or for a ticket or silence, which is counted.
+  claim found.has_enough() or found.has_missed() or is_finished(contact)
+  claim found.has_missed() == ((old found).has_missed() or has_any_miss())
+  claim if (old found).has_enough() { found.has_enough() and Contact.ask never called }
+  claim found.want == old found.want and found.asked == old found.asked
+
   var start = position.zeros
   while not found.has_enough() {
+    invariant found.want == old found.want and found.asked == old found.asked
+    invariant found.has_missed() == (old found).has_missed() and not has_any_miss()
+    invariant if (old found).has_enough() { found.has_enough() and Contact.ask never called }
+    invariant if last Contact.ask returned previous {
+      previous.reply is some(:listed(page)) and page.size == 16 and start == Position.of(page[15])
+    } else {
+      start == position.zeros
+    }
+
     outcome = contact.ask(socket, :page(topic, start), timeout)
     answer = Answer { node: contact.node.id, outcome, elapsed: Clock.monotonic() - started }
     found.add_page(answer)
@@ -108,15 +157,36 @@ fn search(
       or (not ring.is_empty() and ring == topic.contacts.last_items(ring.size))
   }
 
+  // It never says "all" if a node was throttled, silent or left unread.
+  claim if result.ended is some(:all) {
+    not has_any_miss() and every contact in topic.contacts { is_finished(contact) }
+  }
+
+  claim (result.ended is some(:enough)) == (want is some(n) and result.advertisers.size >= n)
+
   started = Clock.monotonic()
   var found = Tally.new(want), unasked = topic.contacts[..]
   var all_answers = List<Answer>()
   while not unasked.is_empty() and not found.has_enough() and not tasks.is_canceled() {
+    invariant found.want == want and 0 <= found.asked <= topic.contacts.size
+    invariant unasked == topic.contacts[found.asked..]
+    invariant found.has_missed() or not has_any_miss()
+    invariant found.has_enough()
+      or found.has_missed()
+      or every at in 0..found.asked { is_finished(topic.contacts[at]) }
+
+    spec done = found.asked
     ring_size = round_size(unasked, Radii.of(topic.id).value, quiet)
     answers = run_round(socket, topic.id, unasked[..ring_size], timeout, started)
     Radii.adapt(topic.id, answers.map(answer => answer.outcome))
     found.add_round(answers)
     for i, answer in answers {
+      invariant found.want == want and found.asked == done + ring_size
+      invariant found.has_missed() or not has_any_miss()
+      invariant found.has_enough()
+        or found.has_missed()
+        or every at in 0..done + i { is_finished(topic.contacts[at]) }
+
       if answer.last_if_full() is not none {
         read_node(socket, topic.id, unasked[i], timeout, started, edit found)
       }

@@ -22,11 +22,16 @@ pub type Tally {
   pub readonly want: Want?,
   pub readonly arrivals: Map<Endpoint, Duration> = Map(),
   rounds: Int = 0,
-  asked: Int = 0,
+  pub readonly asked: Int = 0,
   pages: Int = 0,
   throttled: Int = 0,
   silent: Int = 0,
 }
+  claim @throttled >= 0 and @silent >= 0
+
+pub spec fn is_miss(outcome: Outcome) -> Bool { outcome.reply is some(:ticket(_)) | none }
+
+pub spec fn Tally.has_missed(self) -> Bool { @throttled > 0 or @silent > 0 }
 
 pub fn Tally.new(want: Want?) -> Tally { Tally { want } }
 
@@ -34,6 +39,14 @@ pub fn Tally.new(want: Want?) -> Tally { Tally { want } }
 pub fn Tally.has_enough(self) -> Bool { @arrivals.size >= (@want else 1) }
 
 fn Tally.add(edit self, answer: Answer) {
+  claim @want == old @want and @asked == old @asked
+  claim @has_missed() == ((old self).has_missed() or is_miss(answer.outcome))
+  claim every advertiser: Endpoint {
+    @arrivals.has(advertiser)
+      == ((old @arrivals).has(advertiser)
+        or (answer.outcome.reply is some(:listed(list)) and list.has(advertiser)))
+  }
+
   if answer.outcome.finding() is :throttled { @throttled += 1 }
   if answer.outcome.finding() is :silent { @silent += 1 }
   if answer.outcome.reply is some(:listed(list)) {
@@ -46,8 +59,15 @@ fn Tally.add(edit self, answer: Answer) {
 }
 
 pub fn Tally.add_round(edit self, answers: [Answer]) {
+  claim @want == old @want and @asked == old @asked + answers.size
+  claim @has_missed() == ((old self).has_missed() or answers.any(answer => is_miss(answer.outcome)))
+
   @rounds += 1
-  for answer in answers {
+  for i, answer in answers {
+    invariant @want == old @want and @asked == old @asked + i
+    invariant @has_missed()
+      == ((old self).has_missed() or answers[..i].any(each => is_miss(each.outcome)))
+
     @asked += 1
     @add(answer)
   }
@@ -82,6 +102,14 @@ pub data Report is Json {
 }
 
 pub fn Tally.report(self, topic: Topic, radius: Distance) -> Report {
+  claim (result.ended is some(:enough)) == (@want is some(n) and result.advertisers.size >= n)
+  claim (result.enough_us is not none) == (result.ended is some(:enough))
+  claim (result.ended is some(:all))
+    == (@want is not none
+      and not @has_enough()
+      and @asked == topic.contacts.size
+      and not @has_missed())
+
   times = @arrivals.map((_, arrival) => arrival.micros()).sorted()
   report = Report {
     search: topic.name,
