@@ -1,4 +1,5 @@
 // Searches for a topic's advertisers, in rings around its hash.
+import addr { Endpoint }
 import json
 import net
 import tasks
@@ -53,6 +54,13 @@ spec fn has_any_miss() -> Bool {
   any Contact.ask returned outcome { is_miss(outcome) }
 }
 
+// `OpenCalls.deliver` claims to let no other page through.
+spec fn have_pages_ascended() -> Bool {
+  every Contact.ask(_, _, request, _) returned outcome {
+    if request is :page(_, start) and outcome.reply is some(:listed(page)) { start.precedes(page) }
+  }
+}
+
 // Asks a node for one page after another, until one isn't full or there are enough advertisers.
 // Pages ascend, so a node's are all different, and it can't make this go on forever.
 fn read_node(
@@ -75,6 +83,11 @@ fn read_node(
       }
   }
 
+  // No node is asked for more pages than it takes to list all that the search wants.
+  claim before Contact.ask(_, _, _, _) {
+    if have_pages_ascended() { 16 * Contact.ask.calls.size < ((old found).want else 1) }
+  }
+
   // It's only left unfinished if there's enough, or for a ticket or silence, which is counted.
   claim found.has_enough() or found.has_missed() or is_finished(contact)
   claim found.has_missed() == ((old found).has_missed() or has_any_miss())
@@ -82,6 +95,7 @@ fn read_node(
   claim found.want == old found.want and found.asked == old found.asked
 
   var start = position.zeros
+  spec var listed = List<Endpoint>()
   while not found.has_enough() {
     invariant found.want == old found.want and found.asked == old found.asked
     invariant found.has_missed() == (old found).has_missed() and not has_any_miss()
@@ -92,10 +106,21 @@ fn read_node(
       start == position.zeros
     }
 
+    invariant listed.size == 16 * Contact.ask.calls.size
+    invariant every each in listed { found.arrivals.has(each) }
+    invariant if have_pages_ascended() {
+      listed.all_distinct(each => each) and every each in listed { Position.of(each) <= start }
+    }
+
+    prove if have_pages_ascended() { listed.size <= found.arrivals.size } by {
+      pigeonhole(listed, each => each, found.arrivals.keys())
+    }
+
     outcome = contact.ask(socket, :page(topic, start), timeout)
     answer = Answer { node: contact.node.id, outcome, elapsed: Clock.monotonic() - started }
     found.add_page(answer)
     start = Position.of(answer.last_if_full() else return)
+    spec listed += if answer.outcome.reply is some(:listed(page)) { page } else { [] }
   }
 }
 
