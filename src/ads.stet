@@ -290,12 +290,9 @@ fn others_after(order: Order, topic: Id, start: Position, asker: Endpoint) -> Ad
 
     prove entry.key == entries[done].key and (topic, start) < entry.key and order.has(entry.key)
     prove done == 0 or entries[done - 1].key < entry.key
-    prove every advertiser in advertisers { (topic, Position.of(advertiser)) < entry.key }
-    prove every i in done..entries.size { entry.key <= entries[i].key }
     if entry.key.0 != topic or advertisers.size == wire.max_advertisers { break }
     advertiser = entry.key.1.endpoint()
     proof position.an_endpoint_keeps_its_position(entry.key.1)
-    prove (topic, Position.of(advertiser)) == entry.key
     prove start.precedes(advertisers + [advertiser])
     if advertiser != asker { advertisers.push(advertiser) }
   }
@@ -386,10 +383,8 @@ proof fn order_is_no_larger(
   require is_order_of(order, index), is_index_of(index, queue, now)
   claim order.size <= queue.size
 
-  order.is_ascending_when_valid()
   keys = queue.map(each => (each.topic, Position.of(each.advertiser)))
   prove every entry in order.entries() { keys.has(entry.key) } by {
-    prove order.has(entry.key)
     position.an_endpoint_keeps_its_position(entry.key.1)
   }
 

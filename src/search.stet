@@ -97,15 +97,9 @@ fn read_node(
   var start = position.zeros
   spec var listed = List<Endpoint>()
   while not found.has_enough() {
-    invariant found.want == old found.want and found.asked == old found.asked
-    invariant found.has_missed() == (old found).has_missed() and not has_any_miss()
     invariant if (old found).has_enough() { found.has_enough() and Contact.ask never called }
-    invariant if last Contact.ask returned previous {
-      previous.reply is some(:listed(page)) and page.size == 16 and start == Position.of(page[15])
-    } else {
-      start == position.zeros
-    }
 
+    // Each full page has listed 16 that this node hadn't, and the search has them all.
     invariant listed.size == 16 * Contact.ask.calls.size
     invariant every each in listed { found.arrivals.has(each) }
     invariant if have_pages_ascended() {
@@ -193,7 +187,6 @@ fn search(
   var found = Tally.new(want), unasked = topic.contacts[..]
   var all_answers = List<Answer>()
   while not unasked.is_empty() and not found.has_enough() and not tasks.is_canceled() {
-    invariant found.want == want and 0 <= found.asked <= topic.contacts.size
     invariant unasked == topic.contacts[found.asked..]
     invariant found.has_missed() or not has_any_miss()
     invariant found.has_enough()
@@ -206,7 +199,6 @@ fn search(
     Radii.adapt(topic.id, answers.map(answer => answer.outcome))
     found.add_round(answers)
     for i, answer in answers {
-      invariant found.want == want and found.asked == done + ring_size
       invariant found.has_missed() or not has_any_miss()
       invariant found.has_enough()
         or found.has_missed()

@@ -63,11 +63,7 @@ pub fn Tally.add_round(edit self, answers: [Answer]) {
   claim @has_missed() == ((old self).has_missed() or answers.any(answer => is_miss(answer.outcome)))
 
   @rounds += 1
-  for i, answer in answers {
-    invariant @want == old @want and @asked == old @asked + i
-    invariant @has_missed()
-      == ((old self).has_missed() or answers[..i].any(each => is_miss(each.outcome)))
-
+  for answer in answers {
     @asked += 1
     @add(answer)
   }
