@@ -21,11 +21,29 @@ search and each round of registrations:
 `asked`, `accepted`, `throttled` and `silent` count nodes, and `radius` is the radius afterward.
 `first_found_us` is the microseconds until the first advertiser came, and is left out if none did.
 
+With `--want N`, from 1 to 100,000, each search goes on until it has N different advertisers, or has
+nothing left to ask. `advertisers` has everyone found, each once, even if that's over N. The line
+also has:
+- `pages`: how many page requests the search made. They don't count in `rounds` or `asked`.
+- `enough_us`: the microseconds until the Nth different advertiser came, which may be before its
+  round ended. It's left out if there weren't N.
+- `ended`: `"enough"` if it found N. Otherwise `"all"` if every peer within `--max-radius` either
+  listed under 16 for its lookup or was read to the finish. Otherwise `"partial"`.
+
 To compare settings, testnet.py runs 300 nodes on one machine, and prints how quickly their searches
 found advertisers. This compares an adapting radius with a fixed one:
 
     ./testnet.py tmp/main --seconds 20
     ./testnet.py tmp/main --seconds 20 --min-radius 254 --max-radius 254
+
+Given `--want`, each row also has the mean number of advertisers found, the median `enough_us` of the
+searches that have one, and how many ended each way:
+
+    ./testnet.py tmp/main --seconds 20 --nodes 200 --advertisers 100 --want 50
+
+The advertisers start once the other nodes are listening, nearest to the topic first. If several are
+themselves among the `--copies` nearest nodes, each one's first registrations at the later ones are
+still silent, and are tried again. That's 15 registrations in this example, and none by default.
 
 ## How it works
 A topic's id is the SHA-256 hash of its name, and a node's is the hash of its address, such as
@@ -34,8 +52,8 @@ number of nodes inside it.
 
 An advertiser registers at the `--copies` nodes that are nearest to the topic. A search asks all the
 nodes within the radius at once, and then one ring further out at a time, until it finds an
-advertiser or has covered `--max-radius`. Each round of lookups or registrations moves the radius by
-the first row that fits:
+advertiser, or `--want` of them, or has covered `--max-radius`. Each round of lookups or
+registrations moves the radius by the first row that fits:
 
 | What nearby nodes did | The radius |
 |-|-|
@@ -57,7 +75,20 @@ every node in a round of a search is quiet, the round takes in the next ring as 
 until it has a node that isn't quiet or has covered `--max-radius`. That's still one round. Quiet
 peers are asked and counted like any others, and don't change which nodes are nearby.
 
+If a round ends with a search still short of `--want`, the search *reads* each node whose lookup in
+that round listed 16, before any further round. It reads one node at a time, nearest first. The first
+page is from all zeros, each further one is from the last advertiser of the page before, and a page
+of under 16 finishes the node. A ticket, or no reply within `--timeout`, ends that node's reading with
+no retry, and counts once in `throttled` or `silent`. Once the search has enough, it asks for no page
+and starts no round. Pages never change the radius or who is quiet.
+
 ## Limits
+- Reading favors low addresses. It starts from the lowest and stops at `--want`, so a search that
+  wants fewer than there are finds those most often. A `--want` of 16 or less never reads.
+- A search that can't find `--want` advertisers asks every peer within `--max-radius`, and reads all
+  whose lists were full, each time. A smaller `--max-radius` or `--want` makes that cheaper.
+- A slow peer can take up to `--timeout` for each page, and there's a page for each 16 of `--want`.
+  With the default timeout and the largest `--want`, that's 52 minutes for one peer.
 - A round lasts until its slowest reply, or `--timeout`. So the first search after a peer dies is
   slow, unless another node in that round lists an advertiser. So is any search that has to go on
   past a round with a dead node in it. A shorter `--timeout` shortens the wait, and a larger
@@ -110,7 +141,7 @@ Proved:
 - Tickets and silence alone never move a radius, a ticket from inside the radius keeps that round
   from widening it, and adding a ticket to a round never causes a move.
 - Each round of lookups or registrations moves its topic's radius by the table above, using the
-  replies that the round got. Nothing else moves it.
+  replies that the round got. Nothing else moves it, so no page does.
 - For registrations, that covers every ticket that the advertiser has been given for the topic. A
   nearby node's running ticket stops a round from widening the radius, and once none is running,
   empty replies widen it. A search goes by its own round's tickets alone.
@@ -126,7 +157,7 @@ Proved:
   out than an unasked peer that isn't quiet.
 
 Keeping track of which peers are quiet is only tested. So is that a search chooses each round by the
-current radius, goes on until it finds an advertiser, and asks each node at most once.
+current radius, goes on until it has enough advertisers, and sends each node at most one lookup.
 
 ### Windows and tickets
 Proved:
@@ -151,10 +182,28 @@ That a newcomer's ticket from a busy table is for a whole `--window` is only tes
 ### Advertisements
 Proved:
 - A reply lists only nodes that were accepted for the topic and whose lifetime hasn't ended. It
-  lists each once, and never the asker. It lists all the others, unless it already has 16.
-- A lookup is never throttled, and a registration that gets a ticket stores and renews nothing.
+  lists each once, and never the asker. For a lookup or a registration it lists all the others,
+  unless it already has 16.
+- A page lists the first 16 of those after its position, ascending, or all if there are fewer.
+- A lookup or a page is never throttled and uses no window, and a registration that gets a ticket
+  stores and renews nothing.
 
-That each of over 16 advertisers is listed sooner or later is only tested.
+That lookups list each of over 16 advertisers sooner or later is only tested. So is that positions
+sort as their 18 bytes do, and that a page costs about what a lookup does.
+
+### Reading
+Proved:
+- A reading starts from all zeros, and only goes on from the last advertiser of a full page.
+- Such pages, read to the finish, list each advertiser that stays live meanwhile exactly once, apart
+  from the asker, whoever else registers, renews or expires. All zeros is taken to be no advertiser.
+- A search never says `"all"` if a peer within `--max-radius` was throttled, silent, unasked or left
+  unread. It says `"enough"` just if it lists at least `--want` advertisers.
+- A page is ignored unless it's strictly ascending and wholly after its position. Given only such
+  pages, a reading makes no more requests than `--want` over 16, rounded up.
+
+That a search does say `"all"` when it may, and that its line has everyone who was listed, are only
+tested. So are the order in which nodes are read, stopping as soon as there's enough, the times and
+the counts, and that a whole search ends.
 
 ### Datagrams
 Proved:
@@ -162,9 +211,11 @@ Proved:
   IPv4-mapped. So a ticket's datagram says the whole wait that the proofs above are about.
 - Each request that's read from a sender with an address is answered once, by those rules, at that
   sender, and in no more bytes than it had.
-- Only the first reply of the right kind from the node that was asked counts, and it's unchanged.
+- Only the first reply of the right kind from the node that was asked counts, and it's unchanged. A
+  page that's out of order isn't taken as the first.
 - No datagram ends the loop that reads them, and no request makes the code that decodes or decides
-  it panic.
+  it panic. That leaves out a library's panic at 2^48 entries, in a map that's proved to have at most
+  100,000.
 - Elsewhere, the program's own indexes and arithmetic can't fail, apart from 64-bit counts. Its few
   calls of `panic` say what they assume, and libraries aren't covered.
 
@@ -184,4 +235,5 @@ has.
   loses, repeats and reorders datagrams, and with 300 real nodes.
 - That a node with many topics loses no reply to its own bursts of requests.
 - That expired advertisements give their memory back.
-- A real node with 12,000 sources, 100,000 registrations and malformed datagrams. It took 33 MB.
+- A real node with 12,000 sources, 100,000 registrations and malformed datagrams. It took 41 MB.
+- A search for all of a real node's 100,000 advertisers. It took 0.1 to 0.2 s, and printed 2 MB.
