@@ -84,7 +84,7 @@ and starts no round. Pages never change the radius or who is quiet.
 
 ## Limits
 - Reading favors low addresses. It starts from the lowest and stops at `--want`, so a search that
-  wants fewer than there are finds those most often. A `--want` of 16 or less never reads.
+  wants fewer than there are finds those most often.
 - A search that can't find `--want` advertisers asks every peer within `--max-radius`, and reads all
   whose lists were full, each time. A smaller `--max-radius` or `--want` makes that cheaper.
 - A slow peer can take up to `--timeout` for each page, and there's a page for each 16 of `--want`.
