@@ -1,10 +1,9 @@
 # Notes
 
 ## Open questions
-1. Should "no request is sent once the search has N" cut a round short? A round's lookups go out 64
-   at a time, so in a larger round the Nth advertiser can arrive while some still await their turn.
-   Those are sent all the same, since rounds are to be as without `--want`, and dropping them could
-   break rule 10. No page is requested, and no round starts, once the search has N.
+1. Should a search that ran out of `--read-time` at a node be able to say `"all"`? It "goes on just
+   as it does after a page of under 16", and "being slow is no failure", but that node may have more
+   advertisers. Rule 14 wins, so a search that's still short says `"partial"`.
 
 ## Rules that must always hold
 1. The log distance between two ids is the position of their highest differing bit. It's the same
@@ -25,6 +24,7 @@
 14. A search never says `"all"` if any peer within `--max-radius` was throttled, silent or left
     unread.
 15. No page, whatever its reply, moves the radius, and no peer can keep a search going forever.
+16. A search requests no further page of a node once that node's `--read-time` has passed.
 
 ## Other rules
 - A source is an IP address, whatever its port. So nodes that share an address share a window.
@@ -57,6 +57,9 @@
 - A node's requests go out 64 at a time, and each makes way for another when it's answered or 2 ms
   have passed. So a round with more than that, or beside other topics' rounds, takes a little
   longer.
+- A round that has started is sent whole, even if the search gets its `--want` meanwhile.
+- `--read-time` goes by when pages go out. So it starts after the first page's wait for its turn, and
+  a page whose turn comes as it ends, or later, isn't sent or counted in `pages`.
 - Only the first reply from the address that was asked counts, and only within `--timeout` of when
   the request went out.
 - If nothing reads a node's output, it stops answering for up to 5 s a minute, and drops lines.
