@@ -352,8 +352,8 @@ data Line is json.Json {
 
 fn Line.found(self) -> List<Endpoint> { @advertisers.sorted_by(Position.of) }
 
-fn searches_among(scripts: [Script], flags: Str) -> List<Line> {
-  lines = run_among(scripts, "--search chat --search-pause 100ms {flags}", 3s)
+fn searches_among(scripts: [Script], flags: Str, time: Duration = 3s) -> List<Line> {
+  lines = run_among(scripts, "--search chat --search-pause 100ms {flags}", time)
   lines.map(line => json.decode<Line>(line))
 }
 
@@ -477,6 +477,37 @@ test "a node with more pages than a search wants is left, and so is a search tha
   scripts = [Script { ..holder(251, span(1, 250)), delay: 100ms }]
   lines = run_among(scripts, "--search chat --search-pause 1s --want 100", 3050ms)
   expect numbers(lines, "pages") == [6] and Traffic.all().size == 7 + 4
+}
+
+fn Script.slow(self) -> Script { Script { ..self, page_delay: 400ms } }
+
+// A, B and C, of which A takes 400 ms for each page.
+fn slow_nearest(a: [Endpoint], b: [Endpoint]) -> List<Script> {
+  [holder(251, a).slow()] + holders(a, b)[1..]
+}
+
+// A reading's first `count` requests to a neighbour that holds the advertisers from 1 on.
+fn pages_to(neighbour: Int, count: Int) -> List<(Int, Request)> {
+  List.filled_by(
+    count,
+    page => (neighbour, if page == 0 { first_page } else { page_after(16 * page) }),
+  )
+}
+
+fn pages_heard() -> List<(Int, Request)> {
+  Traffic.all()
+    .filter(each => each.request is :page(_, _))
+    .map(each => (each.neighbour, each.request))
+}
+
+test "a slow node is read for as long as it takes, by default" {
+  scripts = slow_nearest(span(1, 200), span(1, 200))
+  line = searches_among(scripts, "--want 200 --start-radius 252", 4950ms)[0]
+  expect pages_heard() == pages_to(0, 12)
+  expect line.found() == span(1, 200) and line.counts() == (1, 2, 12) and line.ended == "enough"
+  expect (line.throttled, line.silent) == (0, 0)
+    and line.enough_us is some(time)
+    and time >= 4_800_000
 }
 
 const accepted_alone: Reply? = Reply.registered(60s, [])

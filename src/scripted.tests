@@ -9,12 +9,13 @@ pub const chat = Id.of("chat")
 
 // A neighbour at this distance from `chat`. It gives each reply in turn, and the last one from then
 // on. For a none, it stays silent. A request in `fixed` always gets the reply there, and takes no
-// turn. `delay` is how long it takes to reply.
+// turn. `delay` is how long it takes to reply, and a page takes `page_delay` more.
 pub data Script {
   distance: Int,
   replies: List<Reply?>,
   fixed: List<(Request, Reply)> = [],
   delay: Duration = 0s,
+  page_delay: Duration = 0s,
 }
 
 // `neighbour` is a position in the list of scripts.
@@ -54,7 +55,8 @@ fn play(neighbour: Int, script: Script, port: net.Port) {
     fixed = script.fixed.first_where(pair => pair.0 == request)?.1
     reply = fixed else script.replies[min(count, script.replies.size - 1)]
     Traffic.add(Heard { neighbour, request, time: Clock.monotonic(), reply })
-    if reply is some(sent) and tasks.sleep(script.delay) is :woke {
+    delay = script.delay + if request is :page(_, _) { script.page_delay } else { 0s }
+    if reply is some(sent) and tasks.sleep(delay) is :woke {
       _ = Udp.reply(socket, sender, sent.encode(message.serial))
     }
 
