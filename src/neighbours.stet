@@ -5,6 +5,7 @@ import net
 import semaphore { Semaphore }
 import settings
 import tasks
+import ./allowance { Allowance }
 import ./id { Id }
 import ./wire { Reply, Request }
 
@@ -113,9 +114,18 @@ fn Neighbour.send(
   }
 }
 
-// Sends one request, and returns none if no reply comes in time. It goes from the node's own
-// socket, since a registrar advertises the address that the request came from.
-pub fn Neighbour.ask(self, socket: net.Socket, request: Request, timeout: Duration) -> Reply? {
+// A request that's made has none if no reply comes in time.
+pub type Attempt = made(Reply?) | too_late
+
+// Sends one request, unless the allowance has run out when its turn comes. It goes from the node's
+// own socket, since a registrar advertises the address that the request came from.
+pub fn Neighbour.ask(
+  self,
+  socket: net.Socket,
+  request: Request,
+  timeout: Duration,
+  edit allowance: Allowance,
+) -> Attempt {
   // The result is whatever was delivered for the serial number that the request went out with.
   claim before Udp.send(_, _, _, bytes) {
     last Calls.open(opened, to, sent) returned _
@@ -124,19 +134,25 @@ pub fn Neighbour.ask(self, socket: net.Socket, request: Request, timeout: Durati
       and bytes == request.encode(opened)
   }
 
-  // It goes out unless the task is canceled before its turn.
-  claim (Udp.send called or semaphore.with_permit failed _) and Calls.open.calls.size == 1
-  claim last Calls.open(opened, _, _) returned _ and Calls.close(opened) returned result
+  // It goes out unless it's too late, or the task is canceled before its turn.
+  claim if result is :made(_) { Udp.send called or semaphore.with_permit failed _ }
+  claim Calls.open.calls.size == 1
+  claim last Calls.open(opened, _, _) returned _
+    and any Calls.close(closed) returned reply {
+      closed == opened and (result is :too_late or result == :made(reply))
+    }
 
   serial = u64(random_id(Int.max_value()))
   Calls.open(serial, @endpoint, request)
-  deadline = semaphore.with_permit(
-    Turns,
-    () => @send(socket, request, serial, timeout),
-  ) catch tasks.CancelReason(_) {
+  var is_too_late = false
+  deadline = semaphore.with_permit(Turns, () => {
+    is_too_late = not allowance.admit(Clock.monotonic())
+    if is_too_late { none } else { @send(socket, request, serial, timeout) }
+  }) catch tasks.CancelReason(_) {
     none
   }
 
   if deadline is some(time) { wait_for_reply(serial, time - Clock.monotonic()) }
-  Calls.close(serial)
+  reply = Calls.close(serial)
+  if is_too_late { :too_late } else { :made(reply) }
 }

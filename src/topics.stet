@@ -1,5 +1,6 @@
 // The topics that this node advertises or searches for, and the radius of each.
 import net
+import ./allowance { Allowance }
 import ./id { Distance, Id, log_distance }
 import ./neighbours { Neighbour }
 import ./radius { Bounds, Outcome, Radius }
@@ -7,10 +8,24 @@ import ./wire { Request }
 
 pub data Contact { node: Neighbour, distance: Distance }
 
-pub fn Contact.ask(self, socket: net.Socket, request: Request, timeout: Duration) -> Outcome {
-  claim result.distance == @distance and Neighbour.ask(@node, _, request, _) returned result.reply
+// Returns none if the allowance ran out before the request could go.
+pub fn Contact.ask_within(
+  self,
+  socket: net.Socket,
+  request: Request,
+  timeout: Duration,
+  edit allowance: Allowance,
+) -> Outcome? {
+  :made(reply) = @node.ask(socket, request, timeout, edit allowance) else return none
+  Outcome { distance: @distance, reply }
+}
 
-  Outcome { distance: @distance, reply: @node.ask(socket, request, timeout) }
+pub fn Contact.ask(self, socket: net.Socket, request: Request, timeout: Duration) -> Outcome {
+  claim result.distance == @distance
+    and Neighbour.ask(@node, _, request, _, _) returned :made(result.reply)
+
+  var unlimited = Allowance.new(none)
+  @ask_within(socket, request, timeout, edit unlimited) else panic("it has no limit to run out")
 }
 
 // `contacts` has the nodes within the widest radius, nearest first.
