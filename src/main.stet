@@ -43,6 +43,7 @@ data Options is cli.Cli {
   search: List<Text>,           // a topic to search for, again and again
   search_pause: Interval = 5s,  // how long to wait before each search
   want: Want?,                  // how many advertisers each search goes on for
+  read_time: Interval?,         // how long a search goes on asking any one node for pages
   timeout: Interval = 500ms,    // how long to wait for a reply
   min_radius: Distance = 248,   // the least that a topic's radius can be
   max_radius: Distance = 256,   // the most that it can be
@@ -102,6 +103,7 @@ fn run(socket: net.Socket, searched: [Topic], advertised: [Topic], options: Opti
           socket,
           searched[i],
           options.want,
+          options.read_time,
           options.timeout,
           options.search_pause,
         )

@@ -510,6 +510,67 @@ test "a slow node is read for as long as it takes, by default" {
     and time >= 4_800_000
 }
 
+test "a search moves on when a node's --read-time has passed, and the next gives it that again" {
+  scripts = slow_nearest(span(1, 200), span(1, 200))
+  lines = searches_among(scripts, "--want 200 --start-radius 252 --read-time 1s")
+  each_search = pages_to(0, 3) + pages_to(1, 12)
+  expect pages_heard()[..30] == each_search + each_search
+  expect lines.map(line => (line.counts(), line.radius)) == [((1, 2, 15), 251), ((2, 2, 15), 250)]
+  for line in lines {
+    expect line.found() == span(1, 200) and line.ended == "enough"
+    expect (line.throttled, line.silent) == (0, 0)
+    expect line.enough_us is some(time) and 1_200_000 <= time <= 1_500_000
+  }
+}
+
+test "each node gets the whole of --read-time" {
+  scripts = [holder(251, span(1, 100)).slow(), holder(252, span(101, 200)).slow(), holder(254, [])]
+  line = searches_among(scripts, "--want 120 --start-radius 252 --read-time 1s", 2550ms)[0]
+  expect pages_heard().map(page => page.0) == [0, 0, 0, 1, 1, 1]
+  expect line.found() == span(1, 48) + span(85, 148) + span(185, 200)
+  expect line.counts() == (1, 2, 6) and line.ended == "enough"
+  expect (line.throttled, line.silent) == (0, 0)
+}
+
+test "a node gets one page request, however short --read-time is" {
+  scripts = slow_nearest(span(1, 40), [])
+  line = searches_among(scripts, "--want 30 --start-radius 248 --read-time 1ms")[0]
+  expect line.found() == span(1, 16) + span(25, 40) and line.pages == 1 and line.ended == "enough"
+  expect (line.throttled, line.silent) == (0, 0)
+}
+
+test "without --want, --read-time does nothing" {
+  flags = "--search chat --start-radius 248 --read-time 1ms"
+  line = run_among(slow_nearest(span(1, 40), []), flags, 6s)[0]
+  expect json.decode<Line>(line).advertisers == span(25, 40) and Traffic.all().size == 1
+  expect line.ends_with(`,"rounds":1,"asked":1,"throttled":0,"silent":0,"radius":248}`)
+}
+
+test "a slow node is read to the finish if its last page is requested in time" {
+  // That page is requested after 800 ms, and comes after 1.2 s.
+  flags = "--want 100 --start-radius 248 --read-time {each("801ms", "5s", "24h")}"
+  line = searches_among(slow_nearest(span(1, 40), []), flags)[0]
+  expect line.found() == span(1, 40) and line.counts() == (3, 3, 3) and line.ended == "all"
+  expect (line.throttled, line.silent, line.radius) == (0, 0, 248)
+}
+
+test "a search that's short, and left a node unread for lack of time, is partial" {
+  flags = "--want 100 --start-radius 248 --read-time {each("401ms", "800ms")}"
+  for line in searches_among(slow_nearest(span(1, 60), []), flags)[..2] {
+    expect line.found() == span(1, 32) + span(45, 60) and line.counts() == (3, 3, 2)
+    expect (line.throttled, line.silent, line.radius) == (0, 0, 248) and line.ended == "partial"
+  }
+}
+
+test "a page's silence or ticket counts, though --read-time passes meanwhile" {
+  (reply, throttled) = each((none, 0), (ticket, 1))
+  var scripts = slow_nearest(span(1, 200), [])
+  scripts[0] = scripts[0].failing_after(2, reply)
+  line = searches_among(scripts, "--want 100 --start-radius 248 --read-time 1s")[0]
+  expect line.found() == span(1, 32) + span(185, 200) and line.counts() == (3, 3, 3)
+  expect (line.throttled, line.silent) == (throttled, 1 - throttled) and line.ended == "partial"
+}
+
 const accepted_alone: Reply? = Reply.registered(60s, [])
 const accepted_with_others: Reply? = Reply.registered(60s, [ann])
 
@@ -1121,6 +1182,10 @@ test "options that can't work are refused" {
     ("--want 0", "--want"),
     ("--want 100001", "--want"),
     ("--want many", "--want"),
+    ("--read-time 0s", "--read-time"),
+    ("--read-time 999us", "--read-time"),
+    ("--read-time 25h", "--read-time"),
+    ("--read-time soon", "--read-time"),
     ("--peer localhost:9000", "--peer needs an IP address"),
     ("--search chat", "no --peer is within --max-radius"),
   )

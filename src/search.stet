@@ -3,6 +3,7 @@ import addr { Endpoint }
 import json
 import net
 import tasks
+import ./allowance { Allowance }
 import ./id { Distance, Id }
 import ./neighbours { Neighbour }
 import ./position { Position }
@@ -61,12 +62,14 @@ spec fn have_pages_ascended() -> Bool {
   }
 }
 
-// Asks a node for one page after another, until one isn't full or there are enough advertisers.
-// Pages ascend, so a node's are all different, and it can't make this go on forever.
+// Asks a node for one page after another, until one isn't full, there are enough advertisers or its
+// time has passed. Pages ascend, so a node's are all different, and it can't make this go on
+// forever.
 fn read_node(
   socket: net.Socket,
   topic: Id,
   contact: Contact,
+  read_time: Duration?,
   timeout: Duration,
   started: MonotonicTime,
   edit found: Tally,
@@ -94,7 +97,7 @@ fn read_node(
   claim if (old found).has_enough() { found.has_enough() and Contact.ask never called }
   claim found.want == old found.want and found.asked == old found.asked
 
-  var start = position.zeros
+  var start = position.zeros, allowance = Allowance.new(read_time)
   spec var listed = List<Endpoint>()
   while not found.has_enough() {
     invariant if (old found).has_enough() { found.has_enough() and Contact.ask never called }
@@ -110,7 +113,8 @@ fn read_node(
       pigeonhole(listed, each => each, found.arrivals.keys())
     }
 
-    outcome = contact.ask(socket, :page(topic, start), timeout)
+    outcome = contact.ask_within(socket, :page(topic, start), timeout, edit allowance)
+      else return found.leave_unread()
     answer = Answer { node: contact.node.id, outcome, elapsed: Clock.monotonic() - started }
     found.add_page(answer)
     start = Position.of(answer.last_if_full() else return)
@@ -151,6 +155,7 @@ fn search(
   socket: net.Socket,
   topic: Topic,
   want: Want?,
+  read_time: Duration?,
   timeout: Duration,
   edit quiet: Set<Id>,
 ) -> Report {
@@ -205,7 +210,7 @@ fn search(
         or every at in 0..done + i { is_finished(topic.contacts[at]) }
 
       if answer.last_if_full() is not none {
-        read_node(socket, topic.id, unasked[i], timeout, started, edit found)
+        read_node(socket, topic.id, unasked[i], read_time, timeout, started, edit found)
       }
     }
 
@@ -225,12 +230,13 @@ pub fn keep_searching(
   socket: net.Socket,
   topic: Topic,
   want: Want?,
+  read_time: Duration?,
   timeout: Duration,
   pause: Duration,
 ) {
   var quiet = Set<Id>()
   while tasks.sleep(pause) is :woke {
-    report = search(socket, topic, want, timeout, edit quiet)
+    report = search(socket, topic, want, read_time, timeout, edit quiet)
     if not tasks.is_canceled() { Console.print(json.encode(report)) }
   }
 }

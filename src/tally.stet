@@ -17,7 +17,8 @@ pub fn Answer.last_if_full(self) -> Endpoint? {
   if list.size == wire.max_advertisers { list.last() } else { none }
 }
 
-// `arrivals` has how long each advertiser took to come for the first time.
+// `arrivals` has how long each advertiser took to come for the first time. `has_unread` is true
+// once a node's time has run out before it was read to the finish.
 pub type Tally {
   pub readonly want: Want?,
   pub readonly arrivals: Map<Endpoint, Duration> = Map(),
@@ -26,12 +27,13 @@ pub type Tally {
   pages: Int = 0,
   throttled: Int = 0,
   silent: Int = 0,
+  has_unread: Bool = false,
 }
   claim @throttled >= 0 and @silent >= 0
 
 pub spec fn is_miss(outcome: Outcome) -> Bool { outcome.reply is some(:ticket(_)) | none }
 
-pub spec fn Tally.has_missed(self) -> Bool { @throttled > 0 or @silent > 0 }
+pub spec fn Tally.has_missed(self) -> Bool { @throttled > 0 or @silent > 0 or @has_unread }
 
 pub fn Tally.new(want: Want?) -> Tally { Tally { want } }
 
@@ -74,12 +76,19 @@ pub fn Tally.add_page(edit self, answer: Answer) {
   @add(answer)
 }
 
+pub fn Tally.leave_unread(edit self) { @has_unread = true }
+
 pub type Ending is Json = enough | all | partial
 
-// A search that's short reads every full list, and only a ticket or silence stops it early.
+// A search that's short reads every full list, and only a ticket, silence or `--read-time` stops it
+// early.
 fn Tally.ending(self, peers: Size) -> Ending {
   if @has_enough() { return :enough }
-  if @asked == peers and @throttled == 0 and @silent == 0 { :all } else { :partial }
+  if @asked == peers and @throttled == 0 and @silent == 0 and not @has_unread {
+    :all
+  } else {
+    :partial
+  }
 }
 
 // One line of output. README.md describes the fields.
