@@ -571,6 +571,19 @@ test "a page's silence or ticket counts, though --read-time passes meanwhile" {
   expect (line.throttled, line.silent) == (throttled, 1 - throttled) and line.ended == "partial"
 }
 
+test "--read-time goes by when pages go out, though each waits for its turn" {
+  // Searches for 128 other topics keep 256 requests waiting on silent nodes, 2 ms for each 64.
+  topics = List.filled_by(128, i => "--search {i}").join(" ")
+  flags = "--search chat {topics} --search-pause 1ms --timeout 2ms --min-radius 256 --want 200"
+  (read_time, pages) = each((1ms, 1), (6ms, 1), (7ms, 2), (12ms, 2), (13ms, 3))
+  lines = run_among(holders(span(1, 200), [])[..2], "{flags} --read-time {read_time}", 60ms)
+  line = json.decode<Line>(lines.filter(line => line.contains("chat"))[0])
+  heard = Traffic.all().filter(each => each.request is :page(_, _))
+  for page in 0..pages { expect heard[page].time - heard[0].time == page * 6ms }
+  expect heard[pages].request == first_page
+  expect line.pages == pages and (line.silent, line.throttled) == (0, 0) and line.ended == "partial"
+}
+
 const accepted_alone: Reply? = Reply.registered(60s, [])
 const accepted_with_others: Reply? = Reply.registered(60s, [ann])
 
