@@ -930,6 +930,9 @@ data Holding { distance: Near, first: Held, count: Held, answered: Answered, fau
 type Holdings = List<Holding> where 1 <= it.size <= 5
 type Wanted = Int where 1 <= it <= 110
 
+// Each reply takes 1 ms, and a reading has at most four pages.
+type ReadTimeMs = Int where 1 <= it <= 4
+
 fn Holding.held(self) -> List<Endpoint> { span(@first + 1, @first + @count) }
 
 fn Holding.script(self) -> Script {
@@ -953,6 +956,7 @@ fn Holding.move(self) -> LookupMove {
 // A plain model of a search with --want. `finished` counts the nodes that have nobody left to list.
 data WantModel {
   want: Int,
+  read_time: Duration?,
   seen: Set<Endpoint> = Set(),
   lookups: Int = 0,
   pages: List<(Int, Request)> = [],
@@ -970,7 +974,7 @@ fn WantModel.look_up(edit self, holding: Holding) {
 fn WantModel.read(edit self, node: Int, holding: Holding) {
   if holding.answered == 0 or holding.count < 16 { return }
   for page in 0..=holding.count / 16 {
-    if @seen.size >= @want { return }
+    if @seen.size >= @want or (@read_time is some(time) and page * 1ms >= time) { return }
     @pages.push((node, if page == 0 { first_page } else { page_after(holding.first + 16 * page) }))
     if holding.answered == 1 + page { return @faults.push(holding.fault) }
     @seen.extend(holding.held()[16 * page..].first_items(16))
@@ -983,9 +987,12 @@ test "every search with --want asks, finds and ends as a plain model does" (
   holdings: Holdings,
   want: Wanted,
   start: Near,
+  read_time_ms: ReadTimeMs,
 ) {
+  read_time = each(none, some(read_time_ms * 1ms))
+  flags = read_time.map(time => "--read-time {time}") else ""
   scripts = holdings.map(holding => holding.script())
-  lines = searches_among(scripts, "--want {want} --start-radius {start} --timeout 200ms")
+  lines = searches_among(scripts, "--want {want} --start-radius {start} --timeout 200ms {flags}")
   ids = scripted.ports(scripts).map(port => Id.of("127.0.0.1:{Int(port)}"))
   nodes: Surroundings =
     holdings.map(each => Searched { distance: each.distance, moves: [each.move()] })
@@ -999,7 +1006,7 @@ test "every search with --want asks, finds and ends as a plain model does" (
   var pages = List<(Int, Request)>()
   expect lines.size >= 2
   for line in lines {
-    var model = WantModel { want }, rounds = 0
+    var model = WantModel { want, read_time }, rounds = 0
     var unasked = List.filled_by(nodes.size, node => node).sorted_by(node => ids[node].xor(chat))
     while not unasked.is_empty() and model.seen.size < want {
       round = rings.next_round(unasked)
