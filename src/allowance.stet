@@ -5,8 +5,15 @@ pub type Allowance { pub readonly length: Duration?, pub readonly started: Monot
 
 pub fn Allowance.new(length: Duration?) -> Allowance { Allowance { length } }
 
+pub spec fn Allowance.has_passed(self, now: MonotonicTime) -> Bool {
+  @started is some(started) and @length is some(length) and now - started >= length
+}
+
 // Returns whether a request may go out now. The first always may, and starts the time.
 pub fn Allowance.admit(edit self, now: MonotonicTime) -> Bool {
+  claim result == not (old self).has_passed(now)
+  claim @length == old @length and @started == ((old @started) else now)
+
   started = @started else {
     @started = now
     return true

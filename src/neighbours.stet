@@ -134,6 +134,24 @@ pub fn Neighbour.ask(
       and bytes == request.encode(opened)
   }
 
+  // It's held back just if the time has passed.
+  claim before Udp.send(_, _, _, _) {
+    last Clock.monotonic returned now
+      and not (old allowance).has_passed(now)
+      and Allowance.admit(_, now) returned true
+  }
+
+  claim if result is :too_late {
+    Udp.send never called and last Clock.monotonic returned now and (old allowance).has_passed(now)
+  }
+
+  // The first request starts the time, and no other changes it.
+  claim allowance.length == old allowance.length
+  claim if old allowance.started is not none { allowance.started == old allowance.started }
+  claim every Allowance.admit(_, now) returned _ {
+    allowance.started == ((old allowance.started) else now)
+  }
+
   // It goes out unless it's too late, or the task is canceled before its turn.
   claim if result is :made(_) { Udp.send called or semaphore.with_permit failed _ }
   claim Calls.open.calls.size == 1

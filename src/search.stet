@@ -24,12 +24,15 @@ fn run_round(
   }
 
   // No outcome is lost or made up.
-  claim every Contact.ask returned outcome { result.any(answer => answer.outcome == outcome) }
+  claim every Contact.ask_within returned outcome {
+    result.any(answer => outcome == answer.outcome)
+  }
+
   claim every answer in result { Contact.ask returned answer.outcome }
   claim every contact in ring { Contact.ask(contact) called }
   claim result.size == ring.size
   claim every i, answer in result {
-    any Contact.ask(asked, _, _, _) returned outcome {
+    any Contact.ask_within(asked, _, _, _, _) returned some(outcome) {
       asked == ring[i] and outcome == answer.outcome
     }
   }
@@ -46,19 +49,22 @@ spec fn is_full(outcome: Outcome) -> Bool {
 
 // Whether this node has given a reply that isn't a ticket or a full list, and so has nobody left.
 spec fn is_finished(contact: Contact) -> Bool {
-  any Contact.ask(asked, _, _, _) returned outcome {
+  any Contact.ask_within(asked, _, _, _, _) returned some(outcome) {
     asked == contact and not is_miss(outcome) and not is_full(outcome)
   }
 }
 
+// Whether any request got a ticket or silence, or wasn't sent for lack of time.
 spec fn has_any_miss() -> Bool {
-  any Contact.ask returned outcome { is_miss(outcome) }
+  any Contact.ask_within returned outcome {
+    if outcome is some(made) { is_miss(made) }
+  }
 }
 
 // `OpenCalls.deliver` claims to let no other page through.
 spec fn have_pages_ascended() -> Bool {
-  every Contact.ask(_, _, request, _) returned outcome {
-    if request is :page(_, start) and outcome.reply is some(:listed(page)) { start.precedes(page) }
+  every Contact.ask_within(_, _, request, _, _) returned outcome {
+    if request is :page(_, start) and outcome?.reply is some(:listed(page)) { start.precedes(page) }
   }
 }
 
@@ -75,10 +81,10 @@ fn read_node(
   edit found: Tally,
 ) {
   // It starts from all zeros, and only goes on from the end of a full page.
-  claim before Contact.ask(asked, _, request, _) {
+  claim before Contact.ask_within(asked, _, request, _, _) {
     asked == contact
-      and if last Contact.ask returned previous {
-        previous.reply is some(:listed(page))
+      and if last Contact.ask_within returned previous {
+        previous?.reply is some(:listed(page))
           and page.size == 16
           and request == :page(topic, Position.of(page[15]))
       } else {
@@ -87,23 +93,48 @@ fn read_node(
   }
 
   // No node is asked for more pages than it takes to list all that the search wants.
-  claim before Contact.ask(_, _, _, _) {
-    if have_pages_ascended() { 16 * Contact.ask.calls.size < ((old found).want else 1) }
+  claim before Contact.ask_within(_, _, _, _, _) {
+    if have_pages_ascended() {
+      16 * Contact.ask_within.calls.size < ((old found).want else 1)
+    }
   }
 
-  // It's only left unfinished if there's enough, or for a ticket or silence, which is counted.
+  // All its pages are held to one allowance, which is new and lasts for `read_time`.
+  claim never uses Neighbour.ask except [Contact.ask_within]
+  claim before Neighbour.ask(_, _, _, _, given) {
+    given.length == read_time
+      and if last Neighbour.ask(_, _, _, _, left) returned _ {
+        given.started == left.started
+      } else {
+        given.started is none
+      }
+  }
+
+  // Every node gets at least one page request, and without `read_time` none is held back.
+  claim if not (old found).has_enough() { Contact.ask_within returned some(_) }
+  claim if read_time is none { Contact.ask_within never returned none }
+
+  // It's only left unfinished if there's enough, or for a ticket, silence or lack of time, which is
+  // recorded.
   claim found.has_enough() or found.has_missed() or is_finished(contact)
   claim found.has_missed() == ((old found).has_missed() or has_any_miss())
-  claim if (old found).has_enough() { found.has_enough() and Contact.ask never called }
+  claim if (old found).has_enough() { found.has_enough() and Contact.ask_within never called }
   claim found.want == old found.want and found.asked == old found.asked
 
   var start = position.zeros, allowance = Allowance.new(read_time)
   spec var listed = List<Endpoint>()
   while not found.has_enough() {
-    invariant if (old found).has_enough() { found.has_enough() and Contact.ask never called }
+    invariant if (old found).has_enough() { found.has_enough() and Contact.ask_within never called }
+
+    invariant allowance.length == read_time
+    invariant if last Neighbour.ask(_, _, _, _, left) returned _ {
+      allowance.started == left.started
+    } else {
+      allowance.started is none
+    }
 
     // Each full page has listed 16 that this node hadn't, and the search has them all.
-    invariant listed.size == 16 * Contact.ask.calls.size
+    invariant listed.size == 16 * Contact.ask_within.calls.size
     invariant every each in listed { found.arrivals.has(each) }
     invariant if have_pages_ascended() {
       listed.all_distinct(each => each) and every each in listed { Position.of(each) <= start }
@@ -160,6 +191,8 @@ fn search(
   edit quiet: Set<Id>,
 ) -> Report {
   claim never uses Neighbour.ask except [run_round, read_node]
+
+  claim before read_node(_, _, _, given, _, _, _) { given == read_time }
 
   // Each round of lookups adapts the topic's radius once, by all its own outcomes and no others.
   claim before run_round(_, sought, _, _, _) {

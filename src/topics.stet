@@ -16,6 +16,13 @@ pub fn Contact.ask_within(
   timeout: Duration,
   edit allowance: Allowance,
 ) -> Outcome? {
+  claim if result is some(outcome) {
+    outcome.distance == @distance
+      and Neighbour.ask(@node, _, request, _, _) returned :made(outcome.reply)
+  } else {
+    Neighbour.ask(@node, _, request, _, _) returned :too_late
+  }
+
   :made(reply) = @node.ask(socket, request, timeout, edit allowance) else return none
   Outcome { distance: @distance, reply }
 }
