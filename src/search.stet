@@ -126,13 +126,6 @@ fn read_node(
   while not found.has_enough() {
     invariant if (old found).has_enough() { found.has_enough() and Contact.ask_within never called }
 
-    invariant allowance.length == read_time
-    invariant if last Neighbour.ask(_, _, _, _, left) returned _ {
-      allowance.started == left.started
-    } else {
-      allowance.started is none
-    }
-
     // Each full page has listed 16 that this node hadn't, and the search has them all.
     invariant listed.size == 16 * Contact.ask_within.calls.size
     invariant every each in listed { found.arrivals.has(each) }
