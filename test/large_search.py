@@ -25,6 +25,12 @@ def start(host, flags):
     return nodes[-1]
 
 
+def stop(node):
+    if node.returncode is None:
+        node.terminate()
+        node.communicate()
+
+
 def client_at(address):
     client = socket.socket(socket.AF_INET, socket.SOCK_DGRAM)
     client.bind(address)
@@ -68,23 +74,41 @@ def compare_costs():
     assert page < 3 * lookup
 
 
-def search():
+def search(*more):
+    """Returns a new node's first search, and the advertisers that it found."""
     flags = [f"--peer={HOLDER}:{PORT}", "--search=chat", "--search-pause=100ms", "--want=100000"]
-    report = json.loads(start(SEARCHER, flags).stdout.readline())
+    searcher = start(SEARCHER, [*flags, *more])
+    report = json.loads(searcher.stdout.readline())
+    stop(searcher)
     found = report.pop("advertisers")
     print(report)
+    return report, found
+
+
+def find_all(*more):
+    report, found = search(*more)
     assert sorted(found) == sorted(f"{host}:{port}" for host, port in advertisers)
     assert report["ended"] == "enough" and report["pages"] <= 6250
     assert report["enough_us"] < 5_000_000
+
+
+def run_out_of_time():
+    """No machine gets through 6,250 round trips in 1 ms."""
+    report, found = search("--read-time=1ms")
+    assert report["ended"] == "partial" and 1 <= report["pages"] < 6250
+    assert report["throttled"] == report["silent"] == 0
+    read = {f"{host}:{port}" for host, port in advertisers[: 16 * report["pages"]]}
+    assert read <= set(found) and len(found) <= len(read) + 16
 
 
 try:
     start(HOLDER, ["--max-sources=100000", "--ad-lifetime=1h"])
     register_all()
     compare_costs()
-    search()
+    find_all()
+    find_all("--read-time=24h")
+    run_out_of_time()
 finally:
     for node in nodes:
-        node.terminate()
-        node.communicate()
+        stop(node)
 assert all(node.returncode == 0 for node in nodes)
