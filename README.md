@@ -30,6 +30,9 @@ also has:
 - `ended`: `"enough"` if it found N. Otherwise `"all"` if every peer within `--max-radius` either
   listed under 16 for its lookup or was read to the finish. Otherwise `"partial"`.
 
+With `--read-time`, from 1ms to 24h, a search moves on from a node that it has been reading for that
+long. By default there's no such limit, and without `--want` it does nothing.
+
 To compare settings, testnet.py runs 300 nodes on one machine, and prints how quickly their searches
 found advertisers. This compares an adapting radius with a fixed one:
 
@@ -82,13 +85,22 @@ of under 16 finishes the node. A ticket, or no reply within `--timeout`, ends th
 no retry, and counts once in `throttled` or `silent`. Once the search has enough, it asks for no page
 and starts no round. Pages never change the radius or who is quiet.
 
+A node's `--read-time` starts when its first page is requested, afresh in each search. Once it has
+passed, the search requests no further page of that node, keeps what it listed, and goes on. A page
+that's already been requested is still waited for, up to `--timeout`, and counts as any other.
+Running out of time doesn't count in `throttled` or `silent`. But the node wasn't read to the finish,
+so a search that ends short is `"partial"`.
+
 ## Limits
 - Reading favors low addresses. It starts from the lowest and stops at `--want`, so a search that
   wants fewer than there are finds those most often.
 - A search that can't find `--want` advertisers asks every peer within `--max-radius`, and reads all
   whose lists were full, each time. A smaller `--max-radius` or `--want` makes that cheaper.
 - A slow peer can take up to `--timeout` for each page, and there's a page for each 16 of `--want`.
-  With the default timeout and the largest `--want`, that's 52 minutes for one peer.
+  With the default timeout and the largest `--want`, that's 52 minutes for one peer. Set
+  `--read-time` to move on sooner: reading a peer then takes at most that plus one `--timeout`,
+  apart from waits behind this node's other requests. But each search starts again from the lowest
+  address, so advertisers that only a slow peer holds may never be reached.
 - A round lasts until its slowest reply, or `--timeout`. So the first search after a peer dies is
   slow, unless another node in that round lists an advertiser. So is any search that has to go on
   past a round with a dead node in it. A shorter `--timeout` shortens the wait, and a larger
@@ -200,10 +212,14 @@ Proved:
   unread. It says `"enough"` just if it lists at least `--want` advertisers.
 - A page is ignored unless it's strictly ascending and wholly after its position. Given only such
   pages, a reading makes no more requests than `--want` over 16, rounded up.
+- Each reading gets the whole of `--read-time`, from a look at the clock before its first page goes
+  out. A later page is held back just if the clock, read before sending it, shows that this time has
+  passed. The first page is never held back, and without `--read-time` none is.
 
 That a search does say `"all"` when it may, and that its line has everyone who was listed, are only
 tested. So are the order in which nodes are read, stopping as soon as there's enough, the times and
-the counts, and that a whole search ends.
+the counts, and that a whole search ends. So is that the clock is read after a page's wait for its
+turn, and not before.
 
 ### Datagrams
 Proved:
