@@ -145,6 +145,9 @@ and uses no window. An asker ignores a page that isn't strictly ascending and wh
 position.
 
 ## What's proved and what's tested
+The proofs are about one run of a node. A restart forgets its windows and advertisements, so each
+address gets a whole allowance again, and nobody is listed until they register again.
+
 ### The radius
 Proved:
 - The log distance is the position of the highest differing bit. It's symmetric, and zero only for
@@ -193,10 +196,10 @@ That a newcomer's ticket from a busy table is for a whole `--window` is only tes
 
 ### Advertisements
 Proved:
-- A reply lists only nodes that were accepted for the topic and whose lifetime hasn't ended. It
-  lists each once, and never the asker. For a lookup or a registration it lists all the others,
-  unless it already has 16.
-- A page lists the first 16 of those after its position, ascending, or all if there are fewer.
+- A reply lists only live advertisers: those that were accepted for the topic, and whose lifetime
+  hasn't ended. It lists each once, and never the asker.
+- The reply to a lookup or an accepted registration lists all the others, or 16 if there are more.
+- A page lists the first 16 of them after its position, ascending, or all if there are fewer.
 - A lookup or a page is never throttled and uses no window, and a registration that gets a ticket
   stores and renews nothing.
 
@@ -204,22 +207,26 @@ That lookups list each of over 16 advertisers sooner or later is only tested. So
 sort as their 18 bytes do, and that a page costs about what a lookup does.
 
 ### Reading
-Proved:
+A *reading* is the run of pages that a search asks one node for. Proved:
 - A reading starts from all zeros, and only goes on from the last advertiser of a full page.
-- Such pages, read to the finish, list each advertiser that stays live meanwhile exactly once, apart
-  from the asker, whoever else registers, renews or expires. All zeros is taken to be no advertiser.
+- If the node runs this program and is read to the finish, its pages list each advertiser that stays
+  live meanwhile exactly once, whoever else registers, renews or expires. That leaves out the asker,
+  and an address and port of all zeros.
 - A search never says `"all"` if a peer within `--max-radius` was throttled, silent, unasked or left
   unread. It says `"enough"` just if it lists at least `--want` advertisers.
 - A page is ignored unless it's strictly ascending and wholly after its position. Given only such
   pages, a reading makes no more requests than `--want` over 16, rounded up.
-- Each reading gets the whole of `--read-time`, from a look at the clock before its first page goes
-  out. A later page is held back just if the clock, read before sending it, shows that this time has
-  passed. The first page is never held back, and without `--read-time` none is.
+- A reading sends no further page once the clock shows that its `--read-time` has passed. No page is
+  refused for lack of time before then, or if it's the first, or without `--read-time`.
 
-That a search does say `"all"` when it may, and that its line has everyone who was listed, are only
-tested. So are the order in which nodes are read, stopping as soon as there's enough, the times and
-the counts, and that a whole search ends. So is that the clock is read after a page's wait for its
-turn, and not before.
+These are only tested:
+- That a search reads each node that it should, just once, nearest first, and keeps on while there
+  are pages and time left. So it isn't proved that every node gets its whole `--read-time` and no
+  more.
+- That the clock is read after a page's wait for its turn, and not before.
+- That a search ends, stops as soon as it has enough, and does say `"all"` when it may.
+- That its line has just the advertisers that peers listed, each once, with the right times and
+  counts.
 
 ### Datagrams
 Proved:
@@ -230,8 +237,8 @@ Proved:
 - Only the first reply of the right kind from the node that was asked counts, and it's unchanged. A
   page that's out of order isn't taken as the first.
 - No datagram ends the loop that reads them, and no request makes the code that decodes or decides
-  it panic. That leaves out a library's panic at 2^48 entries, in a map that's proved to have at most
-  100,000.
+  it panic. The proof leaves out one panic, in a library's map when it reaches 2^48 entries. That
+  map is proved to have at most 100,000.
 - Elsewhere, the program's own indexes and arithmetic can't fail, apart from 64-bit counts. Its few
   calls of `panic` say what they assume, and libraries aren't covered.
 
