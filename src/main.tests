@@ -209,6 +209,10 @@ fn numbers(lines: [Text], field: Str) -> List<Int> {
 
 fn times_asked(neighbour: Int) -> Int { Traffic.all().count(heard => heard.neighbour == neighbour) }
 
+fn times_heard(neighbour: Int) -> List<MonotonicTime> {
+  Traffic.all().filter(heard => heard.neighbour == neighbour).map(heard => heard.time)
+}
+
 test "searches that find advertisers shrink the radius to its bound, and ask fewer nodes" {
   scripts = [250, 251, 252, 253].map(distance => Script { distance, replies: [found] })
   lines = run_among(scripts, "--search chat --min-radius 250 --start-radius 253", 22s)
@@ -621,7 +625,7 @@ const dead_peers = [251, 252, 253].map(distance => Script { distance, replies: [
 test "dead peers don't keep an advertisement from being renewed before it expires" {
   scripts = [Script { distance: 250, replies: [Reply.registered(6s, [])] }] + dead_peers
   _ = run_among(scripts, "--advertise chat --copies 2 --timeout 2s", 30s)
-  times = Traffic.all().filter(heard => heard.neighbour == 0).map(heard => heard.time)
+  times = times_heard(0)
   for i in 1..times.size { expect times[i] - times[i - 1] < 6s }
   expect times.size >= 5
 }
@@ -629,7 +633,7 @@ test "dead peers don't keep an advertisement from being renewed before it expire
 test "dead peers delay the return after a ticket by no more than one timeout" {
   scripts = [Script { distance: 250, replies: [Reply.ticket(150ms)] }] + dead_peers
   _ = run_among(scripts, "--advertise chat --copies 2", 2s)
-  times = Traffic.all().filter(heard => heard.neighbour == 0).map(heard => heard.time)
+  times = times_heard(0)
   expect 150ms <= times[1] - times[0] <= 650ms
 }
 
@@ -651,6 +655,35 @@ test "the longest ticket holds the radius too" {
   scripts = [Script { ..busy, replies: [Reply.ticket(forever)] }, stand_in]
   lines = run_among(scripts, "--advertise chat --copies 1", 750ms)
   expect numbers(lines, "radius") == [252, 252, 252] and numbers(lines, "throttled") == [1, 0, 0]
+}
+
+const hasty_stand_in = Script { ..stand_in, replies: [Reply.registered(250ms, [])] }
+
+test "a short ticket holds the radius until the advertiser returns" {
+  scripts = [Script { ..busy, replies: [Reply.ticket(each(30ms, 0s))] }, hasty_stand_in]
+  lines = run_among(scripts, "--advertise chat --copies 1", 4050ms)
+  expect lines.size > 60 and numbers(lines, "radius").all(radius => radius == 252)
+  times = times_heard(0)
+  expect times == List.filled_by(41, i => times[0] + i * 100ms)
+}
+
+test "the radius widens when a node that gave short tickets accepts" {
+  replies = List.filled(10, some(Reply.ticket(30ms))) + [accepted_alone]
+  lines = run_among([Script { ..busy, replies }, hasty_stand_in], "--advertise chat --copies 1", 4s)
+  expect times_asked(0) == 11
+  expect numbers(lines, "radius") == List.filled(lines.size - 1, 252) + [253]
+}
+
+test "a short ticket runs out, though its node isn't asked again" {
+  scripts = [
+    Script { ..busy, replies: [Reply.ticket(350ms), accepted_briefly] },
+    Script { ..stand_in, replies: [Reply.ticket(30ms)] },
+  ]
+
+  // The stand-in's last ticket comes at 300 ms, so it's running when the nearest node accepts.
+  lines = run_among(scripts, "--advertise chat --copies 1", 2500ms)
+  expect numbers(lines, "accepted") == [0, 0, 0, 0, 0, 1, 1, 1, 1, 1] and times_asked(1) == 4
+  expect numbers(lines, "radius") == [252, 252, 252, 252, 252, 252, 253, 254, 255, 256]
 }
 
 test "advertisers shrink the radius while a ticket is running" {
