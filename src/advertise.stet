@@ -65,7 +65,7 @@ spec fn is_held(radius: Radius, started: MonotonicTime) -> Bool {
     any answer in answers {
       radius.is_nearby(answer.outcome.distance)
         and answer.outcome.reply is some(:ticket(wait))
-        and started < answer.arrived + wait
+        and started < answer.arrived + max(wait, 100ms)
     }
   }
 }
@@ -99,13 +99,13 @@ pub fn keep_advertising(socket: net.Socket, topic: Topic, timeout: Duration, cop
       }
   }
 
-  // While we're waiting out a ticket from inside the radius, no round widens it.
+  // While we're waiting out a ticket from inside the radius, however short, no round widens it.
   claim before Radii.adapt(_, outcomes) {
     last Schedule.due(_, started) returned _ and every run_round returned answers {
       every answer in answers {
         every radius: Radius {
           if answer.outcome.reply is some(:ticket(wait))
-              and started < answer.arrived + wait
+              and started < answer.arrived + max(wait, 100ms)
               and answer.outcome.distance <= radius.value {
             radius.after(outcomes).value <= radius.value
           }

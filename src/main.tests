@@ -790,15 +790,23 @@ fn scripts_for(neighbours: Neighbourhood) -> List<Script> {
 }
 
 fn is_running_ticket(heard: Heard, scripts: [Script], now: MonotonicTime) -> Bool {
-  heard.reply is some(:ticket(wait)) and now < heard.time + scripts[heard.neighbour].delay + wait
+  arrived = heard.time + scripts[heard.neighbour].delay
+  heard.reply is some(:ticket(wait)) and (now < arrived + wait or now < arrived + 100ms)
+}
+
+fn are_nearby(scripts: [Script], radius: Int) -> List<Bool> {
+  scripts.map(script => {
+    script.distance <= radius or scripts.all(other => other.distance >= script.distance)
+  })
+}
+
+fn asked_in(line: Text) -> Int {
+  ["accepted", "throttled", "silent"].sum(field => numbers([line], field)[0])
 }
 
 // A plain model of the rule in README.md, which works from what the neighbours heard and said.
 fn radius_after(radius: Int, scripts: [Script], earlier: [Heard], round: [Heard]) -> Int {
-  is_nearby = scripts.map(script => {
-    script.distance <= radius or scripts.all(other => other.distance >= script.distance)
-  })
-
+  is_nearby = are_nearby(scripts, radius)
   replies = round.filter(heard => is_nearby[heard.neighbour]).filter_map(heard => heard.reply)
   is_held = earlier.any(heard => {
     is_nearby[heard.neighbour] and is_running_ticket(heard, scripts, round[0].time)
@@ -819,7 +827,7 @@ test "every round of registrations moves the radius as a plain model does" (
   expect not lines.is_empty()
   var radius = 252, done = 0
   for line in lines {
-    asked = ["accepted", "throttled", "silent"].sum(field => numbers([line], field)[0])
+    asked = asked_in(line)
     round = heard[done..done + asked]
     waited_out = heard[..done].filter(each => is_running_ticket(each, scripts, round[0].time))
     expect not round.any(next => waited_out.any(each => each.neighbour == next.neighbour))
@@ -829,6 +837,47 @@ test "every round of registrations moves the radius as a plain model does" (
     expect numbers([line], "throttled") == [round.count(each => each.reply is some(:ticket(_)))]
     done += asked
   }
+}
+
+// A neighbour that gives some tickets, and then accepts and lists nobody. The times are near to the
+// advertiser's shortest pause, so that one node's rounds fall between another's.
+type Tickets = Int where 0 <= it <= 12
+type WaitMs = Int where 0 <= it <= 150
+type LifetimeMs = Int where 201 <= it <= 400
+type Edge = Int where 251 <= it <= 253
+data Brief { distance: Edge, tickets: Tickets, wait: WaitMs, lifetime: LifetimeMs }
+type Briefs = List<Brief> where 2 <= it.size <= 4
+
+fn Brief.script(self) -> Script {
+  tickets = List.filled(@tickets, some(Reply.ticket(@wait * 1ms)))
+  Script { distance: @distance, replies: tickets + [Reply.registered(@lifetime * 1ms, [])] }
+}
+
+// This doesn't say how long a ticket runs. It goes by when the advertiser really does return.
+test "no round widens the radius between a nearby node's ticket and the return to that node" (
+  neighbours: Briefs,
+  copies: Copies,
+) {
+  scripts = neighbours.map(each => each.script())
+  lines = run_among(scripts, "--advertise chat --copies {copies}", 3s)
+  heard = Traffic.all()
+  var radius = 252, done = 0
+  for line in lines {
+    done += asked_in(line)
+    is_nearby = are_nearby(scripts, radius)
+    for node in 0..scripts.size {
+      latest = heard[..done].last_where(each => each.neighbour == node)
+      will_return = heard[done..].any(each => each.neighbour == node)
+      if is_nearby[node] and latest?.reply is some(:ticket(_)) and will_return {
+        expect numbers([line], "radius") == [radius]
+      }
+    }
+
+    radius = numbers([line], "radius")[0]
+  }
+
+  // Every ticket has run out by now, so the empty lists count.
+  expect radius > 252
 }
 
 test "whatever the other nodes do, an advertiser returns within a timeout of when it should" (
