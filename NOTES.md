@@ -1,9 +1,7 @@
 # Notes
 
 ## Open questions
-1. Should a search that ran out of `--read-time` at a node be able to say `"all"`? It "goes on just
-   as it does after a page of under 16", and "being slow is no failure", but that node may have more
-   advertisers. Rule 14 wins, so a search that's still short says `"partial"`.
+None.
 
 ## Rules that must always hold
 1. The log distance between two ids is the position of their highest differing bit. It's the same
@@ -14,7 +12,9 @@
 5. No source registers more often than its window allows, however many other sources there are.
 6. An accepted advertisement can be found until its lifetime ends, and not after.
 7. No datagram stops a node, or makes it send back more bytes than it was sent.
-8. A throttled node is never counted as having no advertisers, for as long as its ticket is running.
+8. No round of registrations widens the radius while a nearby node's ticket is running. That covers
+   all of the wait to return there, however short the ticket. A search goes by its own replies, even
+   while a registration's ticket is running.
 9. Once no nearby node's ticket is running, empty replies widen the radius.
 10. No round of a search asks only quiet peers and leaves another within `--max-radius` unasked.
 11. No ticket, silence or reply from a node that isn't nearby ever moves the radius.

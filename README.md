@@ -69,8 +69,9 @@ registrations moves the radius by the first row that fits:
 A node is nearby if it's within the radius, or if no node is at a smaller distance from the topic.
 That goes by the radius as the round ends, since a search may have moved it meanwhile.
 
-A ticket in reply to a registration runs from its arrival until its wait ends, for that topic alone.
-It doesn't affect searches, and `throttled` counts it only in the round that it came in.
+A ticket in reply to a registration runs from its arrival until its wait ends, and for at least
+100 ms, for that topic alone. It doesn't affect searches, and `throttled` counts it only in the round
+that it came in.
 
 A peer is quiet for a topic if this node's latest lookup to it for that topic got no reply that
 counts. None starts quiet, and any reply to a later lookup for the topic ends it, a ticket too. If
@@ -162,7 +163,8 @@ Proved:
   empty replies widen it. A search goes by its own round's tickets alone.
 
 The proofs stop at the rounds that are run. Which nodes an advertiser asks, when, and what's printed
-are only tested. So is that it stays away until its ticket ends, and returns in time.
+are only tested. So is that it stays away until its ticket ends, that it returns in time, and that no
+round widens the radius in between.
 
 ### Quiet peers
 Proved:

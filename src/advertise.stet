@@ -4,7 +4,7 @@ import net
 import tasks
 import ./neighbours { Neighbour }
 import ./radius { Outcome, Radius }
-import ./schedule { Schedule, Times }
+import ./schedule { Schedule, Times, ticket_end }
 import ./topics { Contact, Radii, Topic }
 
 // One line of output. README.md describes the fields.
@@ -24,7 +24,7 @@ fn report(topic: Topic, round: [Outcome]) -> Report {
 data Answer { outcome: Outcome, arrived: MonotonicTime }
 
 fn Answer.is_running_ticket(self, now: MonotonicTime) -> Bool {
-  @outcome.reply is some(:ticket(wait)) and now < @arrived + wait
+  @outcome.reply is some(:ticket(wait)) and now < ticket_end(wait, @arrived)
 }
 
 // Returns the time at which the next round starts, or none if the task is canceled first.

@@ -6,6 +6,11 @@ const retry_after_silence = 5s
 // However short a wait or a lifetime a node names, it can't keep this one busy.
 const min_pause = 100ms
 
+// A ticket runs until this node may return, which is never before its shortest pause is over.
+pub fn ticket_end(wait: Duration, arrived: MonotonicTime) -> MonotonicTime {
+  arrived + max(wait, min_pause)
+}
+
 // `is_unavailable` means that the node's latest answer was a ticket or silence.
 data Visit { due: MonotonicTime, is_unavailable: Bool = false }
 
@@ -46,7 +51,7 @@ pub data Times { started: MonotonicTime, arrived: MonotonicTime, ended: Monotoni
 pub fn Schedule.record(edit self, node: Int, reply: Reply?, times: Times) {
   due = match reply {
     some(:registered(lifetime, _)) => times.started + lifetime / 2
-    some(:ticket(wait)) => times.arrived + wait
+    some(:ticket(wait)) => ticket_end(wait, times.arrived)
     some(:listed(_)) => panic("a registration is never answered by a list")
     none => times.ended + retry_after_silence
   }
