@@ -25,6 +25,7 @@ None.
     unread.
 15. No page, whatever its reply, moves the radius, and no peer can keep a search going forever.
 16. A search requests no further page of a node once that node's `--read-time` has passed.
+17. The test network's table has no search that started before the network was ready.
 
 ## Other rules
 - A source is an IP address, whatever its port. So nodes that share an address share a window.
@@ -62,6 +63,10 @@ None.
   a page whose turn comes as it ends, or later, isn't sent or counted in `pages`.
 - Only the first reply from the address that was asked counts, and only within `--timeout` of when
   the request went out.
+- With `--hold-searches`, what standard input says is ignored, and a node that can't read it exits
+  with code 1.
+- In the test network, an `--advertise` that's passed on makes every node an advertiser, so the
+  searches wait for those first rounds too.
 - If nothing reads a node's output, it stops answering for up to 5 s a minute, and drops lines.
 - A node refuses to start, with exit code 2, if a peer is given by name and not by IP address, or if
   no peer is within `--max-radius` of one of its topics.

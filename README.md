@@ -33,6 +33,9 @@ also has:
 With `--read-time`, from 1ms to 24h, a search moves on from a node that it has been reading for that
 long. By default there's no such limit, and without `--want` it does nothing.
 
+With `--hold-searches`, a node answers and advertises as usual, but its first `--search-pause` only
+starts when its standard input ends.
+
 To compare settings, testnet.py runs 300 nodes on one machine, and prints how quickly their searches
 found advertisers. This compares an adapting radius with a fixed one:
 
@@ -47,6 +50,11 @@ searches that have one, and how many ended each way:
 The advertisers start once the other nodes are listening, nearest to the topic first. If several are
 themselves among the `--copies` nearest nodes, each one's first registrations at the later ones are
 still silent, and are tried again. That's 15 registrations in this example, and none by default.
+
+No node searches until all are listening and every advertiser has finished its first round of
+registrations. The nodes then start their first pauses 2 ms apart, so that their searches don't slow
+each other, and `--seconds` counts from the last. If a node exits before the network is ready, or
+keeps testnet.py waiting for over `--patience` seconds (30 by default), the run fails with no table.
 
 ## How it works
 A topic's id is the SHA-256 hash of its name, and a node's is the hash of its address, such as
@@ -259,6 +267,7 @@ has.
 - Searching and advertising, among scripted and generated neighbours, on a simulated network that
   loses, repeats and reorders datagrams, and with 300 real nodes.
 - That a node with many topics loses no reply to its own bursts of requests.
+- That the test network starts no search until it's ready, however slow its nodes are to start.
 - That expired advertisements give their memory back.
 - A real node with 12,000 sources, 100,000 registrations and malformed datagrams. It took 41 MB.
 - A search for all of a real node's 100,000 advertisers. It took 0.1 to 0.2 s, and printed 2 MB.

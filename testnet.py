@@ -6,11 +6,16 @@ Any other options, such as --min-radius 252, are passed to every node.
 import argparse
 import hashlib
 import json
-import os
+import pathlib
 import statistics
 import subprocess
 import tempfile
 import time
+
+PATIENCE = 30
+
+# Nodes start searching this many seconds apart, so that their searches don't slow each other.
+SEARCH_GAP = 0.002
 
 
 def distance_from_topic(address):
@@ -18,13 +23,53 @@ def distance_from_topic(address):
     return int.from_bytes(node, "big") ^ int.from_bytes(topic, "big")
 
 
-def wait_until_listening(process, output):
-    """Also returns if the node has exited, which is reported at the end."""
-    while process.poll() is None and b"listening" not in os.pread(output.fileno(), 4096, 0):
-        time.sleep(0.001)
+class Node:
+    """A running node, which doesn't search until its input is closed."""
+
+    def __init__(self, program, address, peers, flags, folder):
+        self.address = address
+        self.output = pathlib.Path(folder, address)
+        self.topics = advertised_topics(flags)
+        command = [program, f"--listen={address}", "--hold-searches", *peers, *flags]
+        with self.output.open("wb") as log:
+            self.process = subprocess.Popen(command, stdin=subprocess.PIPE, stdout=log, stderr=log)
+
+    def reports(self):
+        *lines, _unfinished = self.output.read_bytes().split(b"\n")
+        return [json.loads(line) for line in lines if line.startswith(b"{")]
+
+    def is_listening(self):
+        return b"listening on" in self.output.read_bytes()
+
+    def has_registered(self):
+        return self.topics <= {each.get("advertise") for each in self.reports()}
+
+    def failure(self, what):
+        return SystemExit(f"{self.address} {what}:\n{self.output.read_text(errors='replace')}")
 
 
-def run(program, nodes, advertisers, seconds, port, flags):
+def advertised_topics(flags):
+    parser = argparse.ArgumentParser(add_help=False, allow_abbrev=False)
+    parser.add_argument("--advertise", action="append", default=[])
+    return set(parser.parse_known_args(flags)[0].advertise)
+
+
+def wait_for(nodes, is_ready, what, patience):
+    """Fails if one of the nodes has exited, or takes over `patience` seconds."""
+    for node in nodes:
+        deadline = time.monotonic() + patience
+        while node.process.poll() is None and not is_ready(node):
+            if time.monotonic() > deadline:
+                raise node.failure(f"didn't {what} in {patience:g} s, so the network isn't ready")
+            time.sleep(0.001)
+
+    # A node may have exited during the wait for another.
+    for node in nodes:
+        if node.process.poll() is not None:
+            raise node.failure(f"exited with {node.process.returncode}, so the network isn't ready")
+
+
+def run(program, nodes, advertisers, seconds, port, flags, patience=PATIENCE):
     """Every node searches for one topic, which the first few advertise.
 
     Returns a list of each node's reports, by its address.
@@ -35,34 +80,32 @@ def run(program, nodes, advertisers, seconds, port, flags):
 
     def start(group, roles):
         for address in group:
-            output = tempfile.TemporaryFile()
-            command = [program, f"--listen={address}", *peers, *roles, *flags]
-            started[address] = subprocess.Popen(command, stdout=output, stderr=output), output
-        for address in group:
-            wait_until_listening(*started[address])
+            started[address] = Node(program, address, peers, [*roles, *flags], folder)
+        wait_for([started[address] for address in group], Node.is_listening, "listen", patience)
 
-    try:
-        start(addresses[advertisers:], ["--search=chat"])
+    with tempfile.TemporaryDirectory() as folder:
+        try:
+            start(addresses[advertisers:], ["--search=chat"])
 
-        # An advertiser registers as it starts, at the nearest nodes, which may be advertisers too.
-        for address in sorted(addresses[:advertisers], key=distance_from_topic):
-            start([address], ["--search=chat", "--advertise=chat"])
-        time.sleep(seconds)
-    finally:
-        for process, _ in started.values():
-            process.terminate()
-        for process, _ in started.values():
-            process.wait()
+            # An advertiser registers as it starts, at the nearest nodes, which may advertise too.
+            for address in sorted(addresses[:advertisers], key=distance_from_topic):
+                start([address], ["--search=chat", "--advertise=chat"])
+            wait_for(started.values(), Node.has_registered, "finish registering", patience)
 
-    reports = {}
-    for address in addresses:
-        process, output = started[address]
-        output.seek(0)
-        text = output.read().decode()
-        if process.returncode != 0:
-            raise SystemExit(f"{address} exited with {process.returncode}:\n{text}")
-        reports[address] = [json.loads(line) for line in text.splitlines() if line.startswith("{")]
-    return reports
+            for node in started.values():
+                node.process.stdin.close()
+                time.sleep(SEARCH_GAP)
+            time.sleep(seconds)
+        finally:
+            for node in started.values():
+                node.process.terminate()
+            for node in started.values():
+                node.process.wait()
+
+        for node in started.values():
+            if node.process.returncode != 0:
+                raise node.failure(f"exited with {node.process.returncode}")
+        return {address: started[address].reports() for address in addresses}
 
 
 def median_of(row, field):
@@ -105,5 +148,8 @@ if __name__ == "__main__":
     parser.add_argument("--advertisers", type=int, default=30)
     parser.add_argument("--seconds", type=float, default=30)
     parser.add_argument("--port", type=int, default=9000)
+    parser.add_argument(
+        "--patience", type=float, default=PATIENCE, help="seconds to wait for any one node"
+    )
     options, flags = parser.parse_known_args()
     summarize(run(**vars(options), flags=flags))

@@ -2,6 +2,7 @@
 must only panic explicitly
 
 import cli
+import io
 import net
 import rate_limit { WindowLimit }
 import semaphore { Semaphore }
@@ -42,6 +43,7 @@ data Options is cli.Cli {
   copies: Count = 8,            // how many nodes to keep each advertisement at
   search: List<Text>,           // a topic to search for, again and again
   search_pause: Interval = 5s,  // how long to wait before each search
+  hold_searches: Bool = false,  // don't start searching until standard input ends
   want: Want?,                  // how many advertisers each search goes on for
   read_time: Interval?,         // how long a search goes on asking any one node for pages
   timeout: Interval = 500ms,    // how long to wait for a reply
@@ -91,6 +93,14 @@ fn new_estimates(topics: [Topic], options: Options) -> Estimates {
   Estimates.new(topics, options.start_radius else (bounds.low + bounds.high) / 2, bounds)
 }
 
+// Returns early if the task is canceled.
+fn wait_for_end_of_input() {
+  loop {
+    chunk = io.read_stdin_chunk() catch io.Error { reason: :canceled, .. } { none }
+    if chunk is none { return }
+  }
+}
+
 fn run(socket: net.Socket, searched: [Topic], advertised: [Topic], options: Options) {
   var registrar = new_registrar(options)
   with Calls = OpenCalls.new(),
@@ -98,16 +108,19 @@ fn run(socket: net.Socket, searched: [Topic], advertised: [Topic], options: Opti
       Radii = new_estimates(searched + advertised, options) {
     _ = tasks.all(
       () => server.serve(socket, edit registrar),
-      () => tasks.each_index(searched.size, i => {
-        search.keep_searching(
-          socket,
-          searched[i],
-          options.want,
-          options.read_time,
-          options.timeout,
-          options.search_pause,
-        )
-      }),
+      () => {
+        if options.hold_searches { wait_for_end_of_input() }
+        tasks.each_index(searched.size, i => {
+          search.keep_searching(
+            socket,
+            searched[i],
+            options.want,
+            options.read_time,
+            options.timeout,
+            options.search_pause,
+          )
+        })
+      },
       () => tasks.each_index(advertised.size, i => {
         advertise.keep_advertising(socket, advertised[i], options.timeout, options.copies)
       }),

@@ -1274,6 +1274,32 @@ test "searches that read a node at once each find all who stay, though others co
   })
 }
 
+const held_node = "--listen 127.0.0.1:8090 --peer 127.0.0.1:8090 --search chat --hold-searches"
+
+test "with --hold-searches, a node answers and advertises, but only searches once its input ends" {
+  scenarios.run(main, autostart: false, () => {
+    node = scenarios.start_command("{held_node} --advertise chat")
+    node.type_text("go\n")
+    wait(20s)
+    expect ask("ann", :lookup(chat)) == :listed([endpoint("127.0.0.1:8090")])
+
+    node.close_input()
+    wait(4900ms)
+    expect node.stdout().count("advertise\"") == 1 and node.stdout().count("search") == 0
+    wait(200ms)
+    expect node.stdout().count("search") == 1
+  })
+}
+
+test "SIGTERM stops a node whose searches are held" {
+  scenarios.run(main, autostart: false, () => {
+    node = scenarios.start_command(held_node)
+    wait(1s)
+    node.signal(:term)
+    expect node.wait_for_exit(100ms) == 0 and node.stdout().is_empty()
+  })
+}
+
 test "options that can't work are refused" {
   (flags, message) = each(
     ("--min-radius 250 --max-radius 249", "--min-radius is above --max-radius"),

@@ -87,9 +87,22 @@ def start_slowly(rng, pause, more_topics):
     return lookups[-1] - lookups[0]
 
 
+def fail_to_start(steps, flags, message):
+    result, _, lookups = run(steps, [0] * ADVERTISERS, ["--search-pause=1ms", *flags])
+    assert result.returncode != 0 and message in result.stderr, result
+    assert not result.stdout and not lookups, result
+
+
 rng = random.Random(PORT)
 spans = [start_slowly(rng, pause, more_topics=[]) for pause in ["1ms", "400ms"]]
 spans.append(start_slowly(rng, "50ms", more_topics=["--advertise=news"]))
 
 # A busy machine can bunch up one run's lookups, by keeping this script from reading them.
 assert max(spans) > 0.001 * NODES, f"the nodes all searched within {spans} s"
+
+# The first node is an advertiser, and the tenth isn't.
+fail_to_start({0: "exit 0"}, [], "exited with 0, so the network isn't ready")
+fail_to_start({9: "(sleep 0.2; kill $$) & true", 0: "sleep 1"}, [], "so the network isn't ready")
+fail_to_start({9: "exec sleep 60"}, ["--patience=3"], "didn't listen in 3 s")
+stuck = 'set -- "$@" --peer=127.0.0.2:9 --timeout=1h'
+fail_to_start({0: stuck}, ["--patience=3"], "didn't finish registering in 3 s")
