@@ -1182,6 +1182,33 @@ test "however many requests are due at once, each is sent and each reply is coun
   expect Traffic.all().size == topic_count * scripts.size
 }
 
+type StallMs = Int where 1 <= it <= 2000
+
+test "a reply that came in time counts, however long the node is too busy to read it" (
+  topic_count: TopicCount,
+  is_searching: Bool,
+  stall: StallMs,
+) {
+  role = if is_searching { "search" } else { "advertise" }
+  topics = List.filled_by(topic_count, i => "--{role} {i}").join(" ")
+  scenarios.run(main, autostart: false, () => {
+    (near, far) = (scenarios.host("near"), scenarios.host("far"))
+    peer = "{far.address()}:9000"
+    _peer = far.start_command("--listen {peer} --per-window 100")
+    wait(100ms)
+
+    // The first requests are on their way when the node stalls.
+    Network.set_faults(fake_net.Faults { min_datagram_delay_ms: 20, max_datagram_delay_ms: 20 })
+    flags = "--peer {peer} --timeout 50ms --search-pause 1ms {topics}"
+    node = near.start_command("--listen {near.address()}:9000 {flags}")
+    wait(10ms)
+    near.pause(stall * 1ms)
+    wait(stall * 1ms + 50ms)
+    lines = node.stdout().lines().map(line => copy line)
+    expect lines.size >= topic_count and numbers(lines, "silent").sum() == 0
+  })
+}
+
 test "requests to silent nodes go out 64 at a time, and each gets its whole timeout" {
   topics = List.filled_by(100, i => "--advertise {i}").join(" ")
   scripts = List.filled(3, Script { distance: 256, replies: [none] })

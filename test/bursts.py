@@ -2,6 +2,7 @@
 """A real node with thousands of topics counts no peer that answers at once as silent."""
 import json
 import os
+import random
 import subprocess
 import tempfile
 import time
@@ -53,3 +54,15 @@ def expect_all_heard(peers, roles, topics, flags):
 
 
 expect_all_heard(PEERS, ["advertise"], 10_000, [])
+
+rng = random.Random(PORT)
+for roles in [["advertise"], ["search"], ["advertise", "search"]]:
+    searching = ["--min-radius=256", f"--search-pause={rng.randint(1, 500)}ms"]
+
+    # With so long a timeout, a peer is only silent if a datagram is lost.
+    peers = rng.sample([*PEERS, NODE], rng.randint(1, 8))
+    expect_all_heard(peers, roles, rng.randint(3000, 10_000), [*searching, "--timeout=10s"])
+
+    # However busy the machine is, a node's own replies are never late. They can only go unread.
+    timeout = f"--timeout={rng.choice([1, 2, 3, 20])}ms"
+    expect_all_heard([NODE], roles, rng.randint(3000, 10_000), [*searching, timeout])
