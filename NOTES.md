@@ -26,6 +26,7 @@ None.
 15. No page, whatever its reply, moves the radius, and no peer can keep a search going forever.
 16. A search requests no further page of a node once that node's `--read-time` has passed.
 17. The test network's table has no search that started before the network was ready.
+18. A node's own bursts of requests never make it count a peer that answered at once as silent.
 
 ## Other rules
 - A source is an IP address, whatever its port. So nodes that share an address share a window.
@@ -58,11 +59,14 @@ None.
 - A node's requests go out 64 at a time, and each makes way for another when it's answered or 2 ms
   have passed. So a round with more than that, or beside other topics' rounds, takes a little
   longer.
+- Before a request makes way unanswered, or counts as silent, the node reads all that's in its
+  socket. Under a flood, it goes on after at most 8,192 datagrams.
 - A round that has started is sent whole, even if the search gets its `--want` meanwhile.
 - `--read-time` goes by when pages go out. So it starts after the first page's wait for its turn, and
   a page whose turn comes as it ends, or later, isn't sent or counted in `pages`.
 - Only the first reply from the address that was asked counts, and only within `--timeout` of when
-  the request went out.
+  the request went out. But a node can't tell when a reply that it was too busy to read came, so
+  that one counts.
 - With `--hold-searches`, what standard input says is ignored, and a node that can't read it exits
   with code 1.
 - In the test network, an `--advertise` that's passed on makes every node an advertiser, so the

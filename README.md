@@ -114,6 +114,8 @@ so a search that ends short is `"partial"`.
   slow, unless another node in that round lists an advertiser. So is any search that has to go on
   past a round with a dead node in it. A shorter `--timeout` shortens the wait, and a larger
   `--min-radius` avoids it where that puts a live node with the advertisement in the first round.
+- A peer that takes over 2 ms to reply isn't waited for, since it may be dead. So a node with
+  thousands of topics can send it 32,000 requests a second, and if it can't keep up, it drops some.
 - A ticket holds no place in the table of windows. While `--max-sources` addresses keep registering,
   a newcomer gets ticket after ticket. Set `--max-sources` to at least the number of addresses that
   register.
@@ -266,7 +268,8 @@ has.
   advertisements and radii for the whole run.
 - Searching and advertising, among scripted and generated neighbours, on a simulated network that
   loses, repeats and reorders datagrams, and with 300 real nodes.
-- That a node with many topics loses no reply to its own bursts of requests.
+- That a node with many topics loses no reply to its own bursts of requests, and counts none as
+  silent because it was too busy to read it. That's with up to 10,000 topics.
 - That the test network starts no search until it's ready, however slow its nodes are to start.
 - That expired advertisements give their memory back.
 - A real node with 12,000 sources, 100,000 registrations and malformed datagrams. It took 41 MB.

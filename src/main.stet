@@ -17,6 +17,7 @@ import ./radius { Bounds }
 import ./registrar { Registrar }
 import ./search
 import ./server
+import ./sweeps { SweepState, Sweeps }
 import ./tally { Want }
 import ./topics { Estimates, Radii, Topic }
 import ./windows { Windows }
@@ -105,6 +106,7 @@ fn run(socket: net.Socket, searched: [Topic], advertised: [Topic], options: Opti
   var registrar = new_registrar(options)
   with Calls = OpenCalls.new(),
       Turns = Semaphore.new(neighbours.turns_at_once),
+      Sweeps = SweepState.new(),
       Radii = new_estimates(searched + advertised, options) {
     _ = tasks.all(
       () => server.serve(socket, edit registrar),

@@ -7,6 +7,7 @@ import settings
 import tasks
 import ./allowance { Allowance }
 import ./id { Id }
+import ./sweeps
 import ./wire { Reply, Request }
 
 // A node's id is the hash of its address, so every node works out the same one.
@@ -88,8 +89,12 @@ pub shared port Turns = Semaphore
 pub const turns_at_once = 64
 const max_turn = 2ms
 
+// It never gives up on a reply that's in the socket, so neither a turn nor a request ends just
+// because this node is busy.
 fn wait_for_reply(serial: u64, timeout: Duration) {
-  _ = answered.derive(Int.wrap(serial)).wait_until(timeout, () => Calls.is_answered(serial))
+  if not answered.derive(Int.wrap(serial)).wait_until(timeout, () => Calls.is_answered(serial)) {
+    sweeps.wait_for_sweep()
+  }
 }
 
 // Uses one turn. Returns the deadline for the reply, or none if the request couldn't be sent.

@@ -5,11 +5,12 @@ import net
 import tasks
 import ./neighbours { Calls }
 import ./registrar { Registrar }
+import ./sweeps { Sweeps }
 import ./wire
 
 // Whether this is what the latest datagram said, and who sent it.
 spec fn is_latest(body: wire.Body, sender: Endpoint) -> Bool {
-  last Udp.receive(_, received, _) returned :ok(_, from)
+  last receive(_, received) returned :ok(_, from)
     and wire.decode(received) is some(message)
     and message.body == body
     and from.endpoint() is some(endpoint)
@@ -19,8 +20,51 @@ spec fn is_latest(body: wire.Body, sender: Endpoint) -> Bool {
 // Returns false if the task is canceled.
 fn let_others_run() -> Bool { tasks.yield_now() }
 
+// Waits for a datagram, unless a sweep is wanted. With none yet, it's :timed_out or :canceled.
+fn receive(socket: net.Socket, edit datagram: List<u8>) -> Udp.receive {
+  // It reads the socket once, and passes on what that gave.
+  claim Udp.receive.calls.size + Udp.receive_now.calls.size == 1
+  claim before Udp.receive(_, buffer, _) { buffer == old datagram }
+  claim before Udp.receive_now(_, buffer, _) { buffer == old datagram }
+  claim every Udp.receive(_, received, _) returned outcome {
+    result == outcome and datagram == received
+  }
+
+  claim every Udp.receive_now(_, received, _) returned outcome {
+    datagram == received and match outcome {
+      :ok(size, from) => result == :ok(size, from)
+      :empty | :refused => result is :timed_out | :refused
+      :closed => result is :closed
+    }
+  }
+
+  // A sweep only ends early if the socket is empty.
+  claim before Sweeps.find_empty() { Udp.receive_now returned :empty }
+
+  if not Sweeps.is_wanted() {
+    return tasks.cancel_on_wake(sweeps.wanted, () => {
+      Udp.receive(socket, edit datagram, wire.request_size)
+    })
+  }
+
+  match Udp.receive_now(socket, edit datagram, wire.request_size) {
+    :ok(size, from) => {
+      Sweeps.count_datagram()
+      :ok(size, from)
+    }
+    :empty => {
+      Sweeps.find_empty()
+      :timed_out
+    }
+    :refused => :refused
+    :closed => :closed
+  }
+}
+
 // Runs until the task is canceled, and fails if the socket does.
 pub fn serve(socket: net.Socket, edit registrar: Registrar) {
+  claim never uses Udp.receive except [receive]
+
   // The registrar is given the request that came, its sender and a reading of the clock.
   claim before Registrar.answer(_, request, sender, now) {
     is_latest(:request(request), sender) and last Clock.monotonic returned time and time == now
@@ -35,7 +79,7 @@ pub fn serve(socket: net.Socket, edit registrar: Registrar) {
 
   // The sender gets the registrar's answer, in no more bytes than it sent.
   claim before Udp.reply(_, to, bytes) {
-    last Udp.receive(_, received, _) returned :ok(_, from)
+    last receive(_, received) returned :ok(_, from)
       and to == from
       and bytes.size <= received.size
       and wire.decode(received) is some(message)
@@ -51,8 +95,8 @@ pub fn serve(socket: net.Socket, edit registrar: Registrar) {
   }
 
   // Each request is answered before the next datagram is read.
-  claim before Udp.receive(_, _, _) {
-    after Udp.receive(_, received, _) returned :ok(_, from) {
+  claim before receive(_, _) {
+    after receive(_, received) returned :ok(_, from) {
       if wire.decode(received)?.body is some(:request(_)) and from.endpoint() is not none {
         Registrar.answer called and Udp.reply called
       }
@@ -61,31 +105,28 @@ pub fn serve(socket: net.Socket, edit registrar: Registrar) {
 
   // No datagram is counted twice, gets two replies or is mixed with an earlier one.
   claim before Registrar.answer(_, _, _, _) {
-    after Registrar.answer returned _ { Udp.receive called }
+    after Registrar.answer returned _ { receive called }
   }
 
   claim before Udp.reply(_, _, _) {
-    after Udp.reply returned _ { Udp.receive called }
+    after Udp.reply returned _ { receive called }
   }
 
-  claim before Udp.receive(_, buffer, _) { buffer.is_empty() }
+  claim before receive(_, buffer) { buffer.is_empty() }
 
   // Nothing that a datagram says ends the loop, and nor does a reply that can't be sent.
-  claim if succeeds {
-    last let_others_run returned false or last Udp.receive returned :canceled
-  }
+  claim if succeeds { last let_others_run returned false }
 
   claim if fails {
-    last Udp.receive returned :closed or last Udp.receive returned :malformed
+    last receive returned :closed or last receive returned :malformed
   }
 
   var datagram = List<u8>()
   while let_others_run() {
     datagram.clear()
-    peer = match Udp.receive(socket, edit datagram, wire.request_size) {
+    peer = match receive(socket, edit datagram) {
       :ok(_, from) => from
-      :refused | :timed_out => continue
-      :canceled => return
+      :refused | :timed_out | :canceled => continue
       :closed | :malformed => fail error.other("the socket failed")
     }
 
