@@ -1,6 +1,7 @@
 #!/usr/bin/env python3
 """No node outlives a run of the test network."""
 import os
+import random
 import signal
 import subprocess
 import sys
@@ -50,8 +51,28 @@ def expect_table(command):
     assert code == 0 and table.startswith(b"search"), f"{command} gave {code} and {table}"
 
 
+def script(name, body):
+    with open(name, "w") as file:
+        file.write(f"#!/bin/sh\n{body}\n")
+    os.chmod(name, 0o755)
+    return f"./{name}"
+
+
 for number in [SIGTERM, SIGHUP]:
     expect_stop([PROGRAM, *SMALL], [(2, number)])
     expect_table([PROGRAM, *SMALL])
 expect_stop([PROGRAM], [(0.3, SIGTERM)])
 expect_table([PROGRAM])
+
+# Any of the signals may come at any moment, and more may come while the nodes are being stopped.
+rng = random.Random(os.environ["PORT"])
+for _ in range(20):
+    delays = [rng.uniform(0, 0.4), *(rng.uniform(0, 0.003) for _ in range(rng.randrange(4)))]
+    signals = [(delay, rng.choice([SIGHUP, SIGINT, SIGTERM])) for delay in delays]
+    expect_stop([PROGRAM, f"--nodes={rng.randint(30, 100)}"], signals)
+
+# Nor does a node that won't stop outlive a run, whether that fails or is stopped.
+stubborn = [script("stubborn", "trap '' TERM; exec sleep 60"), *SMALL, "--patience=1"]
+expect_stop(stubborn, [])
+expect_stop(stubborn, [(0.5, SIGINT), (0.3, SIGINT)])
+expect_stop([script("broken", 'case "$1" in *.9:*) exit 1;; esac; exec "$PROGRAM" "$@"')], [])
