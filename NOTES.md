@@ -27,6 +27,7 @@ None.
 16. A search requests no further page of a node once that node's `--read-time` has passed.
 17. The test network's table has no search that started before the network was ready.
 18. A node's own bursts of requests never make it count a peer that answered at once as silent.
+19. No node outlives a run of the test network that ends by itself, or by SIGINT, SIGTERM or SIGHUP.
 
 ## Other rules
 - A source is an IP address, whatever its port. So nodes that share an address share a window.
@@ -71,6 +72,7 @@ None.
   with code 1.
 - In the test network, an `--advertise` that's passed on makes every node an advertiser, so the
   searches wait for those first rounds too.
+- testnet.py goes on ignoring a signal that was ignored when it started, as SIGHUP is under `nohup`.
 - If nothing reads a node's output, it stops answering for up to 5 s a minute, and drops lines.
 - A node refuses to start, with exit code 2, if a peer is given by name and not by IP address, or if
   no peer is within `--max-radius` of one of its topics.

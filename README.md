@@ -56,6 +56,10 @@ registrations. The nodes then start their first pauses 2 ms apart, so that their
 each other, and `--seconds` counts from the last. If a node exits before the network is ready, or
 keeps testnet.py waiting for over `--patience` seconds (30 by default), the run fails with no table.
 
+On SIGINT, SIGTERM or SIGHUP, testnet.py stops every node that it started, waits for them, and ends by
+that signal with no table. However a run ends, a node that hasn't stopped after `--patience` seconds
+is killed, and the run fails.
+
 ## How it works
 A topic's id is the SHA-256 hash of its name, and a node's is the hash of its address, such as
 `127.0.0.1:9000`. A radius is a log distance, from 0 to 256, so each step about halves or doubles the
@@ -270,7 +274,8 @@ has.
   loses, repeats and reorders datagrams, and with 300 real nodes.
 - That a node with many topics loses no reply to its own bursts of requests, and counts none as
   silent because it was too busy to read it. That's with up to 10,000 topics.
-- That the test network starts no search until it's ready, however slow its nodes are to start.
+- That the test network starts no search until it's ready, however slow its nodes are to start,
+  and that no node outlives a run.
 - That expired advertisements give their memory back.
 - A real node with 12,000 sources, 100,000 registrations and malformed datagrams. It took 41 MB.
 - A search for all of a real node's 100,000 advertisers. It took 0.1 to 0.2 s, and printed 2 MB.

@@ -4,9 +4,11 @@
 Any other options, such as --min-radius 252, are passed to every node.
 """
 import argparse
+import contextlib
 import hashlib
 import json
 import pathlib
+import signal
 import statistics
 import subprocess
 import tempfile
@@ -16,6 +18,41 @@ PATIENCE = 30
 
 # Nodes start searching this many seconds apart, so that their searches don't slow each other.
 SEARCH_GAP = 0.002
+
+held_signals = []
+
+
+@contextlib.contextmanager
+def holding_signals():
+    """Holds SIGINT, SIGTERM and SIGHUP until the block ends, and then ends the script by the first.
+
+    One that took effect at once could come as a node was being started, or cut the stopping short.
+    A signal that's ignored, as under nohup, stays so.
+    """
+    handlers = {}
+    for number in [signal.SIGINT, signal.SIGTERM, signal.SIGHUP]:
+        if signal.getsignal(number) != signal.SIG_IGN:
+            handlers[number] = signal.signal(number, lambda held, _: held_signals.append(held))
+    try:
+        yield
+    finally:
+        for number, handler in handlers.items():
+            signal.signal(number, handler)
+        if held_signals:
+            signal.signal(held_signals[0], signal.SIG_DFL)
+            signal.raise_signal(held_signals[0])
+
+
+def exit_if_signaled():
+    if held_signals:
+        raise SystemExit(1)
+
+
+def pause(seconds):
+    end = time.monotonic() + seconds
+    while (left := end - time.monotonic()) > 0:
+        exit_if_signaled()
+        time.sleep(min(left, 0.05))
 
 
 def distance_from_topic(address):
@@ -61,12 +98,25 @@ def wait_for(nodes, is_ready, what, patience):
         while node.process.poll() is None and not is_ready(node):
             if time.monotonic() > deadline:
                 raise node.failure(f"didn't {what} in {patience:g} s, so the network isn't ready")
-            time.sleep(0.001)
+            pause(0.001)
 
     # A node may have exited during the wait for another.
     for node in nodes:
         if node.process.poll() is not None:
             raise node.failure(f"exited with {node.process.returncode}, so the network isn't ready")
+
+
+def stop(processes, patience):
+    """Kills any that hasn't ended `patience` seconds after SIGTERM."""
+    for process in processes:
+        process.terminate()
+    deadline = time.monotonic() + patience
+    for process in processes:
+        try:
+            process.wait(deadline - time.monotonic())
+        except subprocess.TimeoutExpired:
+            process.kill()
+            process.wait()
 
 
 def run(program, nodes, advertisers, seconds, port, flags, patience=PATIENCE):
@@ -80,10 +130,11 @@ def run(program, nodes, advertisers, seconds, port, flags, patience=PATIENCE):
 
     def start(group, roles):
         for address in group:
+            exit_if_signaled()
             started[address] = Node(program, address, peers, [*roles, *flags], folder)
         wait_for([started[address] for address in group], Node.is_listening, "listen", patience)
 
-    with tempfile.TemporaryDirectory() as folder:
+    with holding_signals(), tempfile.TemporaryDirectory() as folder:
         try:
             start(addresses[advertisers:], ["--search=chat"])
 
@@ -94,13 +145,10 @@ def run(program, nodes, advertisers, seconds, port, flags, patience=PATIENCE):
 
             for node in started.values():
                 node.process.stdin.close()
-                time.sleep(SEARCH_GAP)
-            time.sleep(seconds)
+                pause(SEARCH_GAP)
+            pause(seconds)
         finally:
-            for node in started.values():
-                node.process.terminate()
-            for node in started.values():
-                node.process.wait()
+            stop([node.process for node in started.values()], patience)
 
         for node in started.values():
             if node.process.returncode != 0:
