@@ -686,6 +686,30 @@ test "a short ticket runs out, though its node isn't asked again" {
   expect numbers(lines, "radius") == [252, 252, 252, 252, 252, 252, 253, 254, 255, 256]
 }
 
+const longest_micros: u64 = 1_000_000_000_000_000
+
+test "a registration's reply with a time over the protocol's limit is as if it never came" {
+  script = Script { ..busy, replies: [each(ticket, accepted_alone)], micros: longest_micros + 1 }
+  line = `{"advertise":"chat","accepted":0,"throttled":0,"silent":1,"radius":252}`
+  expect run_among([script], "--advertise chat", 7s) == [line, line]
+  expect times_heard(0)[1] - times_heard(0)[0] == 5500ms
+}
+
+test "a time just at the protocol's limit is obeyed" {
+  (reply, line) = each(
+    (ticket, `{"advertise":"chat","accepted":0,"throttled":1,"silent":0,"radius":252}`),
+    (accepted_alone, `{"advertise":"chat","accepted":1,"throttled":0,"silent":0,"radius":253}`),
+  )
+
+  script = Script { ..busy, replies: [reply], micros: longest_micros }
+  expect run_among([script], "--advertise chat", 1h) == [line] and times_asked(0) == 1
+}
+
+test "a lookup's ticket with a time over the protocol's limit is as if it never came" {
+  lines = run_among([Script { ..busy, micros: longest_micros + 1 }], "--search chat", 7s)
+  expect numbers(lines, "throttled") == [0] and numbers(lines, "silent") == [1]
+}
+
 test "advertisers shrink the radius while a ticket is running" {
   scripts = [busy, Script { ..stand_in, replies: [Reply.registered(1s, [ann])] }]
   lines = run_among(scripts, "--advertise chat --copies 1", 1250ms)

@@ -9,13 +9,15 @@ pub const chat = Id.of("chat")
 
 // A neighbour at this distance from `chat`. It gives each reply in turn, and the last one from then
 // on. For a none, it stays silent. A request in `fixed` always gets the reply there, and takes no
-// turn. `delay` is how long it takes to reply, and a page takes `page_delay` more.
+// turn. `delay` is how long it takes to reply, and a page takes `page_delay` more. `micros` is
+// written over the wait or the lifetime in each of its replies.
 pub data Script {
   distance: Int,
   replies: List<Reply?>,
   fixed: List<(Request, Reply)> = [],
   delay: Duration = 0s,
   page_delay: Duration = 0s,
+  micros: u64? = none,
 }
 
 // `neighbour` is a position in the list of scripts.
@@ -44,6 +46,12 @@ pub fn ports(scripts: [Script]) -> List<net.Port> {
   chosen
 }
 
+// A reply's time comes just after its header.
+pub fn with_micros(datagram: [u8], micros: u64?) -> List<u8> {
+  time = micros else return copy datagram
+  datagram[..13] + time.be_bytes() + datagram[21..]
+}
+
 fn play(neighbour: Int, script: Script, port: net.Port) {
   :ok(socket) = Udp.listen("127.0.0.1", port) else panic("the port is taken")
   var count = 0
@@ -57,7 +65,7 @@ fn play(neighbour: Int, script: Script, port: net.Port) {
     Traffic.add(Heard { neighbour, request, time: Clock.monotonic(), reply })
     delay = script.delay + if request is :page(_, _) { script.page_delay } else { 0s }
     if reply is some(sent) and tasks.sleep(delay) is :woke {
-      _ = Udp.reply(socket, sender, sent.encode(message.serial))
+      _ = Udp.reply(socket, sender, with_micros(sent.encode(message.serial), script.micros))
     }
 
     if fixed is none { count += 1 }
