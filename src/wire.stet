@@ -198,6 +198,11 @@ pub fn decode(datagram: [u8]) -> Message? {
   claim never panics
   claim if result is some(message) and message.body is :request(_) { datagram.size == request_size }
 
+  // No reply of any kind gets through with a time over the protocol's limit.
+  claim if result?.body is some(:reply(:ticket(time) | :registered(time, _))) {
+    time.micros() <= 1_000_000_000_000_000
+  }
+
   var input = cursor.new(datagram)
   message = read_message(edit input) catch _ { return none }
   is_whole = match message.body {

@@ -1,4 +1,5 @@
 import codec
+import ./scripted { with_micros }
 
 fn endpoint(text: Str) -> Endpoint { addr.parse_endpoint(text) else panic("not an endpoint") }
 
@@ -63,6 +64,20 @@ test "a list of too many advertisers is refused" {
   datagram.push(max_advertisers + 1)
   datagram.grow_by(18 * (max_advertisers + 1), 0)
   expect decode(datagram) is none
+}
+
+test "a reply's time is read as it was sent up to the limit, and over that the reply is refused" (
+  reply: Reply,
+  drawn: u64,
+) {
+  limit: u64 = 1_000_000_000_000_000
+  micros = each(drawn, drawn % (2 * limit), limit, limit + 1)
+  if reply is :listed(_) { return }
+  match decode(with_micros(reply.encode(7), micros))?.body {
+    some(:reply(:ticket(time) | :registered(time, _))) =>
+      expect micros <= limit and time.micros() == micros
+    else => expect micros > limit
+  }
 }
 
 test "a wait that's too long to represent is refused" {
