@@ -248,6 +248,7 @@ These are only tested:
 Proved:
 - Every request and reply reads back as it was written, unless it lists an IPv6 address that's
   IPv4-mapped. So a ticket's datagram says the whole wait that the proofs above are about.
+- A reply whose datagram has a time over 10^15 microseconds is ignored.
 - Each request that's read from a sender with an address is answered once, by those rules, at that
   sender, and in no more bytes than it had.
 - Only the first reply of the right kind from the node that was asked counts, and it's unchanged. A

@@ -652,7 +652,7 @@ test "the radius doesn't widen while a nearby node's ticket is running" {
 }
 
 test "the longest ticket holds the radius too" {
-  scripts = [Script { ..busy, replies: [Reply.ticket(forever)] }, stand_in]
+  scripts = [Script { ..busy, replies: [Reply.ticket(wire.max_period)] }, stand_in]
   lines = run_among(scripts, "--advertise chat --copies 1", 750ms)
   expect numbers(lines, "radius") == [252, 252, 252] and numbers(lines, "throttled") == [1, 0, 0]
 }

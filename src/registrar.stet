@@ -132,7 +132,7 @@ pub inline fn Registrar.answer(
       }
 
       if @windows.admit(node.address, now) is :wait(wait) {
-        return :ticket(Period.of(wait) else panic("a window's wait is positive"))
+        return :ticket(Period.of(wait) else panic("a window's wait is within its period"))
       }
 
       @ads.add(topic, node, now)

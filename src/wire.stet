@@ -10,9 +10,10 @@ const magic: [u8] = "TAR1"
 // Nobody can then use a node to send a victim more bytes than they sent themselves.
 pub const request_size = 320
 pub const max_advertisers = 16
+pub const max_period = 1_000_000_000s
 
 pub type Advertisers = List<Endpoint> where it.size <= max_advertisers
-pub type Period = Duration where it >= 0s
+pub type Period = Duration where 0s <= it <= max_period
 pub type Request = lookup(topic: Id) | register(topic: Id) | page(topic: Id, start: Position)
 
 pub spec fn Request.topic(self) -> Id {
@@ -95,7 +96,8 @@ fn read_duration(edit input: Cursor) -> Period {
   }
 
   micros = Int.of(input.be64()) else fail Malformed {}
-  Duration.checked_from_micros(micros) else fail Malformed {}
+  duration = Duration.checked_from_micros(micros) else fail Malformed {}
+  Period.of(duration) else fail Malformed {}
 }
 
 fn write_endpoint(edit output: List<u8>, endpoint: Endpoint) {
@@ -198,9 +200,9 @@ pub fn decode(datagram: [u8]) -> Message? {
   claim never panics
   claim if result is some(message) and message.body is :request(_) { datagram.size == request_size }
 
-  // No reply of any kind gets through with a time over the protocol's limit.
+  // A reply only gets through with the time that it was sent with, and within the protocol's limit.
   claim if result?.body is some(:reply(:ticket(time) | :registered(time, _))) {
-    time.micros() <= 1_000_000_000_000_000
+    datagram.be64(13) is some(sent) and sent == time.micros() and sent <= 1_000_000_000_000_000
   }
 
   var input = cursor.new(datagram)
