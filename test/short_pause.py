@@ -14,12 +14,11 @@ testnet.summarize(reports)
 # A node's id depends on the port, so the rows' means do too. This checks each search in them.
 distances = [testnet.distance_from_topic(address).bit_length() for address in reports]
 for address, lines in reports.items():
-    searches = [each for each in lines if "search" in each]
-    rounds = [each for each in lines if "advertise" in each]
-    assert len(searches) >= 10 and lines[: len(rounds)] == rounds, f"{address}: {lines}"
-    radius = rounds[-1]["radius"] if rounds else 252
-    for search in searches[:2]:
-        asked = sum(distance <= max(radius, min(distances)) for distance in distances)
-        radius -= 1
-        assert search["advertisers"], f"{address}: {search}"
-        assert (search["asked"], search["radius"]) == (asked, radius), f"{address}: {search}"
+    searches = [at for at, each in enumerate(lines) if "search" in each]
+    assert len(searches) >= 10, f"{address}: {lines}"
+    assert (searches[0] > 0) == (address in list(reports)[:30]), f"{address}: {lines}"
+    for at in searches[:2]:
+        search, before = lines[at], lines[at - 1]["radius"] if at else 252
+        asked = sum(distance <= max(before, min(distances)) for distance in distances)
+        assert search["advertisers"] and search["asked"] == asked, f"{address}: {search}"
+        assert search["radius"] == max(before - 1, 248), f"{address}: {search}"
