@@ -105,8 +105,12 @@ Running out of time doesn't count in `throttled` or `silent`. But the node wasn'
 so a search that ends short is `"partial"`.
 
 ## Limits
+### Searching
 - Reading favors low addresses. It starts from the lowest and stops at `--want`, so a search that
-  wants fewer than there are finds those most often.
+  wants fewer than there are finds those most often. Each port counts as an advertiser, so one low
+  address with many ports can fill most of such a search.
+- A node saves nothing, and doesn't say that it has just started. So after its only peer restarts, a
+  search says `"all"` and finds nobody until the advertisers renew.
 - A search that can't find `--want` advertisers asks every peer within `--max-radius`, and reads all
   whose lists were full, each time. A smaller `--max-radius` or `--want` makes that cheaper.
 - A slow peer can take up to `--timeout` for each page, and there's a page for each 16 of `--want`.
@@ -118,15 +122,21 @@ so a search that ends short is `"partial"`.
   slow, unless another node in that round lists an advertiser. So is any search that has to go on
   past a round with a dead node in it. A shorter `--timeout` shortens the wait, and a larger
   `--min-radius` avoids it where that puts a live node with the advertisement in the first round.
-- A peer that takes over 2 ms to reply isn't waited for, since it may be dead. So a node with
-  thousands of topics can send it 32,000 requests a second, and if it can't keep up, it drops some.
-- A ticket holds no place in the table of windows. While `--max-sources` addresses keep registering,
-  a newcomer gets ticket after ticket. Set `--max-sources` to at least the number of addresses that
-  register.
+
+### Advertising
+- An advertiser obeys a ticket or a lifetime of up to 31 years, so one reply can keep it away from
+  that peer for good.
+- An advertiser gets past dead peers only `--copies` at a time, and each such round takes a whole
+  `--timeout`. With the nearest 299 of 300 dead, its first registration was accepted after 19 s.
 - A node's topics don't take turns at a peer's window, and a renewal has no priority. With the
   default options, a peer can keep 30 of one node's topics renewed. With more, and no other peer to
   stand in, some advertisements lapse, and some topics may never be accepted. Raise the peers'
   `--per-window` to at least the number of topics, times `--window`, over half of `--ad-lifetime`.
+
+### Storing advertisements
+- A ticket holds no place in the table of windows. While `--max-sources` addresses keep registering,
+  a newcomer gets ticket after ticket. Set `--max-sources` to at least the number of addresses that
+  register.
 - A renewal takes room until the earlier registration expires, and a node has room for 100,000. So
   with a large `--per-window`, one address can renew one advertisement until everyone else is shut
   out. An address can hold `--per-window` registrations for each `--window`, or part of one, in
@@ -135,6 +145,20 @@ so a search that ends short is `"partial"`.
 - A newcomer at a full table can make a node look through all its windows, if all have been used
   again since it last looked. That took under 1 ms with the default `--max-sources`, and 0.2 s with
   1,000,000.
+
+### Load
+- A node's requests take turns to go out, and pages and renewals have no priority. With hundreds of
+  searched topics and dead peers, the waits can take seconds. They can then use up `--read-time` and
+  cut readings short, or let short advertisements lapse, and the node can take hundreds of megabytes.
+- A peer that takes over 2 ms to reply isn't waited for, since it may be dead. So a node with
+  thousands of topics can send it 32,000 requests a second, and if it can't keep up, it drops some.
+- Lookups are never throttled, so a flood of them can make a node's own searches count live peers as
+  silent.
+- If a node's output is read slowly or not at all, the node stops answering for up to 5 s a minute,
+  and drops lines. Once it has dropped one, it exits with code 101 on SIGTERM.
+
+### Comparing settings
+- testnet.py is for one topic. If it's given another `--search`, its rows mix the two.
 
 ## The protocol
 A datagram is `TAR1`, a byte for its kind, an 8-byte serial number that the reply repeats, and a
