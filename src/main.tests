@@ -4,75 +4,54 @@ import fake_net { Network }
 import json
 import net
 import tasks
-import server/scenarios {
-  checkpoint, run_command, send_sigterm, udp_connect_to, udp_listen_at, wait, write_bytes,
-}
+import server/scenarios { checkpoint, run_command, send_sigterm, wait }
 import ./id { Id }
 import ./position { Position }
-import ./scripted { Heard, Recording, Script, Traffic, chat, endpoint }
+import ./scenes/client { ask, exchange, register_advertiser }
+import ./scripted {
+  Heard, Recording, Script, Traffic, chat, endpoint, first_page, page_after, span,
+}
 import ./wire { Reply, Request }
 
 with scenarios, Traffic = Recording {}
 
-fn with_node(scene: fn()) {
-  scenarios.run(main, settings: ["--listen", "127.0.0.1:8090"], scene)
-}
-
-fn exchange(client: Str, datagram: [u8]) -> List<u8> {
-  udp_connect_to(client, 8090)
-  write_bytes(client, datagram, 1s).bytes()
-}
-
-fn ask(client: Str, request: Request) -> Reply? {
-  message = try wire.decode(exchange(client, request.encode(7)))
-  expect message.serial == 7
-  if message.body is :reply(reply) { reply } else { none }
+fn with_node(flags: Str = "", scene: fn()) {
+  scenarios.run(main, settings: "--listen 127.0.0.1:8090 {flags}".words().list(), scene)
 }
 
 test "an advertiser is listed to others until its lifetime ends" {
   with_node(() => {
-    udp_listen_at("ann", 7001)
     listed = endpoint("127.0.0.1:7001")
-    expect ask("ann", :register(chat)) == :registered(60s, [])
-    expect ask("ann", :lookup(chat)) == :listed([])
-    expect ask("bo", :lookup(Id.of("mail"))) == :listed([])
+    expect ask(:register(chat), port: 7001) == :registered(60s, [])
+    expect ask(:lookup(chat), port: 7001) == :listed([])
+    expect ask(:lookup(Id.of("mail")), port: 7002) == :listed([])
 
-    wait(59s)
-    expect ask("bo", :register(chat)) == :registered(60s, [listed])
-    expect ask("bo", :lookup(chat)) == :listed([listed])
+    wait(59_999ms)
+    expect ask(:register(chat), port: 7002) == :registered(60s, [listed])
+    expect ask(:lookup(chat), port: 7002) == :listed([listed])
 
-    wait(1s)
-    expect ask("bo", :lookup(chat)) == :listed([])
+    wait(1ms)
+    expect ask(:lookup(chat), port: 7002) == :listed([])
   })
 }
 
 test "of sources that register at once, only a window's worth get in until their tickets end" {
   with_node(() => {
-    replies = simulate(only: [], () => tasks.map_index(12, i => ask("port-{i}", :register(chat))))
-    expect replies.count(reply => reply is some(:registered(_, _))) == 10
-    expect replies.count(reply => reply is some(:ticket(_))) == 2
+    replies = simulate(only: [], () => tasks.map_index(12, _ => ask(:register(chat))))
+    expect replies.count(reply => reply is :registered(_, _)) == 10
+    expect replies.count(reply => reply is :ticket(_)) == 2
 
-    some(:ticket(time)) = ask("late", :register(chat)) else panic("the window is full")
+    :ticket(time) = ask(:register(chat)) else panic("the window is full")
     wait(time)
-    expect ask("late", :register(chat)) is some(:registered(_, _))
+    expect ask(:register(chat)) is :registered(_, _)
   })
 }
 
-fn ask_from(address: net.Host, port: net.Port, request: Request) -> Reply {
-  :ok(socket) = Udp.listen(address, port) else panic("the port is taken")
-  _ = Udp.send(socket, "127.0.0.1", 8090, request.encode(7))
-  var datagram = List<u8>()
-  _ = Udp.receive(socket, edit datagram, 2000)
-  some(:reply(reply)) = wire.decode(datagram)?.body else panic("no reply came")
-  reply
-}
-
 // Registers from a new port of this address.
-fn register_from(address: net.Host) -> Reply { ask_from(address, 0, :register(chat)) }
+fn register_from(address: net.Host) -> Reply { ask(:register(chat), address) }
 
 test "each address has a window of the size that the options give, up to --max-sources" {
-  flags = "--listen 127.0.0.1:8090 --window 7s --per-window 2 --max-sources 2 --ad-lifetime 3s"
-  scenarios.run(main, settings: flags.words().list(), () => {
+  with_node("--window 7s --per-window 2 --max-sources 2 --ad-lifetime 3s", () => {
     for _ in 0..2 { expect register_from("127.0.0.2") is :registered(3s, _) }
     expect register_from("127.0.0.3") is :registered(3s, _)
     expect register_from("127.0.0.4") == :ticket(7s)
@@ -88,11 +67,10 @@ test "each address has a window of the size that the options give, up to --max-s
 }
 
 test "a newcomer takes the place of an idle window, though its source has asked since" {
-  flags = "--listen 127.0.0.1:8090 --per-window 1 --window 3s --max-sources 2"
   x: net.Host = "127.0.0.2"
   y: net.Host = "127.0.0.3"
   z: net.Host = "127.0.0.4"
-  scenarios.run(main, settings: flags.words().list(), () => {
+  with_node("--per-window 1 --window 3s --max-sources 2", () => {
     expect register_from(x) is :registered(_, _)
     wait(2s)
     expect register_from(y) is :registered(_, _)
@@ -111,67 +89,56 @@ test "a newcomer takes the place of an idle window, though its source has asked 
   })
 }
 
-fn register_dot(n: Int, port: net.Port = 9000) {
-  expect ask_from(net.any_host("127.7.0.{n}"), port, :register(chat)) is :registered(_, _)
-}
-
-// The advertisers from 127.7.0.`first`:9000 to 127.7.0.`last`:9000.
-fn dots(first: Int, last: Int) -> List<Endpoint> {
-  List.filled_by(last - first + 1, i => endpoint("127.7.0.{first + i}:9000"))
-}
-
-fn dot(n: Int) -> Position { Position.of(dots(n, n)[0]) }
-
-fn page_from(start: Position, asker: net.Host = "127.7.1.1") -> List<Endpoint> {
-  :listed(page) = ask_from(asker, 9000, :page(chat, start)) else panic("a page is a list")
-  page
+fn listed_by(page: Request, asker: net.Host = "127.7.1.1") -> List<Endpoint> {
+  :listed(advertisers) = ask(page, asker, 9000) else panic("a page is a list")
+  advertisers
 }
 
 test "pages list a topic's advertisers in order, apart from the asker" {
   with_node(() => {
-    for n in reverse 1..41 { register_dot(n) }
-    expect page_from(position.zeros) == dots(1, 16)
-    expect page_from(dot(16)) == dots(17, 32)
-    expect page_from(dot(32)) == dots(33, 40)
-    expect page_from(dot(40)).is_empty()
-    expect page_from(position.zeros, asker: "127.7.0.3") == dots(1, 2) + dots(4, 17)
-    expect exchange("ann", Request.page(chat, position.zeros).encode(7)[..319]).is_empty()
+    for n in reverse 1..41 { register_advertiser(n) }
+    expect listed_by(first_page) == span(1, 16)
+    expect listed_by(page_after(16)) == span(17, 32)
+    expect listed_by(page_after(32)) == span(33, 40)
+    expect listed_by(page_after(40)).is_empty()
+    expect listed_by(first_page, asker: "127.7.0.3") == span(1, 2) + span(4, 17)
+    expect exchange(first_page.encode(7)[..319]).is_empty()
   })
 }
 
 test "a page goes on from its position, though advertisers expire, renew and register" {
-  scenarios.run(main, settings: ["--listen", "127.0.0.1:8090", "--ad-lifetime", "2s"], () => {
-    for n in 1..=5 { register_dot(n) }
+  with_node("--ad-lifetime 2s", () => {
+    for n in 1..=5 { register_advertiser(n) }
     wait(1s)
-    for n in 6..=40 { register_dot(n) }
+    for n in 6..=40 { register_advertiser(n) }
     wait(500ms)
-    expect page_from(position.zeros) == dots(1, 16)
+    expect listed_by(first_page) == span(1, 16)
 
     wait(700ms)
-    register_dot(30)
-    register_dot(16, port: 9001)
+    register_advertiser(30)
+    register_advertiser(16, port: 9001)
     wait(300ms)
     newcomer = [endpoint("127.7.0.16:9001")]
-    expect page_from(dot(16)) == newcomer + dots(17, 31)
-    expect page_from(dot(31)) == dots(32, 40)
-    expect page_from(dot(3)) == dots(6, 16) + newcomer + dots(17, 20)
+    expect listed_by(page_after(16)) == newcomer + span(17, 31)
+    expect listed_by(page_after(31)) == span(32, 40)
+    expect listed_by(page_after(3)) == span(6, 16) + newcomer + span(17, 20)
   })
 }
 
 test "a lookup of an unknown topic lists nobody" {
   with_node(() => {
-    expect exchange("ann", Request.lookup(chat).encode(7)) == Reply.listed([]).encode(7)
+    expect exchange(Request.lookup(chat).encode(7)) == Reply.listed([]).encode(7)
   })
 }
 
 test "only a whole request gets a reply" {
   with_node(() => {
     lookup = Request.lookup(chat).encode(7)
-    expect exchange("ann", lookup[..45]).is_empty()
-    expect exchange("ann", lookup + [0]).is_empty()
-    expect exchange("ann", "GET / HTTP/1.1\r\n\r\n").is_empty()
-    expect exchange("ann", Reply.listed([]).encode(7)).is_empty()
-    expect not exchange("ann", lookup).is_empty()
+    expect exchange(lookup[..45]).is_empty()
+    expect exchange(lookup + [0]).is_empty()
+    expect exchange("GET / HTTP/1.1\r\n\r\n").is_empty()
+    expect exchange(Reply.listed([]).encode(7)).is_empty()
+    expect not exchange(lookup).is_empty()
   })
 }
 
@@ -203,11 +170,16 @@ fn run_among(scripts: [Script], flags: Str, time: Duration) -> List<Text> {
   output.lines().map(line => copy line)
 }
 
+// The options that make a node advertise, or search for, this many topics.
+fn numbered_topics(role: Str, count: Int) -> Text {
+  List.filled_by(count, i => "--{role} {i}").join(" ")
+}
+
 fn numbers(lines: [Text], field: Str) -> List<Int> {
   lines.map(line => json.parse(line).at(field).int())
 }
 
-fn times_asked(neighbour: Int) -> Int { Traffic.all().count(heard => heard.neighbour == neighbour) }
+fn times_asked(neighbour: Int) -> Int { times_heard(neighbour).size }
 
 fn times_heard(neighbour: Int) -> List<MonotonicTime> {
   Traffic.all().filter(heard => heard.neighbour == neighbour).map(heard => heard.time)
@@ -333,11 +305,6 @@ test "a round of quiet nodes stops at --max-radius" {
   expect numbers(lines, "radius") == [248, 248, 248, 248] and times_asked(2) == 0
 }
 
-// The advertisers from 10.0.0.`first`:1 to 10.0.0.`last`:1.
-fn span(first: Int, last: Int) -> List<Endpoint> {
-  List.filled_by(last - first + 1, i => endpoint("10.0.0.{first + i}:1"))
-}
-
 fn listing(advertisers: [Endpoint]) -> Reply { :listed(copy advertisers) }
 
 // A search's line, as a reader of README.md would take it.
@@ -418,20 +385,18 @@ fn holders(a: [Endpoint], b: [Endpoint]) -> List<Script> {
 
 fn Line.counts(self) -> (Int, Int, Int?) { (@rounds, @asked, @pages) }
 
-fn page_after(n: Int) -> Request { :page(chat, Position.of(span(n, n)[0])) }
-
 const chat_lookup = Request.lookup(chat)
-const first_page = Request.page(chat, position.zeros)
 
-fn first_requests(count: Int) -> List<(Int, Request)> {
-  Traffic.all()[..count].map(heard => (heard.neighbour, heard.request))
+// Which neighbour was asked for what.
+fn requests(heard: [Heard]) -> List<(Int, Request)> {
+  heard.map(each => (each.neighbour, each.request))
 }
 
 test "a search reads a node whose list was full, until it has enough" {
   line = searches_among(holders(span(1, 40), []), "--start-radius 248 --want 30")[0]
   expect line.found() == span(1, 16) + span(25, 40) and line.counts() == (1, 1, 1)
   expect (line.throttled, line.silent) == (0, 0) and line.ended == "enough"
-  expect first_requests(3) == [(0, chat_lookup), (0, first_page), (0, chat_lookup)]
+  expect requests(Traffic.all()[..3]) == [(0, chat_lookup), (0, first_page), (0, chat_lookup)]
 }
 
 test "a search that has enough from its lookups reads nobody" {
@@ -448,7 +413,7 @@ test "without --want, a search reads nobody, and prints no more fields" {
 
 test "a node is read to the finish before the next round" {
   line = searches_among(holders(span(1, 32), span(30, 35)), "--start-radius 248 --want 100")[0]
-  expect first_requests(5) == [
+  expect requests(Traffic.all()[..5]) == [
     (0, chat_lookup),
     (0, first_page),
     (0, page_after(16)),
@@ -472,7 +437,7 @@ test "a ticket, silence or a repeated page ends a node's reading, and doesn't ma
 
 test "a round's nodes are read one at a time, nearest first" {
   line = searches_among(holders(span(1, 20), span(11, 40)), "--start-radius 252 --want 38")[0]
-  expect first_requests(5)[2..] == [(0, first_page), (0, page_after(16)), (1, first_page)]
+  expect requests(Traffic.all()[2..5]) == [(0, first_page), (0, page_after(16)), (1, first_page)]
   expect line.found() == span(1, 40) and line.counts() == (1, 2, 3) and times_asked(2) == 0
   expect (line.throttled, line.silent, line.radius) == (0, 0, 251) and line.ended == "enough"
 }
@@ -498,16 +463,12 @@ fn pages_to(neighbour: Int, count: Int) -> List<(Int, Request)> {
   )
 }
 
-fn pages_heard() -> List<(Int, Request)> {
-  Traffic.all()
-    .filter(each => each.request is :page(_, _))
-    .map(each => (each.neighbour, each.request))
-}
+fn pages_heard() -> List<Heard> { Traffic.all().filter(each => each.request is :page(_, _)) }
 
 test "a slow node is read for as long as it takes, by default" {
   scripts = slow_nearest(span(1, 200), span(1, 200))
   line = searches_among(scripts, "--want 200 --start-radius 252", 4950ms)[0]
-  expect pages_heard() == pages_to(0, 12)
+  expect requests(pages_heard()) == pages_to(0, 12)
   expect line.found() == span(1, 200) and line.counts() == (1, 2, 12) and line.ended == "enough"
   expect (line.throttled, line.silent) == (0, 0)
     and line.enough_us is some(time)
@@ -518,7 +479,7 @@ test "a search moves on when a node's --read-time has passed, and the next gives
   scripts = slow_nearest(span(1, 200), span(1, 200))
   lines = searches_among(scripts, "--want 200 --start-radius 252 --read-time 1s")
   each_search = pages_to(0, 3) + pages_to(1, 12)
-  expect pages_heard()[..30] == each_search + each_search
+  expect requests(pages_heard()[..30]) == each_search + each_search
   expect lines.map(line => (line.counts(), line.radius)) == [((1, 2, 15), 251), ((2, 2, 15), 250)]
   for line in lines {
     expect line.found() == span(1, 200) and line.ended == "enough"
@@ -530,7 +491,7 @@ test "a search moves on when a node's --read-time has passed, and the next gives
 test "each node gets the whole of --read-time" {
   scripts = [holder(251, span(1, 100)).slow(), holder(252, span(101, 200)).slow(), holder(254, [])]
   line = searches_among(scripts, "--want 120 --start-radius 252 --read-time 1s", 2550ms)[0]
-  expect pages_heard().map(page => page.0) == [0, 0, 0, 1, 1, 1]
+  expect pages_heard().map(page => page.neighbour) == [0, 0, 0, 1, 1, 1]
   expect line.found() == span(1, 48) + span(85, 148) + span(185, 200)
   expect line.counts() == (1, 2, 6) and line.ended == "enough"
   expect (line.throttled, line.silent) == (0, 0)
@@ -577,12 +538,12 @@ test "a page's silence or ticket counts, though --read-time passes meanwhile" {
 
 test "--read-time goes by when pages go out, though each waits for its turn" {
   // Searches for 128 other topics keep 256 requests waiting on silent nodes, 2 ms for each 64.
-  topics = List.filled_by(128, i => "--search {i}").join(" ")
+  topics = numbered_topics("search", 128)
   flags = "--search chat {topics} --search-pause 1ms --timeout 2ms --min-radius 256 --want 200"
   (read_time, pages) = each((1ms, 1), (6ms, 1), (7ms, 2), (12ms, 2), (13ms, 3))
   lines = run_among(holders(span(1, 200), [])[..2], "{flags} --read-time {read_time}", 60ms)
   line = json.decode<Line>(lines.filter(line => line.contains("chat"))[0])
-  heard = Traffic.all().filter(each => each.request is :page(_, _))
+  heard = pages_heard()
   for page in 0..pages { expect heard[page].time - heard[0].time == page * 6ms }
   expect heard[pages].request == first_page
   expect line.pages == pages and (line.silent, line.throttled) == (0, 0) and line.ended == "partial"
@@ -1134,8 +1095,8 @@ test "every search with --want asks, finds and ends as a plain model does" (
     pages.append(model.pages)
   }
 
-  heard = Traffic.all().filter(each => each.request is :page(_, _))
-  expect heard[..pages.size].map(each => (each.neighbour, each.request)) == pages
+  heard = pages_heard()
+  expect requests(heard[..pages.size]) == pages
   for i in 1..heard.size { expect heard[i].time - heard[i - 1].time >= 1ms }
 }
 
@@ -1198,7 +1159,7 @@ test "however many requests are due at once, each is sent and each reply is coun
   scripts = List.filled(dead, Script { distance: 256, replies: [none] })
     + List.filled(peer_count, Script { distance: 256, replies: [reply] })
 
-  topics = List.filled_by(topic_count, i => "--{role} {i}").join(" ")
+  topics = numbered_topics(role, topic_count)
   lines = run_among(scripts, "{topics} --min-radius 256 --copies 99 --search-pause 2s", 3s)
   expect numbers(lines, "silent") == List.filled(topic_count, dead)
   expect numbers(lines, if is_searching { "throttled" } else { "accepted" })
@@ -1214,7 +1175,7 @@ test "a reply that came in time counts, however long the node is too busy to rea
   stall: StallMs,
 ) {
   role = if is_searching { "search" } else { "advertise" }
-  topics = List.filled_by(topic_count, i => "--{role} {i}").join(" ")
+  topics = numbered_topics(role, topic_count)
   scenarios.run(main, autostart: false, () => {
     (near, far) = (scenarios.host("near"), scenarios.host("far"))
     peer = "{far.address()}:9000"
@@ -1234,7 +1195,7 @@ test "a reply that came in time counts, however long the node is too busy to rea
 }
 
 test "requests to silent nodes go out 64 at a time, and each gets its whole timeout" {
-  topics = List.filled_by(100, i => "--advertise {i}").join(" ")
+  topics = numbered_topics("advertise", 100)
   scripts = List.filled(3, Script { distance: 256, replies: [none] })
   lines = run_among(scripts, topics, 507ms)
   heard = Traffic.all()
@@ -1301,16 +1262,16 @@ test "searches that read a node at once each find all who stay, though others co
   scenarios.run(main, autostart: false, () => {
     _node = scenarios.start_command("--listen 127.0.0.1:8090 --ad-lifetime 4s")
     wait(100ms)
-    for n in 1..=60 { register_dot(2 * n, port: 9001) }
+    for n in 1..=60 { register_advertiser(2 * n, port: 9001) }
     wait(2s)
-    for n in 1..=120 { register_dot(n) }
+    for n in 1..=120 { register_advertiser(n) }
     Network.set_faults(fake_net.Faults { duplicates_per_1000: 200, max_datagram_delay_ms: 20 })
     searchers =
       [9001, 9002, 9003].map(port => scenarios.start_command("--listen 127.0.0.1:{port} {flags}"))
 
     // The first 60 expire halfway through this.
     for n in 1..=30 {
-      register_dot(4 * n, port: 9002)
+      register_advertiser(4 * n, port: 9002)
       wait(80ms)
     }
 
@@ -1319,7 +1280,7 @@ test "searches that read a node at once each find all who stay, though others co
       expect lines.size >= 5
       for line in lines {
         expect line.ended == "all"
-          and line.found().filter(each => each.port == 9000) == dots(1, 120)
+          and line.found().filter(each => each.port == 9000) == span(1, 120)
       }
     }
   })
@@ -1332,7 +1293,7 @@ test "with --hold-searches, a node answers and advertises, but only searches onc
     node = scenarios.start_command("{held_node} --advertise chat")
     node.type_text("go\n")
     wait(20s)
-    expect ask("ann", :lookup(chat)) == :listed([endpoint("127.0.0.1:8090")])
+    expect ask(:lookup(chat)) == :listed([endpoint("127.0.0.1:8090")])
 
     node.close_input()
     wait(4900ms)

@@ -3,9 +3,23 @@ import addr { Endpoint }
 import net
 import tasks
 import ./id { Id, log_distance }
+import ./position { Position }
 import ./wire { Reply, Request }
 
 pub const chat = Id.of("chat")
+
+pub fn endpoint(text: Str) -> Endpoint { addr.parse_endpoint(text) else panic("not an endpoint") }
+
+// Advertisers are numbered from 1, in the order that pages list them.
+pub fn advertiser(n: Int) -> Endpoint { endpoint("127.7.0.{n}:9000") }
+
+pub fn span(first: Int, last: Int) -> List<Endpoint> {
+  List.filled_by(last - first + 1, i => advertiser(first + i))
+}
+
+pub const first_page = Request.page(chat, position.zeros)
+
+pub fn page_after(n: Int) -> Request { :page(chat, Position.of(advertiser(n))) }
 
 // A neighbour at this distance from `chat`. It gives each reply in turn, and the last one from then
 // on. For a none, it stays silent. A request in `fixed` always gets the reply there, and takes no
@@ -76,5 +90,3 @@ pub fn play_all(scripts: [Script]) {
   chosen = ports(scripts)
   tasks.each_index(scripts.size, i => play(i, scripts[i], chosen[i]))
 }
-
-pub fn endpoint(text: Str) -> Endpoint { addr.parse_endpoint(text) else panic("not an endpoint") }

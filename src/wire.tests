@@ -1,7 +1,5 @@
 import codec
-import ./scripted { with_micros }
-
-fn endpoint(text: Str) -> Endpoint { addr.parse_endpoint(text) else panic("not an endpoint") }
+import ./scripted { endpoint, with_micros }
 
 fn Reply.advertisers(self) -> List<Endpoint> {
   match self {
