@@ -1,13 +1,13 @@
 // These tests run the real main on a simulated network and clock.
 import addr { Endpoint }
 import fake_net { Network }
-import json
 import net
 import tasks
 import server/scenarios { checkpoint, run_command, send_sigterm, wait }
 import ./id { Id }
 import ./position { Position }
 import ./scenes/client { ask, exchange, register_advertiser }
+import ./scenes/output { Line, is_fast, lines_of, radii }
 import ./scripted {
   Heard, Recording, Script, Traffic, chat, endpoint, first_page, page_after, span,
 }
@@ -155,28 +155,28 @@ const found: Reply? = Reply.listed([ann])
 const empty: Reply? = Reply.listed([])
 const ticket: Reply? = Reply.ticket(30s)
 
-// Runs a node among scripted neighbours for a while, and returns the lines that it printed.
-fn run_among(scripts: [Script], flags: Str, time: Duration) -> List<Text> {
-  var words = "--listen 127.0.0.1:8090 {flags}", output = ""
+// Runs a node among scripted neighbours for a while, and returns what it printed.
+fn printed_among(scripts: [Script], flags: Str, time: Duration) -> Text {
+  var words = "--listen 127.0.0.1:8090 {flags}", printed = ""
   for port in scripted.ports(scripts) { words.add(" --peer 127.0.0.1:{Int(port)}") }
   scenarios.run(main, autostart: false, beside: () => scripted.play_all(scripts), () => {
     node = scenarios.start_command(words)
     wait(time)
     node.signal(:term)
     expect node.wait_for_exit(100ms) == 0
-    output = node.stdout()
+    printed = node.stdout()
   })
 
-  output.lines().map(line => copy line)
+  printed
+}
+
+fn run_among(scripts: [Script], flags: Str, time: Duration) -> List<Line> {
+  lines_of(printed_among(scripts, flags, time))
 }
 
 // The options that make a node advertise, or search for, this many topics.
 fn numbered_topics(role: Str, count: Int) -> Text {
   List.filled_by(count, i => "--{role} {i}").join(" ")
-}
-
-fn numbers(lines: [Text], field: Str) -> List<Int> {
-  lines.map(line => json.parse(line).at(field).int())
 }
 
 fn times_asked(neighbour: Int) -> Int { times_heard(neighbour).size }
@@ -187,19 +187,21 @@ fn times_heard(neighbour: Int) -> List<MonotonicTime> {
 
 test "searches that find advertisers shrink the radius to its bound, and ask fewer nodes" {
   scripts = [250, 251, 252, 253].map(distance => Script { distance, replies: [found] })
-  lines = run_among(scripts, "--search chat --min-radius 250 --start-radius 253", 22s)
-  expect numbers(lines, "radius") == [252, 251, 250, 250]
-  expect numbers(lines, "asked") == [4, 3, 2, 1]
-  expect lines[0].starts_with(`{"search":"chat","advertisers":["10.0.0.1:1"],"first_found_us":`)
+  printed = printed_among(scripts, "--search chat --min-radius 250 --start-radius 253", 22s)
+  lines = lines_of(printed)
+  expect radii(lines) == [252, 251, 250, 250]
+  expect lines.map(line => line.asked) == [4, 3, 2, 1]
+  expect printed.starts_with(`{"search":"chat","advertisers":["10.0.0.1:1"],"first_found_us":`)
   expect Traffic.all().all(heard => heard.request == :lookup(chat))
 }
 
 test "a search that finds nobody widens the radius to its bound, and asks nobody beyond it" {
   scripts = [252, 253, 254, 255].map(distance => Script { distance, replies: [empty] })
-  expect run_among(scripts, "--search chat --start-radius 252 --max-radius 254", 12s) == [
-    `{"search":"chat","advertisers":[],"rounds":3,"asked":3,"throttled":0,"silent":0,"radius":254}`,
-    `{"search":"chat","advertisers":[],"rounds":1,"asked":3,"throttled":0,"silent":0,"radius":254}`,
-  ]
+  expect printed_among(scripts, "--search chat --start-radius 252 --max-radius 254", 12s).lines()
+    == [
+      `{"search":"chat","advertisers":[],"rounds":3,"asked":3,"throttled":0,"silent":0,"radius":254}`,
+      `{"search":"chat","advertisers":[],"rounds":1,"asked":3,"throttled":0,"silent":0,"radius":254}`,
+    ]
   expect times_asked(3) == 0
 }
 
@@ -213,9 +215,9 @@ test "a search goes past throttled or silent nodes, and the radius stays where i
   ]
 
   lines = run_among(scripts, "--search chat", 13s)
-  expect numbers(lines, "radius") == [252, 252]
-  expect numbers(lines, if unhelpful is none { "silent" } else { "throttled" }) == [1, 1]
-  expect lines.all(line => line.contains("10.0.0.1:1")) and times_asked(3) == 0
+  expect radii(lines) == [252, 252]
+  expect lines.map(line => if unhelpful is none { line.silent } else { line.throttled }) == [1, 1]
+  expect lines.all(line => line.advertisers == [ann]) and times_asked(3) == 0
 }
 
 test "an empty reply doesn't widen the radius while another nearby node is throttled" {
@@ -224,24 +226,25 @@ test "an empty reply doesn't widen the radius while another nearby node is throt
     Script { distance: 251, replies: [empty] },
   ]
 
-  expect numbers(run_among(scripts, "--search chat", 17s), "radius") == [252, 251, 252]
+  expect radii(run_among(scripts, "--search chat", 17s)) == [252, 251, 252]
 }
 
 test "a silent node doesn't add to the time until the first advertiser is found" {
   scripts = [Script { distance: 251, replies: [none] }, Script { distance: 252, replies: [found] }]
   lines = run_among(scripts, "--search chat", 7s)
-  expect numbers(lines, "silent") == [1] and numbers(lines, "first_found_us")[0] < 100_000
+  expect lines.map(line => line.silent) == [1] and is_fast(lines[0].first_found_us)
 }
 
 test "the time until the first advertiser is found is that of the quickest list" {
   scripts = [300ms, 100ms].map(delay => Script { distance: 252, replies: [found], delay })
-  expect 100_000 <= numbers(run_among(scripts, "--search chat", 7s), "first_found_us")[0] < 200_000
+  line = run_among(scripts, "--search chat", 7s)[0]
+  expect line.first_found_us is some(time) and 100_000 <= time < 200_000
 }
 
 test "a peer that can't be sent to counts as silent, and doesn't widen the radius" {
   // The node's socket is IPv4.
   lines = run_among([], "--search chat --advertise chat --peer [2001:db8::1]:9000", 7s)
-  expect numbers(lines, "silent") == [1, 1, 1] and numbers(lines, "radius") == [252, 252, 252]
+  expect lines.map(line => line.silent) == [1, 1, 1] and radii(lines) == [252, 252, 252]
 }
 
 test "a search that's stopped prints nothing" {
@@ -251,88 +254,73 @@ test "a search that's stopped prints nothing" {
 
 // Runs a node that searches from radius 248, among A, B and C, which are at distances 251, 252 and
 // 254. Returns its first four searches.
-fn four_searches(a: [Reply?], b: [Reply?], c: [Reply?], flags: Str = "") -> List<Text> {
+fn four_searches(a: [Reply?], b: [Reply?], c: [Reply?], flags: Str = "") -> List<Line> {
   scripts =
     [(251, a), (252, b), (254, c)].map(((distance, replies)) => Script { distance, replies })
-  lines = run_among(scripts, "--search chat --start-radius 248 --search-pause 100ms {flags}", 5s)
-  lines[..4]
-}
-
-fn are_fast(lines: [Text]) -> List<Bool> {
-  numbers(lines, "first_found_us").map(time => time < 100_000)
+  searches_among(scripts, "--start-radius 248 {flags}", 5s)[..4]
 }
 
 test "only the first search waits for a dead nearest node before it asks the next" {
   lines = four_searches([none], [found], [empty])
-  expect numbers(lines, "rounds") == [2, 1, 1, 1] and are_fast(lines) == [false, true, true, true]
-  expect numbers(lines, "first_found_us")[0] >= 500_000
-  expect numbers(lines, "asked") == [2, 2, 2, 2] and numbers(lines, "silent") == [1, 1, 1, 1]
-  expect numbers(lines, "radius") == [248, 248, 248, 248] and times_asked(2) == 0
+  expect lines.map(line => line.rounds) == [2, 1, 1, 1]
+  expect lines.map(line => is_fast(line.first_found_us)) == [false, true, true, true]
+  expect lines[0].first_found_us is some(time) and time >= 500_000
+  expect lines.map(line => line.asked) == [2, 2, 2, 2]
+  expect lines.map(line => line.silent) == [1, 1, 1, 1]
+  expect radii(lines) == [248, 248, 248, 248] and times_asked(2) == 0
 }
 
 test "a round takes in as many rings of quiet nodes as there are" {
   lines = four_searches([none], [none], [found])
-  expect numbers(lines, "rounds") == [3, 1, 1, 1] and are_fast(lines) == [false, true, true, true]
-  expect numbers(lines, "asked") == [3, 3, 3, 3] and numbers(lines, "silent") == [2, 2, 2, 2]
-  expect numbers(lines, "radius") == [248, 248, 248, 248]
+  expect lines.map(line => line.rounds) == [3, 1, 1, 1]
+  expect lines.map(line => is_fast(line.first_found_us)) == [false, true, true, true]
+  expect lines.map(line => line.asked) == [3, 3, 3, 3]
+  expect lines.map(line => line.silent) == [2, 2, 2, 2]
+  expect radii(lines) == [248, 248, 248, 248]
 }
 
 test "a quiet node that answers is asked alone again" {
   lines = four_searches([none, none, found], [found], [empty])
-  expect numbers(lines, "rounds") == [2, 1, 1, 1]
-  expect numbers(lines, "asked") == [2, 2, 2, 1] and numbers(lines, "silent") == [1, 1, 0, 0]
+  expect lines.map(line => line.rounds) == [2, 1, 1, 1]
+  expect lines.map(line => line.asked) == [2, 2, 2, 1]
+  expect lines.map(line => line.silent) == [1, 1, 0, 0]
 }
 
 test "a node that gives a ticket is no longer quiet" {
   lines = four_searches([none, ticket], [empty], [found])
-  expect numbers(lines, "rounds") == [3, 2, 3, 3] and numbers(lines, "asked") == [3, 3, 3, 3]
-  expect numbers(lines, "silent") == [1, 0, 0, 0] and numbers(lines, "throttled") == [0, 1, 1, 1]
-  expect numbers(lines, "radius") == [248, 248, 248, 248]
+  expect lines.map(line => line.rounds) == [3, 2, 3, 3]
+  expect lines.map(line => line.asked) == [3, 3, 3, 3]
+  expect lines.map(line => line.silent) == [1, 0, 0, 0]
+  expect lines.map(line => line.throttled) == [0, 1, 1, 1]
+  expect radii(lines) == [248, 248, 248, 248]
 }
 
 test "a later round goes past quiet nodes too" {
   lines = four_searches([empty], [none], [found])[..2]
-  expect numbers(lines, "rounds") == [3, 2] and are_fast(lines) == [false, true]
-  expect numbers(lines, "asked") == [3, 3] and numbers(lines, "silent") == [1, 1]
-  expect numbers(lines, "radius") == [249, 250]
+  expect lines.map(line => line.rounds) == [3, 2]
+  expect lines.map(line => is_fast(line.first_found_us)) == [false, true]
+  expect lines.map(line => line.asked) == [3, 3] and lines.map(line => line.silent) == [1, 1]
+  expect radii(lines) == [249, 250]
 }
 
 test "a round of quiet nodes stops at --max-radius" {
   lines = four_searches([none], [none], [found], "--max-radius 252")
-  expect numbers(lines, "rounds") == [2, 1, 1, 1]
-  expect numbers(lines, "asked") == [2, 2, 2, 2] and numbers(lines, "silent") == [2, 2, 2, 2]
-  expect lines.all(line => line.contains(`"advertisers":[]`))
-  expect numbers(lines, "radius") == [248, 248, 248, 248] and times_asked(2) == 0
+  expect lines.map(line => line.rounds) == [2, 1, 1, 1]
+  expect lines.map(line => line.asked) == [2, 2, 2, 2]
+  expect lines.map(line => line.silent) == [2, 2, 2, 2]
+  expect lines.all(line => line.found().is_empty())
+  expect radii(lines) == [248, 248, 248, 248] and times_asked(2) == 0
 }
 
 fn listing(advertisers: [Endpoint]) -> Reply { :listed(copy advertisers) }
 
-// A search's line, as a reader of README.md would take it.
-data Line is json.Json {
-  advertisers: List<Endpoint>,
-  first_found_us: Int?,
-  rounds: Int,
-  asked: Int,
-  throttled: Int,
-  silent: Int,
-  radius: Int,
-  pages: Int?,
-  enough_us: Int?,
-  ended: Text?,
-}
-
-fn Line.found(self) -> List<Endpoint> { @advertisers.sorted_by(Position.of) }
-
 fn searches_among(scripts: [Script], flags: Str, time: Duration = 3s) -> List<Line> {
-  lines = run_among(scripts, "--search chat --search-pause 100ms {flags}", time)
-  lines.map(line => json.decode<Line>(line))
+  run_among(scripts, "--search chat --search-pause 100ms {flags}", time)
 }
-
-fn is_fast(micros: Int?) -> Bool { micros is some(time) and time < 100_000 }
 
 test "a search goes on until it has as many different advertisers as it wants" {
   lines = four_searches([listing(span(1, 2))], [none], [listing(span(2, 3))], "--want 3")
-  [first, second, ..] = lines.map(line => json.decode<Line>(line)) else panic("there are four")
+  [first, second, ..] = lines else panic("there are four")
   expect first.found() == span(1, 3) and (first.rounds, first.asked, first.silent) == (3, 3, 1)
   expect is_fast(first.first_found_us) and first.enough_us is some(time) and time >= 500_000
   expect first.pages == 0 and first.ended == "enough"
@@ -341,9 +329,8 @@ test "a search goes on until it has as many different advertisers as it wants" {
 
 test "a search that can't find as many as it wants has no time for that" {
   lines = four_searches([listing(span(1, 2))], [none], [listing(span(2, 3))], "--want 4")
-  expect numbers(lines, "asked") == [3, 3, 3, 3]
-  expect not lines.any(line => line.contains("enough_us"))
-  expect lines.all(line => line.contains(`"ended":"partial"`))
+  expect lines.map(line => line.asked) == [3, 3, 3, 3]
+  expect lines.all(line => line.enough_us is none and line.ended == "partial")
 }
 
 test "the time until there are enough goes by when replies came, and counts each advertiser once" {
@@ -383,8 +370,6 @@ fn holders(a: [Endpoint], b: [Endpoint]) -> List<Script> {
   [holder(251, a), holder(252, b), holder(254, [])]
 }
 
-fn Line.counts(self) -> (Int, Int, Int?) { (@rounds, @asked, @pages) }
-
 const chat_lookup = Request.lookup(chat)
 
 // Which neighbour was asked for what.
@@ -406,9 +391,10 @@ test "a search that has enough from its lookups reads nobody" {
 }
 
 test "without --want, a search reads nobody, and prints no more fields" {
-  line = run_among(holders(span(1, 40), []), "--search chat --start-radius 248", 6s)[0]
-  expect json.decode<Line>(line).advertisers == span(25, 40) and Traffic.all().size == 1
-  expect line.ends_with(`,"rounds":1,"asked":1,"throttled":0,"silent":0,"radius":248}`)
+  printed = printed_among(holders(span(1, 40), []), "--search chat --start-radius 248", 6s)
+  expect lines_of(printed)[0].advertisers == span(25, 40) and Traffic.all().size == 1
+  expect printed.lines()[0]
+    .ends_with(`,"rounds":1,"asked":1,"throttled":0,"silent":0,"radius":248}`)
 }
 
 test "a node is read to the finish before the next round" {
@@ -445,7 +431,7 @@ test "a round's nodes are read one at a time, nearest first" {
 test "a node with more pages than a search wants is left, and so is a search that's stopped" {
   scripts = [Script { ..holder(251, span(1, 250)), delay: 100ms }]
   lines = run_among(scripts, "--search chat --search-pause 1s --want 100", 3050ms)
-  expect numbers(lines, "pages") == [6] and Traffic.all().size == 7 + 4
+  expect lines.map(line => line.pages) == [6] and Traffic.all().size == 7 + 4
 }
 
 fn Script.slow(self) -> Script { Script { ..self, page_delay: 400ms } }
@@ -506,9 +492,10 @@ test "a node gets one page request, however short --read-time is" {
 
 test "without --want, --read-time does nothing" {
   flags = "--search chat --start-radius 248 --read-time 1ms"
-  line = run_among(slow_nearest(span(1, 40), []), flags, 6s)[0]
-  expect json.decode<Line>(line).advertisers == span(25, 40) and Traffic.all().size == 1
-  expect line.ends_with(`,"rounds":1,"asked":1,"throttled":0,"silent":0,"radius":248}`)
+  printed = printed_among(slow_nearest(span(1, 40), []), flags, 6s)
+  expect lines_of(printed)[0].advertisers == span(25, 40) and Traffic.all().size == 1
+  expect printed.lines()[0]
+    .ends_with(`,"rounds":1,"asked":1,"throttled":0,"silent":0,"radius":248}`)
 }
 
 test "a slow node is read to the finish if its last page is requested in time" {
@@ -542,7 +529,7 @@ test "--read-time goes by when pages go out, though each waits for its turn" {
   flags = "--search chat {topics} --search-pause 1ms --timeout 2ms --min-radius 256 --want 200"
   (read_time, pages) = each((1ms, 1), (6ms, 1), (7ms, 2), (12ms, 2), (13ms, 3))
   lines = run_among(holders(span(1, 200), [])[..2], "{flags} --read-time {read_time}", 60ms)
-  line = json.decode<Line>(lines.filter(line => line.contains("chat"))[0])
+  line = lines.filter(line => line.search == "chat")[0]
   heard = pages_heard()
   for page in 0..pages { expect heard[page].time - heard[0].time == page * 6ms }
   expect heard[pages].request == first_page
@@ -554,8 +541,7 @@ const accepted_with_others: Reply? = Reply.registered(60s, [ann])
 
 test "registration outcomes move the radius, but a ticket or silence doesn't" {
   replies = [accepted_with_others, ticket, none, accepted_alone]
-  lines = run_among([Script { distance: 250, replies }], "--advertise chat", 70s)
-  expect lines == [
+  expect printed_among([Script { distance: 250, replies }], "--advertise chat", 70s).lines() == [
     `{"advertise":"chat","accepted":1,"throttled":0,"silent":0,"radius":251}`,
     `{"advertise":"chat","accepted":0,"throttled":1,"silent":0,"radius":251}`,
     `{"advertise":"chat","accepted":0,"throttled":0,"silent":1,"radius":251}`,
@@ -577,7 +563,7 @@ test "an advertiser waits out a ticket, and registers at the next nearest node m
   expect 7s <= heard[2].time - heard[0].time < 7100ms
 
   // The stand-in is outside the radius, so its empty list says nothing.
-  expect numbers(lines, "radius") == [252, 252, 251, 250]
+  expect radii(lines) == [252, 252, 251, 250]
 }
 
 // A round that asks one of these lasts for the whole of --timeout.
@@ -607,15 +593,15 @@ const stand_in = Script { distance: 252, replies: [accepted_briefly] }
 test "the radius doesn't widen while a nearby node's ticket is running" {
   copies = each(1, 2)
   lines = run_among([busy, stand_in], "--advertise chat --copies {copies}", 29s)
-  expect lines.size > 50 and numbers(lines, "radius").all(radius => radius == 252)
-  expect numbers(lines, "throttled") == [1] + List.filled(lines.size - 1, 0)
-  expect numbers(lines, "accepted") == [copies - 1] + List.filled(lines.size - 1, 1)
+  expect lines.size > 50 and lines.all(line => line.radius == 252)
+  expect lines[0].throttled == 1 and lines[1..].all(line => line.throttled == 0)
+  expect lines[0].accepted == copies - 1 and lines[1..].all(line => line.accepted == 1)
 }
 
 test "the longest ticket holds the radius too" {
   scripts = [Script { ..busy, replies: [Reply.ticket(wire.max_period)] }, stand_in]
   lines = run_among(scripts, "--advertise chat --copies 1", 750ms)
-  expect numbers(lines, "radius") == [252, 252, 252] and numbers(lines, "throttled") == [1, 0, 0]
+  expect radii(lines) == [252, 252, 252] and lines.map(line => line.throttled) == [1, 0, 0]
 }
 
 const hasty_stand_in = Script { ..stand_in, replies: [Reply.registered(250ms, [])] }
@@ -623,7 +609,7 @@ const hasty_stand_in = Script { ..stand_in, replies: [Reply.registered(250ms, []
 test "a short ticket holds the radius until the advertiser returns" {
   scripts = [Script { ..busy, replies: [Reply.ticket(each(30ms, 0s))] }, hasty_stand_in]
   lines = run_among(scripts, "--advertise chat --copies 1", 4050ms)
-  expect lines.size > 60 and numbers(lines, "radius").all(radius => radius == 252)
+  expect lines.size > 60 and lines.all(line => line.radius == 252)
   times = times_heard(0)
   expect times == List.filled_by(41, i => times[0] + i * 100ms)
 }
@@ -632,7 +618,7 @@ test "the radius widens when a node that gave short tickets accepts" {
   replies = List.filled(10, some(Reply.ticket(30ms))) + [accepted_alone]
   lines = run_among([Script { ..busy, replies }, hasty_stand_in], "--advertise chat --copies 1", 4s)
   expect times_asked(0) == 11
-  expect numbers(lines, "radius") == List.filled(lines.size - 1, 252) + [253]
+  expect radii(lines) == List.filled(lines.size - 1, 252) + [253]
 }
 
 test "a short ticket runs out, though its node isn't asked again" {
@@ -643,8 +629,8 @@ test "a short ticket runs out, though its node isn't asked again" {
 
   // The stand-in's last ticket comes at 300 ms, so it's running when the nearest node accepts.
   lines = run_among(scripts, "--advertise chat --copies 1", 2500ms)
-  expect numbers(lines, "accepted") == [0, 0, 0, 0, 0, 1, 1, 1, 1, 1] and times_asked(1) == 4
-  expect numbers(lines, "radius") == [252, 252, 252, 252, 252, 252, 253, 254, 255, 256]
+  expect lines.map(line => line.accepted) == [0, 0, 0, 0, 0, 1, 1, 1, 1, 1] and times_asked(1) == 4
+  expect radii(lines) == [252, 252, 252, 252, 252, 252, 253, 254, 255, 256]
 }
 
 const longest_micros: u64 = 1_000_000_000_000_000
@@ -652,7 +638,7 @@ const longest_micros: u64 = 1_000_000_000_000_000
 test "a registration's reply with a time over the protocol's limit is as if it never came" {
   script = Script { ..busy, replies: [each(ticket, accepted_alone)], micros: longest_micros + 1 }
   line = `{"advertise":"chat","accepted":0,"throttled":0,"silent":1,"radius":252}`
-  expect run_among([script], "--advertise chat", 7s) == [line, line]
+  expect printed_among([script], "--advertise chat", 7s).lines() == [line, line]
   expect times_heard(0)[1] - times_heard(0)[0] == 5500ms
 }
 
@@ -663,44 +649,45 @@ test "a time just at the protocol's limit is obeyed" {
   )
 
   script = Script { ..busy, replies: [reply], micros: longest_micros }
-  expect run_among([script], "--advertise chat", 1h) == [line] and times_asked(0) == 1
+  expect printed_among([script], "--advertise chat", 1h).lines() == [line]
+  expect times_asked(0) == 1
 }
 
 test "a lookup's ticket with a time over the protocol's limit is as if it never came" {
   lines = run_among([Script { ..busy, micros: longest_micros + 1 }], "--search chat", 7s)
-  expect numbers(lines, "throttled") == [0] and numbers(lines, "silent") == [1]
+  expect lines.map(line => line.throttled) == [0] and lines.map(line => line.silent) == [1]
 }
 
 test "advertisers shrink the radius while a ticket is running" {
   scripts = [busy, Script { ..stand_in, replies: [Reply.registered(1s, [ann])] }]
   lines = run_among(scripts, "--advertise chat --copies 1", 1250ms)
-  expect numbers(lines, "radius") == [252, 251, 251, 251]
+  expect radii(lines) == [252, 251, 251, 251]
 }
 
 test "an empty reply widens the radius once the ticket has ended" {
   scripts = [Script { ..busy, replies: [Reply.ticket(2250ms), accepted_alone] }, stand_in]
   lines = run_among(scripts, "--advertise chat --copies 1", 10s)
-  expect numbers(lines, "radius") == [252, 252, 252, 252, 252, 252, 253]
+  expect radii(lines) == [252, 252, 252, 252, 252, 252, 253]
 }
 
 test "a running ticket holds the radius from when its node becomes nearby" {
   scripts = [Script { ..stand_in, distance: 251 }, Script { ..busy, distance: 254 }]
   lines = run_among(scripts, "--advertise chat --copies 2", 1750ms)
-  expect numbers(lines, "radius") == [253, 254, 254, 254]
+  expect radii(lines) == [253, 254, 254, 254]
 }
 
 test "a silent node doesn't hold the radius" {
   scripts = [Script { distance: 251, replies: [none] }, stand_in]
   lines = run_among(scripts, "--advertise chat --copies 1", 2250ms)
-  expect numbers(lines, "radius") == [252, 253, 254, 255, 256]
+  expect radii(lines) == [252, 253, 254, 255, 256]
 }
 
 test "a ticket holds the radius of its own topic alone" {
   fixed = [(Request.register(Id.of("mail")), Reply.registered(1s, []))][..]
   scripts = [Script { ..busy, fixed }, Script { ..stand_in, fixed }]
   lines = run_among(scripts, "--advertise chat --advertise mail --copies 1", 1750ms)
-  expect numbers(lines.filter(line => line.contains("mail")), "radius") == [253, 254, 255, 256]
-  expect numbers(lines.filter(line => line.contains("chat")), "radius") == List.filled(5, 252)
+  expect radii(lines.filter(line => line.advertise == "mail")) == [253, 254, 255, 256]
+  expect radii(lines.filter(line => line.advertise == "chat")) == List.filled(5, 252)
 }
 
 fn Script.with_lookups(self, reply: Reply) -> Script {
@@ -710,14 +697,14 @@ fn Script.with_lookups(self, reply: Reply) -> Script {
 test "a search asks a node whose ticket is running, and widens the radius" {
   scripts = [busy.with_lookups(:listed([])), stand_in.with_lookups(:listed([]))]
   lines = run_among(scripts, "--advertise chat --search chat --copies 1", 9750ms)
-  at = lines.find_where(line => line.contains("search")) else panic("a search is due at 5 s")
-  expect numbers([lines[at]], "asked") == [2] and 0 < at < lines.size - 1
-  expect numbers(lines, "radius") == List.filled(at, 252) + List.filled(lines.size - at, 253)
+  at = lines.find_where(line => line.search is not none) else panic("a search is due at 5 s")
+  expect lines[at].asked == 2 and 0 < at < lines.size - 1
+  expect radii(lines) == List.filled(at, 252) + List.filled(lines.size - at, 253)
 }
 
 test "a ticket runs from its arrival, and holds any round that starts before it ends" {
   // The ticket arrives at 100 ms. The silent node makes the second round start at 500 ms.
-  (time, radii) =
+  (time, expected) =
     each((399ms, [252, 253][..]), (400ms, [252, 253][..]), (401ms, [252, 252, 253][..]))
 
   scripts = [
@@ -726,11 +713,11 @@ test "a ticket runs from its arrival, and holds any round that starts before it 
     Script { distance: 253, replies: [none] },
   ]
 
-  expect numbers(run_among(scripts, "--advertise chat", 750ms), "radius") == radii
+  expect radii(run_among(scripts, "--advertise chat", 750ms)) == expected
 }
 
 test "a ticket's node is nearby or not by the radius that a search left during the round" {
-  (start, listed, radii) =
+  (start, listed, expected) =
     each((252, Reply.listed([]), [253, 254, 254]), (254, Reply.listed([ann]), [254, 253, 254]))
 
   // The silent node makes the second round last from 7 to 9 s.
@@ -741,13 +728,13 @@ test "a ticket's node is nearby or not by the radius that a search left during t
   ]
 
   flags = "--advertise chat --search chat --search-pause 8s --timeout 2s --start-radius {start}"
-  expect numbers(run_among(scripts, flags, 10s), "radius") == radii
+  expect radii(run_among(scripts, flags, 10s)) == expected
 }
 
 test "a ticket in reply to a lookup doesn't hold later registrations" {
   scripts = [Script { distance: 251, replies: [accepted_alone] }.with_lookups(:ticket(1h))]
   lines = run_among(scripts, "--advertise chat --search chat --search-pause 20s", 31s)
-  expect numbers(lines, "radius") == [253, 253, 254]
+  expect radii(lines) == [253, 253, 254]
 }
 
 // Times are in steps of 50 ms, so that a round often starts just as a ticket ends.
@@ -785,8 +772,8 @@ fn are_nearby(scripts: [Script], radius: Int) -> List<Bool> {
   })
 }
 
-fn asked_in(line: Text) -> Int {
-  ["accepted", "throttled", "silent"].sum(field => numbers([line], field)[0])
+fn asked_in(round: Line) -> Int {
+  (round.accepted else panic("it's not a round of registrations")) + round.throttled + round.silent
 }
 
 // A plain model of the rule in README.md, which works from what the neighbours heard and said.
@@ -818,8 +805,8 @@ test "every round of registrations moves the radius as a plain model does" (
     expect not round.any(next => waited_out.any(each => each.neighbour == next.neighbour))
 
     radius = radius_after(radius, scripts, heard[..done], round)
-    expect numbers([line], "radius") == [radius]
-    expect numbers([line], "throttled") == [round.count(each => each.reply is some(:ticket(_)))]
+    expect line.radius == radius
+    expect line.throttled == round.count(each => each.reply is some(:ticket(_)))
     done += asked
   }
 }
@@ -854,11 +841,11 @@ test "no round widens the radius between a nearby node's ticket and the return t
       latest = heard[..done].last_where(each => each.neighbour == node)
       will_return = heard[done..].any(each => each.neighbour == node)
       if is_nearby[node] and latest?.reply is some(:ticket(_)) and will_return {
-        expect numbers([line], "radius") == [radius]
+        expect line.radius == radius
       }
     }
 
-    radius = numbers([line], "radius")[0]
+    radius = line.radius
   }
 
   // Every ticket has run out by now, so the empty lists count.
@@ -974,12 +961,11 @@ test "every search asks nodes together, and moves the radius, as a plain model d
   var expected = List<List<Int>>()
   for line in lines {
     (rounds, moves) = model.search()
-    expect numbers([line], "rounds") == [rounds.size] and numbers([line], "asked") == [moves.size]
-    expect numbers([line], "throttled") == [moves.count(move => move is :gives_ticket)]
-    expect numbers([line], "silent")
-      == [moves.count(move => move is :stays_silent | :answers_amiss)]
-    expect numbers([line], "radius") == [model.radius]
-    expect line.contains("10.0.0.1:1") == moves.has(:lists_someone)
+    expect line.rounds == rounds.size and line.asked == moves.size
+    expect line.throttled == moves.count(move => move is :gives_ticket)
+    expect line.silent == moves.count(move => move is :stays_silent | :answers_amiss)
+    expect line.radius == model.radius
+    expect line.found().has(ann) == moves.has(:lists_someone)
     expected.append(rounds)
   }
 
@@ -1104,14 +1090,14 @@ test "only lookups for a topic decide whether a node is quiet for it" {
   others =
     [(Request.register(chat), Reply.ticket(100ms)), (:lookup(Id.of("mail")), :listed([]))][..]
   (nearest, later_rounds) = each(
-    (Script { distance: 251, replies: [none], fixed: others }, [1, 1, 1][..]),
-    (Script { distance: 251, replies: [none] }.with_lookups(:ticket(1s)), [2, 2, 2][..]),
+    (Script { distance: 251, replies: [none], fixed: others }, 1),
+    (Script { distance: 251, replies: [none] }.with_lookups(:ticket(1s)), 2),
   )
 
   scripts = [nearest, Script { distance: 252, replies: [found], fixed: others }]
   flags = "--search chat --search mail --advertise chat --start-radius 248 --search-pause 100ms"
-  lines = run_among(scripts, flags, 3s).filter(line => line.contains(`"search":"chat"`))
-  expect numbers(lines[..4], "rounds") == [2] + later_rounds
+  lines = run_among(scripts, flags, 3s).filter(line => line.search == "chat")
+  expect lines[0].rounds == 2 and lines[1..4].all(line => line.rounds == later_rounds)
 }
 
 test "a node whose replies come too late stays quiet" {
@@ -1121,7 +1107,7 @@ test "a node whose replies come too late stays quiet" {
   ]
 
   lines = run_among(scripts, "--search chat --start-radius 248 --search-pause 100ms", 2s)
-  expect numbers(lines, "rounds") == [2, 1, 1] and numbers(lines, "asked") == [2, 2, 2]
+  expect lines.map(line => line.rounds) == [2, 1, 1] and lines.map(line => line.asked) == [2, 2, 2]
 }
 
 type AnyReplies = List<Reply?> where 1 <= it.size <= 4
@@ -1133,8 +1119,8 @@ test "no reply stops a node that's searching and advertising, or takes it outsid
   scripts = [Script { distance: 251, replies: first }, Script { distance: 253, replies: second }]
   flags = "--advertise chat --search chat --search-pause 300ms --min-radius 251 --max-radius 253"
   lines = run_among(scripts, "{flags} --timeout 100ms", 2s)
-  expect lines.count(line => line.contains("search")) >= 3
-  expect numbers(lines, "radius").all(radius => 251 <= radius <= 253)
+  expect lines.count(line => line.search is not none) >= 3
+  expect lines.all(line => 251 <= line.radius <= 253)
 
   // However short a wait or a lifetime, a node is registered at no more than once in 100 ms.
   for neighbour in 0..2 {
@@ -1161,9 +1147,10 @@ test "however many requests are due at once, each is sent and each reply is coun
 
   topics = numbered_topics(role, topic_count)
   lines = run_among(scripts, "{topics} --min-radius 256 --copies 99 --search-pause 2s", 3s)
-  expect numbers(lines, "silent") == List.filled(topic_count, dead)
-  expect numbers(lines, if is_searching { "throttled" } else { "accepted" })
-    == List.filled(topic_count, peer_count)
+  expect lines.map(line => line.silent) == List.filled(topic_count, dead)
+  expect lines.all(
+    line => (if is_searching { some(line.throttled) } else { line.accepted }) == peer_count
+  )
   expect Traffic.all().size == topic_count * scripts.size
 }
 
@@ -1189,8 +1176,8 @@ test "a reply that came in time counts, however long the node is too busy to rea
     wait(10ms)
     near.pause(stall * 1ms)
     wait(stall * 1ms + 50ms)
-    lines = node.stdout().lines().map(line => copy line)
-    expect lines.size >= topic_count and numbers(lines, "silent").sum() == 0
+    lines = lines_of(node.stdout())
+    expect lines.size >= topic_count and lines.all(line => line.silent == 0)
   })
 }
 
@@ -1222,13 +1209,13 @@ test "a peer that's given in its IPv4-mapped form is the same node" {
   script = Script { distance: 252, replies: [accepted_alone] }
   mapped = "[::ffff:127.0.0.1]:{Int(scripted.ports([script])[0])}"
   lines = run_among([script], "--advertise chat --peer {mapped}", 1s)
-  expect numbers(lines, "accepted") == [1] and numbers(lines, "silent") == [0]
+  expect lines.map(line => line.accepted) == [1] and lines.map(line => line.silent) == [0]
 }
 
 test "a topic's registrations and searches share one radius" {
   scripts = [Script { distance: 250, replies: [accepted_with_others, found] }]
   lines = run_among(scripts, "--advertise chat --search chat --search chat", 7s)
-  expect numbers(lines, "radius") == [251, 250]
+  expect radii(lines) == [251, 250]
 }
 
 test "nodes find every advertiser, though datagrams are lost, repeated and reordered" {
@@ -1276,7 +1263,7 @@ test "searches that read a node at once each find all who stay, though others co
     }
 
     for searcher in searchers {
-      lines = searcher.stdout().lines().map(line => json.decode<Line>(line))
+      lines = lines_of(searcher.stdout())
       expect lines.size >= 5
       for line in lines {
         expect line.ended == "all"
