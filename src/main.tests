@@ -1,146 +1,22 @@
 // These tests run the real main on a simulated network and clock.
 import addr { Endpoint }
 import fake_net { Network }
-import net
-import tasks
 import server/scenarios { checkpoint, run_command, send_sigterm, wait }
 import ./id { Id }
 import ./position { Position }
-import ./scenes/client { ask, exchange, register_advertiser }
+import ./scenes/client { ask, register_advertiser }
+import ./scenes/harness {
+  four_searches, numbered_topics, printed_among, run_among, searches_among, with_node,
+}
 import ./scenes/output { Line, is_fast, lines_of, radii }
 import ./scripted {
-  Heard, Recording, Script, Traffic, chat, endpoint, first_page, page_after, span,
+  Heard, Recording, Script, Traffic, accepted_alone, accepted_with_others, ann, chat, empty,
+  endpoint, first_page, found, listing, page_after, pages_heard, requests, span, ticket,
+  times_asked, times_heard,
 }
 import ./wire { Reply, Request }
 
 with scenarios, Traffic = Recording {}
-
-fn with_node(flags: Str = "", scene: fn()) {
-  scenarios.run(main, settings: "--listen 127.0.0.1:8090 {flags}".words().list(), scene)
-}
-
-test "an advertiser is listed to others until its lifetime ends" {
-  with_node(() => {
-    listed = endpoint("127.0.0.1:7001")
-    expect ask(:register(chat), port: 7001) == :registered(60s, [])
-    expect ask(:lookup(chat), port: 7001) == :listed([])
-    expect ask(:lookup(Id.of("mail")), port: 7002) == :listed([])
-
-    wait(59_999ms)
-    expect ask(:register(chat), port: 7002) == :registered(60s, [listed])
-    expect ask(:lookup(chat), port: 7002) == :listed([listed])
-
-    wait(1ms)
-    expect ask(:lookup(chat), port: 7002) == :listed([])
-  })
-}
-
-test "of sources that register at once, only a window's worth get in until their tickets end" {
-  with_node(() => {
-    replies = simulate(only: [], () => tasks.map_index(12, _ => ask(:register(chat))))
-    expect replies.count(reply => reply is :registered(_, _)) == 10
-    expect replies.count(reply => reply is :ticket(_)) == 2
-
-    :ticket(time) = ask(:register(chat)) else panic("the window is full")
-    wait(time)
-    expect ask(:register(chat)) is :registered(_, _)
-  })
-}
-
-// Registers from a new port of this address.
-fn register_from(address: net.Host) -> Reply { ask(:register(chat), address) }
-
-test "each address has a window of the size that the options give, up to --max-sources" {
-  with_node("--window 7s --per-window 2 --max-sources 2 --ad-lifetime 3s", () => {
-    for _ in 0..2 { expect register_from("127.0.0.2") is :registered(3s, _) }
-    expect register_from("127.0.0.3") is :registered(3s, _)
-    expect register_from("127.0.0.4") == :ticket(7s)
-
-    wait(4s)
-    :ticket(time) = register_from("127.0.0.2") else panic("the window is full")
-    expect 2900ms < time <= 3s
-    expect register_from("127.0.0.3") == :registered(3s, [])
-
-    wait(time)
-    expect register_from("127.0.0.2") is :registered(_, _)
-  })
-}
-
-test "a newcomer takes the place of an idle window, though its source has asked since" {
-  x: net.Host = "127.0.0.2"
-  y: net.Host = "127.0.0.3"
-  z: net.Host = "127.0.0.4"
-  with_node("--per-window 1 --window 3s --max-sources 2", () => {
-    expect register_from(x) is :registered(_, _)
-    wait(2s)
-    expect register_from(y) is :registered(_, _)
-    wait(100ms)
-    expect register_from(x) == :ticket(900ms)
-    wait(1400ms)
-    expect register_from(z) is :registered(_, _)
-
-    // Y and Z now hold both places, until Y's window is idle at 5 s.
-    wait(100ms)
-    expect register_from(x) == :ticket(3s)
-    wait(400ms)
-    expect register_from(y) == :ticket(1s)
-    wait(1200ms)
-    expect register_from(x) is :registered(_, _)
-  })
-}
-
-fn listed_by(page: Request, asker: net.Host = "127.7.1.1") -> List<Endpoint> {
-  :listed(advertisers) = ask(page, asker, 9000) else panic("a page is a list")
-  advertisers
-}
-
-test "pages list a topic's advertisers in order, apart from the asker" {
-  with_node(() => {
-    for n in reverse 1..41 { register_advertiser(n) }
-    expect listed_by(first_page) == span(1, 16)
-    expect listed_by(page_after(16)) == span(17, 32)
-    expect listed_by(page_after(32)) == span(33, 40)
-    expect listed_by(page_after(40)).is_empty()
-    expect listed_by(first_page, asker: "127.7.0.3") == span(1, 2) + span(4, 17)
-    expect exchange(first_page.encode(7)[..319]).is_empty()
-  })
-}
-
-test "a page goes on from its position, though advertisers expire, renew and register" {
-  with_node("--ad-lifetime 2s", () => {
-    for n in 1..=5 { register_advertiser(n) }
-    wait(1s)
-    for n in 6..=40 { register_advertiser(n) }
-    wait(500ms)
-    expect listed_by(first_page) == span(1, 16)
-
-    wait(700ms)
-    register_advertiser(30)
-    register_advertiser(16, port: 9001)
-    wait(300ms)
-    newcomer = [endpoint("127.7.0.16:9001")]
-    expect listed_by(page_after(16)) == newcomer + span(17, 31)
-    expect listed_by(page_after(31)) == span(32, 40)
-    expect listed_by(page_after(3)) == span(6, 16) + newcomer + span(17, 20)
-  })
-}
-
-test "a lookup of an unknown topic lists nobody" {
-  with_node(() => {
-    expect exchange(Request.lookup(chat).encode(7)) == Reply.listed([]).encode(7)
-  })
-}
-
-test "only a whole request gets a reply" {
-  with_node(() => {
-    lookup = Request.lookup(chat).encode(7)
-    expect exchange(lookup[..45]).is_empty()
-    expect exchange(lookup + [0]).is_empty()
-    expect exchange("GET / HTTP/1.1\r\n\r\n").is_empty()
-    expect exchange(Reply.listed([]).encode(7)).is_empty()
-    expect not exchange(lookup).is_empty()
-  })
-}
 
 test "SIGTERM stops a node at once" {
   with_node(() => {
@@ -148,41 +24,6 @@ test "SIGTERM stops a node at once" {
     send_sigterm()
     expect since.exit_codes() == [0] and checkpoint().at - since.at < 1000
   })
-}
-
-const ann = endpoint("10.0.0.1:1")
-const found: Reply? = Reply.listed([ann])
-const empty: Reply? = Reply.listed([])
-const ticket: Reply? = Reply.ticket(30s)
-
-// Runs a node among scripted neighbours for a while, and returns what it printed.
-fn printed_among(scripts: [Script], flags: Str, time: Duration) -> Text {
-  var words = "--listen 127.0.0.1:8090 {flags}", printed = ""
-  for port in scripted.ports(scripts) { words.add(" --peer 127.0.0.1:{Int(port)}") }
-  scenarios.run(main, autostart: false, beside: () => scripted.play_all(scripts), () => {
-    node = scenarios.start_command(words)
-    wait(time)
-    node.signal(:term)
-    expect node.wait_for_exit(100ms) == 0
-    printed = node.stdout()
-  })
-
-  printed
-}
-
-fn run_among(scripts: [Script], flags: Str, time: Duration) -> List<Line> {
-  lines_of(printed_among(scripts, flags, time))
-}
-
-// The options that make a node advertise, or search for, this many topics.
-fn numbered_topics(role: Str, count: Int) -> Text {
-  List.filled_by(count, i => "--{role} {i}").join(" ")
-}
-
-fn times_asked(neighbour: Int) -> Int { times_heard(neighbour).size }
-
-fn times_heard(neighbour: Int) -> List<MonotonicTime> {
-  Traffic.all().filter(heard => heard.neighbour == neighbour).map(heard => heard.time)
 }
 
 test "searches that find advertisers shrink the radius to its bound, and ask fewer nodes" {
@@ -252,14 +93,6 @@ test "a search that's stopped prints nothing" {
   expect run_among(scripts, "--search chat --timeout 1m", 7s).is_empty() and times_asked(0) == 1
 }
 
-// Runs a node that searches from radius 248, among A, B and C, which are at distances 251, 252 and
-// 254. Returns its first four searches.
-fn four_searches(a: [Reply?], b: [Reply?], c: [Reply?], flags: Str = "") -> List<Line> {
-  scripts =
-    [(251, a), (252, b), (254, c)].map(((distance, replies)) => Script { distance, replies })
-  searches_among(scripts, "--start-radius 248 {flags}", 5s)[..4]
-}
-
 test "only the first search waits for a dead nearest node before it asks the next" {
   lines = four_searches([none], [found], [empty])
   expect lines.map(line => line.rounds) == [2, 1, 1, 1]
@@ -310,12 +143,6 @@ test "a round of quiet nodes stops at --max-radius" {
   expect lines.map(line => line.silent) == [2, 2, 2, 2]
   expect lines.all(line => line.found().is_empty())
   expect radii(lines) == [248, 248, 248, 248] and times_asked(2) == 0
-}
-
-fn listing(advertisers: [Endpoint]) -> Reply { :listed(copy advertisers) }
-
-fn searches_among(scripts: [Script], flags: Str, time: Duration = 3s) -> List<Line> {
-  run_among(scripts, "--search chat --search-pause 100ms {flags}", time)
 }
 
 test "a search goes on until it has as many different advertisers as it wants" {
@@ -371,11 +198,6 @@ fn holders(a: [Endpoint], b: [Endpoint]) -> List<Script> {
 }
 
 const chat_lookup = Request.lookup(chat)
-
-// Which neighbour was asked for what.
-fn requests(heard: [Heard]) -> List<(Int, Request)> {
-  heard.map(each => (each.neighbour, each.request))
-}
 
 test "a search reads a node whose list was full, until it has enough" {
   line = searches_among(holders(span(1, 40), []), "--start-radius 248 --want 30")[0]
@@ -448,8 +270,6 @@ fn pages_to(neighbour: Int, count: Int) -> List<(Int, Request)> {
     page => (neighbour, if page == 0 { first_page } else { page_after(16 * page) }),
   )
 }
-
-fn pages_heard() -> List<Heard> { Traffic.all().filter(each => each.request is :page(_, _)) }
 
 test "a slow node is read for as long as it takes, by default" {
   scripts = slow_nearest(span(1, 200), span(1, 200))
@@ -535,9 +355,6 @@ test "--read-time goes by when pages go out, though each waits for its turn" {
   expect heard[pages].request == first_page
   expect line.pages == pages and (line.silent, line.throttled) == (0, 0) and line.ended == "partial"
 }
-
-const accepted_alone: Reply? = Reply.registered(60s, [])
-const accepted_with_others: Reply? = Reply.registered(60s, [ann])
 
 test "registration outcomes move the radius, but a ticket or silence doesn't" {
   replies = [accepted_with_others, ticket, none, accepted_alone]
@@ -688,10 +505,6 @@ test "a ticket holds the radius of its own topic alone" {
   lines = run_among(scripts, "--advertise chat --advertise mail --copies 1", 1750ms)
   expect radii(lines.filter(line => line.advertise == "mail")) == [253, 254, 255, 256]
   expect radii(lines.filter(line => line.advertise == "chat")) == List.filled(5, 252)
-}
-
-fn Script.with_lookups(self, reply: Reply) -> Script {
-  Script { ..self, fixed: [(:lookup(chat), reply)] }
 }
 
 test "a search asks a node whose ticket is running, and widens the radius" {

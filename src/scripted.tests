@@ -21,6 +21,16 @@ pub const first_page = Request.page(chat, position.zeros)
 
 pub fn page_after(n: Int) -> Request { :page(chat, Position.of(advertiser(n))) }
 
+pub const ann = endpoint("10.0.0.1:1")
+pub const found: Reply? = Reply.listed([ann])
+pub const empty: Reply? = Reply.listed([])
+pub const ticket: Reply? = Reply.ticket(30s)
+
+pub const accepted_alone: Reply? = Reply.registered(60s, [])
+pub const accepted_with_others: Reply? = Reply.registered(60s, [ann])
+
+pub fn listing(advertisers: [Endpoint]) -> Reply { :listed(copy advertisers) }
+
 // A neighbour at this distance from `chat`. It gives each reply in turn, and the last one from then
 // on. For a none, it stays silent. A request in `fixed` always gets the reply there, and takes no
 // turn. `delay` is how long it takes to reply, and a page takes `page_delay` more. `micros` is
@@ -34,6 +44,10 @@ pub data Script {
   micros: u64? = none,
 }
 
+pub fn Script.with_lookups(self, reply: Reply) -> Script {
+  Script { ..self, fixed: [(:lookup(chat), reply)] }
+}
+
 // `neighbour` is a position in the list of scripts.
 pub data Heard { neighbour: Int, request: Request, time: MonotonicTime, reply: Reply? }
 
@@ -43,6 +57,19 @@ pub data Recording { requests: List<Heard> = [] }
 
 pub fn Recording.add(edit self, heard: Heard) { @requests.push(heard) }
 pub fn Recording.all(self) -> List<Heard> { @requests }
+
+pub fn times_asked(neighbour: Int) -> Int { times_heard(neighbour).size }
+
+pub fn times_heard(neighbour: Int) -> List<MonotonicTime> {
+  Traffic.all().filter(heard => heard.neighbour == neighbour).map(heard => heard.time)
+}
+
+pub fn pages_heard() -> List<Heard> { Traffic.all().filter(each => each.request is :page(_, _)) }
+
+// Which neighbour was asked for what.
+pub fn requests(heard: [Heard]) -> List<(Int, Request)> {
+  heard.map(each => (each.neighbour, each.request))
+}
 
 // A node's id comes from its address, so this looks for ports that give the right distances.
 pub fn ports(scripts: [Script]) -> List<net.Port> {
