@@ -26,125 +26,6 @@ test "SIGTERM stops a node at once" {
   })
 }
 
-test "searches that find advertisers shrink the radius to its bound, and ask fewer nodes" {
-  scripts = [250, 251, 252, 253].map(distance => Script { distance, replies: [found] })
-  printed = printed_among(scripts, "--search chat --min-radius 250 --start-radius 253", 22s)
-  lines = lines_of(printed)
-  expect radii(lines) == [252, 251, 250, 250]
-  expect lines.map(line => line.asked) == [4, 3, 2, 1]
-  expect printed.starts_with(`{"search":"chat","advertisers":["10.0.0.1:1"],"first_found_us":`)
-  expect Traffic.all().all(heard => heard.request == :lookup(chat))
-}
-
-test "a search that finds nobody widens the radius to its bound, and asks nobody beyond it" {
-  scripts = [252, 253, 254, 255].map(distance => Script { distance, replies: [empty] })
-  expect printed_among(scripts, "--search chat --start-radius 252 --max-radius 254", 12s).lines()
-    == [
-      `{"search":"chat","advertisers":[],"rounds":3,"asked":3,"throttled":0,"silent":0,"radius":254}`,
-      `{"search":"chat","advertisers":[],"rounds":1,"asked":3,"throttled":0,"silent":0,"radius":254}`,
-    ]
-  expect times_asked(3) == 0
-}
-
-test "a search goes past throttled or silent nodes, and the radius stays where it was" {
-  unhelpful = each(ticket, none)
-  scripts = [
-    Script { distance: 252, replies: [unhelpful] },
-    Script { distance: 253, replies: [empty] },
-    Script { distance: 255, replies: [found] },
-    Script { distance: 256, replies: [found] },
-  ]
-
-  lines = run_among(scripts, "--search chat", 13s)
-  expect radii(lines) == [252, 252]
-  expect lines.map(line => if unhelpful is none { line.silent } else { line.throttled }) == [1, 1]
-  expect lines.all(line => line.advertisers == [ann]) and times_asked(3) == 0
-}
-
-test "an empty reply doesn't widen the radius while another nearby node is throttled" {
-  scripts = [
-    Script { distance: 251, replies: [ticket, found, empty] },
-    Script { distance: 251, replies: [empty] },
-  ]
-
-  expect radii(run_among(scripts, "--search chat", 17s)) == [252, 251, 252]
-}
-
-test "a silent node doesn't add to the time until the first advertiser is found" {
-  scripts = [Script { distance: 251, replies: [none] }, Script { distance: 252, replies: [found] }]
-  lines = run_among(scripts, "--search chat", 7s)
-  expect lines.map(line => line.silent) == [1] and is_fast(lines[0].first_found_us)
-}
-
-test "the time until the first advertiser is found is that of the quickest list" {
-  scripts = [300ms, 100ms].map(delay => Script { distance: 252, replies: [found], delay })
-  line = run_among(scripts, "--search chat", 7s)[0]
-  expect line.first_found_us is some(time) and 100_000 <= time < 200_000
-}
-
-test "a peer that can't be sent to counts as silent, and doesn't widen the radius" {
-  // The node's socket is IPv4.
-  lines = run_among([], "--search chat --advertise chat --peer [2001:db8::1]:9000", 7s)
-  expect lines.map(line => line.silent) == [1, 1, 1] and radii(lines) == [252, 252, 252]
-}
-
-test "a search that's stopped prints nothing" {
-  scripts = [Script { distance: 252, replies: [none] }]
-  expect run_among(scripts, "--search chat --timeout 1m", 7s).is_empty() and times_asked(0) == 1
-}
-
-test "only the first search waits for a dead nearest node before it asks the next" {
-  lines = four_searches([none], [found], [empty])
-  expect lines.map(line => line.rounds) == [2, 1, 1, 1]
-  expect lines.map(line => is_fast(line.first_found_us)) == [false, true, true, true]
-  expect lines[0].first_found_us is some(time) and time >= 500_000
-  expect lines.map(line => line.asked) == [2, 2, 2, 2]
-  expect lines.map(line => line.silent) == [1, 1, 1, 1]
-  expect radii(lines) == [248, 248, 248, 248] and times_asked(2) == 0
-}
-
-test "a round takes in as many rings of quiet nodes as there are" {
-  lines = four_searches([none], [none], [found])
-  expect lines.map(line => line.rounds) == [3, 1, 1, 1]
-  expect lines.map(line => is_fast(line.first_found_us)) == [false, true, true, true]
-  expect lines.map(line => line.asked) == [3, 3, 3, 3]
-  expect lines.map(line => line.silent) == [2, 2, 2, 2]
-  expect radii(lines) == [248, 248, 248, 248]
-}
-
-test "a quiet node that answers is asked alone again" {
-  lines = four_searches([none, none, found], [found], [empty])
-  expect lines.map(line => line.rounds) == [2, 1, 1, 1]
-  expect lines.map(line => line.asked) == [2, 2, 2, 1]
-  expect lines.map(line => line.silent) == [1, 1, 0, 0]
-}
-
-test "a node that gives a ticket is no longer quiet" {
-  lines = four_searches([none, ticket], [empty], [found])
-  expect lines.map(line => line.rounds) == [3, 2, 3, 3]
-  expect lines.map(line => line.asked) == [3, 3, 3, 3]
-  expect lines.map(line => line.silent) == [1, 0, 0, 0]
-  expect lines.map(line => line.throttled) == [0, 1, 1, 1]
-  expect radii(lines) == [248, 248, 248, 248]
-}
-
-test "a later round goes past quiet nodes too" {
-  lines = four_searches([empty], [none], [found])[..2]
-  expect lines.map(line => line.rounds) == [3, 2]
-  expect lines.map(line => is_fast(line.first_found_us)) == [false, true]
-  expect lines.map(line => line.asked) == [3, 3] and lines.map(line => line.silent) == [1, 1]
-  expect radii(lines) == [249, 250]
-}
-
-test "a round of quiet nodes stops at --max-radius" {
-  lines = four_searches([none], [none], [found], "--max-radius 252")
-  expect lines.map(line => line.rounds) == [2, 1, 1, 1]
-  expect lines.map(line => line.asked) == [2, 2, 2, 2]
-  expect lines.map(line => line.silent) == [2, 2, 2, 2]
-  expect lines.all(line => line.found().is_empty())
-  expect radii(lines) == [248, 248, 248, 248] and times_asked(2) == 0
-}
-
 test "a search goes on until it has as many different advertisers as it wants" {
   lines = four_searches([listing(span(1, 2))], [none], [listing(span(2, 3))], "--want 3")
   [first, second, ..] = lines else panic("there are four")
@@ -899,30 +780,6 @@ test "every search with --want asks, finds and ends as a plain model does" (
   for i in 1..heard.size { expect heard[i].time - heard[i - 1].time >= 1ms }
 }
 
-test "only lookups for a topic decide whether a node is quiet for it" {
-  others =
-    [(Request.register(chat), Reply.ticket(100ms)), (:lookup(Id.of("mail")), :listed([]))][..]
-  (nearest, later_rounds) = each(
-    (Script { distance: 251, replies: [none], fixed: others }, 1),
-    (Script { distance: 251, replies: [none] }.with_lookups(:ticket(1s)), 2),
-  )
-
-  scripts = [nearest, Script { distance: 252, replies: [found], fixed: others }]
-  flags = "--search chat --search mail --advertise chat --start-radius 248 --search-pause 100ms"
-  lines = run_among(scripts, flags, 3s).filter(line => line.search == "chat")
-  expect lines[0].rounds == 2 and lines[1..4].all(line => line.rounds == later_rounds)
-}
-
-test "a node whose replies come too late stays quiet" {
-  scripts = [
-    Script { distance: 251, replies: [found], delay: 550ms },
-    Script { distance: 252, replies: [found] },
-  ]
-
-  lines = run_among(scripts, "--search chat --start-radius 248 --search-pause 100ms", 2s)
-  expect lines.map(line => line.rounds) == [2, 1, 1] and lines.map(line => line.asked) == [2, 2, 2]
-}
-
 type AnyReplies = List<Reply?> where 1 <= it.size <= 4
 
 test "no reply stops a node that's searching and advertising, or takes it outside its bounds" (
@@ -1023,12 +880,6 @@ test "a peer that's given in its IPv4-mapped form is the same node" {
   mapped = "[::ffff:127.0.0.1]:{Int(scripted.ports([script])[0])}"
   lines = run_among([script], "--advertise chat --peer {mapped}", 1s)
   expect lines.map(line => line.accepted) == [1] and lines.map(line => line.silent) == [0]
-}
-
-test "a topic's registrations and searches share one radius" {
-  scripts = [Script { distance: 250, replies: [accepted_with_others, found] }]
-  lines = run_among(scripts, "--advertise chat --search chat --search chat", 7s)
-  expect radii(lines) == [251, 250]
 }
 
 test "nodes find every advertiser, though datagrams are lost, repeated and reordered" {

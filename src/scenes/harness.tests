@@ -1,7 +1,7 @@
 // Runs the real main on a simulated network and clock, for the tests in this folder and main.tests.
 import server/scenarios { wait }
 import ../main
-import ../scripted { Script, chat }
+import ../scripted { Script }
 import ../wire { Reply }
 import ./output { Line, lines_of }
 
