@@ -4,11 +4,10 @@ import fake_net { Network }
 import server/scenarios { checkpoint, run_command, send_sigterm, wait }
 import ./id { Id }
 import ./position { Position }
-import ./scenes/client { ask, register_advertiser }
-import ./scenes/harness {
-  four_searches, numbered_topics, printed_among, run_among, searches_among, with_node,
-}
-import ./scenes/output { Line, is_fast, lines_of, radii }
+import ./scenes/client { ask }
+import ./scenes/harness { numbered_topics, printed_among, run_among, searches_among, with_node }
+import ./scenes/holders { failing_after, holder }
+import ./scenes/output { Line, lines_of, radii }
 import ./scripted {
   Heard, Recording, Script, Traffic, accepted_alone, accepted_with_others, ann, chat, empty,
   endpoint, first_page, found, listing, page_after, pages_heard, requests, span, ticket,
@@ -24,217 +23,6 @@ test "SIGTERM stops a node at once" {
     send_sigterm()
     expect since.exit_codes() == [0] and checkpoint().at - since.at < 1000
   })
-}
-
-test "a search goes on until it has as many different advertisers as it wants" {
-  lines = four_searches([listing(span(1, 2))], [none], [listing(span(2, 3))], "--want 3")
-  [first, second, ..] = lines else panic("there are four")
-  expect first.found() == span(1, 3) and (first.rounds, first.asked, first.silent) == (3, 3, 1)
-  expect is_fast(first.first_found_us) and first.enough_us is some(time) and time >= 500_000
-  expect first.pages == 0 and first.ended == "enough"
-  expect second.rounds == 2 and is_fast(second.enough_us)
-}
-
-test "a search that can't find as many as it wants has no time for that" {
-  lines = four_searches([listing(span(1, 2))], [none], [listing(span(2, 3))], "--want 4")
-  expect lines.map(line => line.asked) == [3, 3, 3, 3]
-  expect lines.all(line => line.enough_us is none and line.ended == "partial")
-}
-
-test "the time until there are enough goes by when replies came, and counts each advertiser once" {
-  scripts = [
-    Script { distance: 250, replies: [listing(span(1, 4))], delay: 300ms },
-    Script { distance: 251, replies: [listing(span(1, 2))], delay: 200ms },
-    Script { distance: 252, replies: [listing(span(1, 1) + span(1, 1))], delay: 100ms },
-  ]
-
-  (want, tenths) = each((1, 1), (2, 2), (3, 3), (4, 3))
-  line = searches_among(scripts, "--want {want}")[0]
-  expect line.advertisers == span(1, 4) and line.first_found_us.map(time => time / 100_000) == 1
-  expect line.enough_us.map(time => time / 100_000) == tenths
-}
-
-// Each page that a reading of these advertisers asks for, with a real node's reply.
-fn pages_of(held: [Endpoint]) -> List<(Request, Reply)> {
-  List.filled_by(held.size / 16 + 1, page => {
-    start = if page == 0 { position.zeros } else { Position.of(held[16 * page - 1]) }
-    (Request.page(chat, start), listing(held[16 * page..].first_items(16)))
-  })
-}
-
-// A neighbour that answers a lookup with the highest 16 of these, and has a page for each 16.
-fn holder(distance: Int, held: [Endpoint]) -> Script {
-  fixed = [(Request.lookup(chat), listing(held.last_items(16)))] + pages_of(held)
-  Script { distance, replies: [none], fixed }
-}
-
-// After this many pages, the holder gives `reply` for any other.
-fn Script.failing_after(self, pages: Int, reply: Reply?) -> Script {
-  Script { ..self, fixed: copy @fixed.first_items(1 + pages), replies: [reply] }
-}
-
-// A, B and C, which are at distances 251, 252 and 254.
-fn holders(a: [Endpoint], b: [Endpoint]) -> List<Script> {
-  [holder(251, a), holder(252, b), holder(254, [])]
-}
-
-const chat_lookup = Request.lookup(chat)
-
-test "a search reads a node whose list was full, until it has enough" {
-  line = searches_among(holders(span(1, 40), []), "--start-radius 248 --want 30")[0]
-  expect line.found() == span(1, 16) + span(25, 40) and line.counts() == (1, 1, 1)
-  expect (line.throttled, line.silent) == (0, 0) and line.ended == "enough"
-  expect requests(Traffic.all()[..3]) == [(0, chat_lookup), (0, first_page), (0, chat_lookup)]
-}
-
-test "a search that has enough from its lookups reads nobody" {
-  line = searches_among(holders(span(1, 40), []), "--start-radius 248 --want 16")[0]
-  expect line.found() == span(25, 40) and line.counts() == (1, 1, 0) and line.ended == "enough"
-  expect line.enough_us is not none and line.enough_us == line.first_found_us
-}
-
-test "without --want, a search reads nobody, and prints no more fields" {
-  printed = printed_among(holders(span(1, 40), []), "--search chat --start-radius 248", 6s)
-  expect lines_of(printed)[0].advertisers == span(25, 40) and Traffic.all().size == 1
-  expect printed.lines()[0]
-    .ends_with(`,"rounds":1,"asked":1,"throttled":0,"silent":0,"radius":248}`)
-}
-
-test "a node is read to the finish before the next round" {
-  line = searches_among(holders(span(1, 32), span(30, 35)), "--start-radius 248 --want 100")[0]
-  expect requests(Traffic.all()[..5]) == [
-    (0, chat_lookup),
-    (0, first_page),
-    (0, page_after(16)),
-    (0, page_after(32)),
-    (1, chat_lookup),
-  ]
-  expect line.found() == span(1, 35) and line.counts() == (3, 3, 3) and line.enough_us is none
-  expect (line.throttled, line.silent, line.radius) == (0, 0, 248) and line.ended == "all"
-}
-
-test "a ticket, silence or a repeated page ends a node's reading, and doesn't make it quiet" {
-  (reply, throttled) = each((ticket, 1), (none, 0), (some(listing(span(1, 16))), 0))
-  var scripts = holders(span(1, 32), span(30, 35))
-  scripts[0] = scripts[0].failing_after(1, reply)
-  lines = searches_among(scripts, "--start-radius 248 --want 100")
-  for line in lines[..2] {
-    expect line.found() == span(1, 35) and line.counts() == (3, 3, 2) and line.ended == "partial"
-    expect (line.throttled, line.silent, line.radius) == (throttled, 1 - throttled, 248)
-  }
-}
-
-test "a round's nodes are read one at a time, nearest first" {
-  line = searches_among(holders(span(1, 20), span(11, 40)), "--start-radius 252 --want 38")[0]
-  expect requests(Traffic.all()[2..5]) == [(0, first_page), (0, page_after(16)), (1, first_page)]
-  expect line.found() == span(1, 40) and line.counts() == (1, 2, 3) and times_asked(2) == 0
-  expect (line.throttled, line.silent, line.radius) == (0, 0, 251) and line.ended == "enough"
-}
-
-test "a node with more pages than a search wants is left, and so is a search that's stopped" {
-  scripts = [Script { ..holder(251, span(1, 250)), delay: 100ms }]
-  lines = run_among(scripts, "--search chat --search-pause 1s --want 100", 3050ms)
-  expect lines.map(line => line.pages) == [6] and Traffic.all().size == 7 + 4
-}
-
-fn Script.slow(self) -> Script { Script { ..self, page_delay: 400ms } }
-
-// A, B and C, of which A takes 400 ms for each page.
-fn slow_nearest(a: [Endpoint], b: [Endpoint]) -> List<Script> {
-  [holder(251, a).slow()] + holders(a, b)[1..]
-}
-
-// A reading's first `count` requests to a neighbour that holds the advertisers from 1 on.
-fn pages_to(neighbour: Int, count: Int) -> List<(Int, Request)> {
-  List.filled_by(
-    count,
-    page => (neighbour, if page == 0 { first_page } else { page_after(16 * page) }),
-  )
-}
-
-test "a slow node is read for as long as it takes, by default" {
-  scripts = slow_nearest(span(1, 200), span(1, 200))
-  line = searches_among(scripts, "--want 200 --start-radius 252", 4950ms)[0]
-  expect requests(pages_heard()) == pages_to(0, 12)
-  expect line.found() == span(1, 200) and line.counts() == (1, 2, 12) and line.ended == "enough"
-  expect (line.throttled, line.silent) == (0, 0)
-    and line.enough_us is some(time)
-    and time >= 4_800_000
-}
-
-test "a search moves on when a node's --read-time has passed, and the next gives it that again" {
-  scripts = slow_nearest(span(1, 200), span(1, 200))
-  lines = searches_among(scripts, "--want 200 --start-radius 252 --read-time 1s")
-  each_search = pages_to(0, 3) + pages_to(1, 12)
-  expect requests(pages_heard()[..30]) == each_search + each_search
-  expect lines.map(line => (line.counts(), line.radius)) == [((1, 2, 15), 251), ((2, 2, 15), 250)]
-  for line in lines {
-    expect line.found() == span(1, 200) and line.ended == "enough"
-    expect (line.throttled, line.silent) == (0, 0)
-    expect line.enough_us is some(time) and 1_200_000 <= time <= 1_500_000
-  }
-}
-
-test "each node gets the whole of --read-time" {
-  scripts = [holder(251, span(1, 100)).slow(), holder(252, span(101, 200)).slow(), holder(254, [])]
-  line = searches_among(scripts, "--want 120 --start-radius 252 --read-time 1s", 2550ms)[0]
-  expect pages_heard().map(page => page.neighbour) == [0, 0, 0, 1, 1, 1]
-  expect line.found() == span(1, 48) + span(85, 148) + span(185, 200)
-  expect line.counts() == (1, 2, 6) and line.ended == "enough"
-  expect (line.throttled, line.silent) == (0, 0)
-}
-
-test "a node gets one page request, however short --read-time is" {
-  scripts = slow_nearest(span(1, 40), [])
-  line = searches_among(scripts, "--want 30 --start-radius 248 --read-time 1ms")[0]
-  expect line.found() == span(1, 16) + span(25, 40) and line.pages == 1 and line.ended == "enough"
-  expect (line.throttled, line.silent) == (0, 0)
-}
-
-test "without --want, --read-time does nothing" {
-  flags = "--search chat --start-radius 248 --read-time 1ms"
-  printed = printed_among(slow_nearest(span(1, 40), []), flags, 6s)
-  expect lines_of(printed)[0].advertisers == span(25, 40) and Traffic.all().size == 1
-  expect printed.lines()[0]
-    .ends_with(`,"rounds":1,"asked":1,"throttled":0,"silent":0,"radius":248}`)
-}
-
-test "a slow node is read to the finish if its last page is requested in time" {
-  // That page is requested after 800 ms, and comes after 1.2 s.
-  flags = "--want 100 --start-radius 248 --read-time {each("801ms", "5s", "24h")}"
-  line = searches_among(slow_nearest(span(1, 40), []), flags)[0]
-  expect line.found() == span(1, 40) and line.counts() == (3, 3, 3) and line.ended == "all"
-  expect (line.throttled, line.silent, line.radius) == (0, 0, 248)
-}
-
-test "a search that's short, and left a node unread for lack of time, is partial" {
-  flags = "--want 100 --start-radius 248 --read-time {each("401ms", "800ms")}"
-  for line in searches_among(slow_nearest(span(1, 60), []), flags)[..2] {
-    expect line.found() == span(1, 32) + span(45, 60) and line.counts() == (3, 3, 2)
-    expect (line.throttled, line.silent, line.radius) == (0, 0, 248) and line.ended == "partial"
-  }
-}
-
-test "a page's silence or ticket counts, though --read-time passes meanwhile" {
-  (reply, throttled) = each((none, 0), (ticket, 1))
-  var scripts = slow_nearest(span(1, 200), [])
-  scripts[0] = scripts[0].failing_after(2, reply)
-  line = searches_among(scripts, "--want 100 --start-radius 248 --read-time 1s")[0]
-  expect line.found() == span(1, 32) + span(185, 200) and line.counts() == (3, 3, 3)
-  expect (line.throttled, line.silent) == (throttled, 1 - throttled) and line.ended == "partial"
-}
-
-test "--read-time goes by when pages go out, though each waits for its turn" {
-  // Searches for 128 other topics keep 256 requests waiting on silent nodes, 2 ms for each 64.
-  topics = numbered_topics("search", 128)
-  flags = "--search chat {topics} --search-pause 1ms --timeout 2ms --min-radius 256 --want 200"
-  (read_time, pages) = each((1ms, 1), (6ms, 1), (7ms, 2), (12ms, 2), (13ms, 3))
-  lines = run_among(holders(span(1, 200), [])[..2], "{flags} --read-time {read_time}", 60ms)
-  line = lines.filter(line => line.search == "chat")[0]
-  heard = pages_heard()
-  for page in 0..pages { expect heard[page].time - heard[0].time == page * 6ms }
-  expect heard[pages].request == first_page
-  expect line.pages == pages and (line.silent, line.throttled) == (0, 0) and line.ended == "partial"
 }
 
 test "registration outcomes move the radius, but a ticket or silence doesn't" {
@@ -689,7 +477,7 @@ fn Holding.script(self) -> Script {
     else => none
   }
 
-  Script { ..holder(@distance, @held()).failing_after(@answered - 1, fault), delay: 1ms }
+  Script { ..failing_after(holder(@distance, @held()), @answered - 1, fault), delay: 1ms }
 }
 
 fn Holding.move(self) -> LookupMove {
@@ -904,35 +692,6 @@ test "nodes find every advertiser, though datagrams are lost, repeated and reord
     for i, node in nodes {
       expect node.exit_code() is none
       for j, address in addresses { expect node.stdout().contains(address) == (j < 2 and j != i) }
-    }
-  })
-}
-
-test "searches that read a node at once each find all who stay, though others come and go" {
-  flags = "--search chat --search-pause 100ms --want 1000 --peer 127.0.0.1:8090"
-  scenarios.run(main, autostart: false, () => {
-    _node = scenarios.start_command("--listen 127.0.0.1:8090 --ad-lifetime 4s")
-    wait(100ms)
-    for n in 1..=60 { register_advertiser(2 * n, port: 9001) }
-    wait(2s)
-    for n in 1..=120 { register_advertiser(n) }
-    Network.set_faults(fake_net.Faults { duplicates_per_1000: 200, max_datagram_delay_ms: 20 })
-    searchers =
-      [9001, 9002, 9003].map(port => scenarios.start_command("--listen 127.0.0.1:{port} {flags}"))
-
-    // The first 60 expire halfway through this.
-    for n in 1..=30 {
-      register_advertiser(4 * n, port: 9002)
-      wait(80ms)
-    }
-
-    for searcher in searchers {
-      lines = lines_of(searcher.stdout())
-      expect lines.size >= 5
-      for line in lines {
-        expect line.ended == "all"
-          and line.found().filter(each => each.port == 9000) == span(1, 120)
-      }
     }
   })
 }
