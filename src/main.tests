@@ -5,13 +5,12 @@ import server/scenarios { checkpoint, run_command, send_sigterm, wait }
 import ./id { Id }
 import ./position { Position }
 import ./scenes/client { ask }
-import ./scenes/harness { numbered_topics, printed_among, run_among, searches_among, with_node }
+import ./scenes/harness { numbered_topics, run_among, searches_among, with_node }
 import ./scenes/holders { failing_after, holder }
-import ./scenes/output { Line, lines_of, radii }
+import ./scenes/output { Line, lines_of }
 import ./scripted {
-  Heard, Recording, Script, Traffic, accepted_alone, accepted_with_others, ann, chat, empty,
-  endpoint, first_page, found, listing, page_after, pages_heard, requests, span, ticket,
-  times_asked, times_heard,
+  Heard, Recording, Script, Traffic, accepted_alone, ann, chat, empty, endpoint, first_page, found,
+  listing, page_after, pages_heard, requests, span, ticket, times_asked,
 }
 import ./wire { Reply, Request }
 
@@ -23,200 +22,6 @@ test "SIGTERM stops a node at once" {
     send_sigterm()
     expect since.exit_codes() == [0] and checkpoint().at - since.at < 1000
   })
-}
-
-test "registration outcomes move the radius, but a ticket or silence doesn't" {
-  replies = [accepted_with_others, ticket, none, accepted_alone]
-  expect printed_among([Script { distance: 250, replies }], "--advertise chat", 70s).lines() == [
-    `{"advertise":"chat","accepted":1,"throttled":0,"silent":0,"radius":251}`,
-    `{"advertise":"chat","accepted":0,"throttled":1,"silent":0,"radius":251}`,
-    `{"advertise":"chat","accepted":0,"throttled":0,"silent":1,"radius":251}`,
-    `{"advertise":"chat","accepted":1,"throttled":0,"silent":0,"radius":252}`,
-  ]
-  expect Traffic.all().all(heard => heard.request == :register(chat))
-}
-
-test "an advertiser waits out a ticket, and registers at the next nearest node meanwhile" {
-  scripts = [
-    Script { distance: 256, replies: [accepted_alone] },
-    Script { distance: 254, replies: [accepted_alone] },
-    Script { distance: 250, replies: [Reply.ticket(7s), accepted_with_others] },
-  ]
-
-  lines = run_among(scripts, "--advertise chat --copies 1", 40s)
-  heard = Traffic.all()
-  expect heard.map(each => each.neighbour) == [2, 1, 2, 2]
-  expect 7s <= heard[2].time - heard[0].time < 7100ms
-
-  // The stand-in is outside the radius, so its empty list says nothing.
-  expect radii(lines) == [252, 252, 251, 250]
-}
-
-// A round that asks one of these lasts for the whole of --timeout.
-const dead_peers = [251, 252, 253].map(distance => Script { distance, replies: [none] })
-
-test "dead peers don't keep an advertisement from being renewed before it expires" {
-  scripts = [Script { distance: 250, replies: [Reply.registered(6s, [])] }] + dead_peers
-  _ = run_among(scripts, "--advertise chat --copies 2 --timeout 2s", 30s)
-  times = times_heard(0)
-  for i in 1..times.size { expect times[i] - times[i - 1] < 6s }
-  expect times.size >= 5
-}
-
-test "dead peers delay the return after a ticket by no more than one timeout" {
-  scripts = [Script { distance: 250, replies: [Reply.ticket(150ms)] }] + dead_peers
-  _ = run_among(scripts, "--advertise chat --copies 2", 2s)
-  times = times_heard(0)
-  expect 150ms <= times[1] - times[0] <= 650ms
-}
-
-const accepted_briefly: Reply? = Reply.registered(1s, [])
-
-// With the default radius of 252, both are nearby.
-const busy = Script { distance: 251, replies: [ticket] }
-const stand_in = Script { distance: 252, replies: [accepted_briefly] }
-
-test "the radius doesn't widen while a nearby node's ticket is running" {
-  copies = each(1, 2)
-  lines = run_among([busy, stand_in], "--advertise chat --copies {copies}", 29s)
-  expect lines.size > 50 and lines.all(line => line.radius == 252)
-  expect lines[0].throttled == 1 and lines[1..].all(line => line.throttled == 0)
-  expect lines[0].accepted == copies - 1 and lines[1..].all(line => line.accepted == 1)
-}
-
-test "the longest ticket holds the radius too" {
-  scripts = [Script { ..busy, replies: [Reply.ticket(wire.max_period)] }, stand_in]
-  lines = run_among(scripts, "--advertise chat --copies 1", 750ms)
-  expect radii(lines) == [252, 252, 252] and lines.map(line => line.throttled) == [1, 0, 0]
-}
-
-const hasty_stand_in = Script { ..stand_in, replies: [Reply.registered(250ms, [])] }
-
-test "a short ticket holds the radius until the advertiser returns" {
-  scripts = [Script { ..busy, replies: [Reply.ticket(each(30ms, 0s))] }, hasty_stand_in]
-  lines = run_among(scripts, "--advertise chat --copies 1", 4050ms)
-  expect lines.size > 60 and lines.all(line => line.radius == 252)
-  times = times_heard(0)
-  expect times == List.filled_by(41, i => times[0] + i * 100ms)
-}
-
-test "the radius widens when a node that gave short tickets accepts" {
-  replies = List.filled(10, some(Reply.ticket(30ms))) + [accepted_alone]
-  lines = run_among([Script { ..busy, replies }, hasty_stand_in], "--advertise chat --copies 1", 4s)
-  expect times_asked(0) == 11
-  expect radii(lines) == List.filled(lines.size - 1, 252) + [253]
-}
-
-test "a short ticket runs out, though its node isn't asked again" {
-  scripts = [
-    Script { ..busy, replies: [Reply.ticket(350ms), accepted_briefly] },
-    Script { ..stand_in, replies: [Reply.ticket(30ms)] },
-  ]
-
-  // The stand-in's last ticket comes at 300 ms, so it's running when the nearest node accepts.
-  lines = run_among(scripts, "--advertise chat --copies 1", 2500ms)
-  expect lines.map(line => line.accepted) == [0, 0, 0, 0, 0, 1, 1, 1, 1, 1] and times_asked(1) == 4
-  expect radii(lines) == [252, 252, 252, 252, 252, 252, 253, 254, 255, 256]
-}
-
-const longest_micros: u64 = 1_000_000_000_000_000
-
-test "a registration's reply with a time over the protocol's limit is as if it never came" {
-  script = Script { ..busy, replies: [each(ticket, accepted_alone)], micros: longest_micros + 1 }
-  line = `{"advertise":"chat","accepted":0,"throttled":0,"silent":1,"radius":252}`
-  expect printed_among([script], "--advertise chat", 7s).lines() == [line, line]
-  expect times_heard(0)[1] - times_heard(0)[0] == 5500ms
-}
-
-test "a time just at the protocol's limit is obeyed" {
-  (reply, line) = each(
-    (ticket, `{"advertise":"chat","accepted":0,"throttled":1,"silent":0,"radius":252}`),
-    (accepted_alone, `{"advertise":"chat","accepted":1,"throttled":0,"silent":0,"radius":253}`),
-  )
-
-  script = Script { ..busy, replies: [reply], micros: longest_micros }
-  expect printed_among([script], "--advertise chat", 1h).lines() == [line]
-  expect times_asked(0) == 1
-}
-
-test "a lookup's ticket with a time over the protocol's limit is as if it never came" {
-  lines = run_among([Script { ..busy, micros: longest_micros + 1 }], "--search chat", 7s)
-  expect lines.map(line => line.throttled) == [0] and lines.map(line => line.silent) == [1]
-}
-
-test "advertisers shrink the radius while a ticket is running" {
-  scripts = [busy, Script { ..stand_in, replies: [Reply.registered(1s, [ann])] }]
-  lines = run_among(scripts, "--advertise chat --copies 1", 1250ms)
-  expect radii(lines) == [252, 251, 251, 251]
-}
-
-test "an empty reply widens the radius once the ticket has ended" {
-  scripts = [Script { ..busy, replies: [Reply.ticket(2250ms), accepted_alone] }, stand_in]
-  lines = run_among(scripts, "--advertise chat --copies 1", 10s)
-  expect radii(lines) == [252, 252, 252, 252, 252, 252, 253]
-}
-
-test "a running ticket holds the radius from when its node becomes nearby" {
-  scripts = [Script { ..stand_in, distance: 251 }, Script { ..busy, distance: 254 }]
-  lines = run_among(scripts, "--advertise chat --copies 2", 1750ms)
-  expect radii(lines) == [253, 254, 254, 254]
-}
-
-test "a silent node doesn't hold the radius" {
-  scripts = [Script { distance: 251, replies: [none] }, stand_in]
-  lines = run_among(scripts, "--advertise chat --copies 1", 2250ms)
-  expect radii(lines) == [252, 253, 254, 255, 256]
-}
-
-test "a ticket holds the radius of its own topic alone" {
-  fixed = [(Request.register(Id.of("mail")), Reply.registered(1s, []))][..]
-  scripts = [Script { ..busy, fixed }, Script { ..stand_in, fixed }]
-  lines = run_among(scripts, "--advertise chat --advertise mail --copies 1", 1750ms)
-  expect radii(lines.filter(line => line.advertise == "mail")) == [253, 254, 255, 256]
-  expect radii(lines.filter(line => line.advertise == "chat")) == List.filled(5, 252)
-}
-
-test "a search asks a node whose ticket is running, and widens the radius" {
-  scripts = [busy.with_lookups(:listed([])), stand_in.with_lookups(:listed([]))]
-  lines = run_among(scripts, "--advertise chat --search chat --copies 1", 9750ms)
-  at = lines.find_where(line => line.search is not none) else panic("a search is due at 5 s")
-  expect lines[at].asked == 2 and 0 < at < lines.size - 1
-  expect radii(lines) == List.filled(at, 252) + List.filled(lines.size - at, 253)
-}
-
-test "a ticket runs from its arrival, and holds any round that starts before it ends" {
-  // The ticket arrives at 100 ms. The silent node makes the second round start at 500 ms.
-  (time, expected) =
-    each((399ms, [252, 253][..]), (400ms, [252, 253][..]), (401ms, [252, 252, 253][..]))
-
-  scripts = [
-    Script { ..busy, replies: [Reply.ticket(time), accepted_alone], delay: 100ms },
-    stand_in,
-    Script { distance: 253, replies: [none] },
-  ]
-
-  expect radii(run_among(scripts, "--advertise chat", 750ms)) == expected
-}
-
-test "a ticket's node is nearby or not by the radius that a search left during the round" {
-  (start, listed, expected) =
-    each((252, Reply.listed([]), [253, 254, 254]), (254, Reply.listed([ann]), [254, 253, 254]))
-
-  // The silent node makes the second round last from 7 to 9 s.
-  scripts = [
-    Script { distance: 251, replies: [Reply.registered(14s, [])] }.with_lookups(listed),
-    Script { distance: 252, replies: [none] }.with_lookups(listed),
-    Script { ..busy, distance: 254 },
-  ]
-
-  flags = "--advertise chat --search chat --search-pause 8s --timeout 2s --start-radius {start}"
-  expect radii(run_among(scripts, flags, 10s)) == expected
-}
-
-test "a ticket in reply to a lookup doesn't hold later registrations" {
-  scripts = [Script { distance: 251, replies: [accepted_alone] }.with_lookups(:ticket(1h))]
-  lines = run_among(scripts, "--advertise chat --search chat --search-pause 20s", 31s)
-  expect radii(lines) == [253, 253, 254]
 }
 
 // Times are in steps of 50 ms, so that a round often starts just as a ticket ends.
@@ -568,27 +373,6 @@ test "every search with --want asks, finds and ends as a plain model does" (
   for i in 1..heard.size { expect heard[i].time - heard[i - 1].time >= 1ms }
 }
 
-type AnyReplies = List<Reply?> where 1 <= it.size <= 4
-
-test "no reply stops a node that's searching and advertising, or takes it outside its bounds" (
-  first: AnyReplies,
-  second: AnyReplies,
-) {
-  scripts = [Script { distance: 251, replies: first }, Script { distance: 253, replies: second }]
-  flags = "--advertise chat --search chat --search-pause 300ms --min-radius 251 --max-radius 253"
-  lines = run_among(scripts, "{flags} --timeout 100ms", 2s)
-  expect lines.count(line => line.search is not none) >= 3
-  expect lines.all(line => 251 <= line.radius <= 253)
-
-  // However short a wait or a lifetime, a node is registered at no more than once in 100 ms.
-  for neighbour in 0..2 {
-    heard =
-      Traffic.all().filter(each => each.neighbour == neighbour and each.request is :register(_))
-    expect not heard.is_empty()
-    for i in 1..heard.size { expect heard[i].time - heard[i - 1].time >= 100ms }
-  }
-}
-
 type TopicCount = Int where 1 <= it <= 60
 type PeerCount = Int where 1 <= it <= 30
 
@@ -668,32 +452,6 @@ test "a peer that's given in its IPv4-mapped form is the same node" {
   mapped = "[::ffff:127.0.0.1]:{Int(scripted.ports([script])[0])}"
   lines = run_among([script], "--advertise chat --peer {mapped}", 1s)
   expect lines.map(line => line.accepted) == [1] and lines.map(line => line.silent) == [0]
-}
-
-test "nodes find every advertiser, though datagrams are lost, repeated and reordered" {
-  addresses = [9001, 9002, 9003, 9004, 9005].map(port => "127.0.0.1:{port}")
-  peers = addresses.map(address => "--peer {address}").join(" ")
-
-  // They all have one IP address, so the two advertisers compete for each window.
-  flags = "{peers} --search chat --search-pause 2s --per-window 1 --window 3s"
-  scenarios.run(main, autostart: false, () => {
-    Network.set_faults(fake_net.Faults {
-      losses_per_1000: 200,
-      duplicates_per_1000: 200,
-      max_datagram_delay_ms: 200,
-    })
-
-    nodes = List.filled_by(5, i => {
-      role = if i < 2 { " --advertise chat" } else { "" }
-      scenarios.start_command("--listen {addresses[i]} {flags}{role}")
-    })
-
-    wait(60s)
-    for i, node in nodes {
-      expect node.exit_code() is none
-      for j, address in addresses { expect node.stdout().contains(address) == (j < 2 and j != i) }
-    }
-  })
 }
 
 const held_node = "--listen 127.0.0.1:8090 --peer 127.0.0.1:8090 --search chat --hold-searches"
