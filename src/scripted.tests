@@ -31,6 +31,9 @@ pub const accepted_with_others: Reply? = Reply.registered(60s, [ann])
 
 pub fn listing(advertisers: [Endpoint]) -> Reply { :listed(copy advertisers) }
 
+// The distances that generated neighbours are at.
+pub type Near = Int where 250 <= it <= 256
+
 // A neighbour at this distance from `chat`. It gives each reply in turn, and the last one from then
 // on. For a none, it stays silent. A request in `fixed` always gets the reply there, and takes no
 // turn. `delay` is how long it takes to reply, and a page takes `page_delay` more. `micros` is
