@@ -1,51 +1,28 @@
-#!/usr/bin/env python3
-"""A real node with thousands of topics counts no peer that answers at once as silent."""
-import json
-import os
+#!/usr/bin/env -S python3 -B
+"""A real node with many topics or many peers counts no peer that answers at once as silent."""
 import random
-import subprocess
-import tempfile
-import time
 
-PORT = os.environ["PORT"]
-NODE = f"127.6.1.1:{PORT}"
-PEERS = [f"127.6.0.{n + 1}:{PORT}" for n in range(8)]
-nodes = []
+from harness import PORT, address, first_reports, running_all
 
+NODE, ADVERTISER = "127.6.1.1", "127.6.1.2"
+PEERS = [f"127.6.0.{n + 1}" for n in range(100)]
 
-def start(address, flags, output=None):
-    command = [os.environ["PROGRAM"], f"--listen={address}", "--per-window=100000", *flags]
-    nodes.append(subprocess.Popen(command, stdout=output, stderr=subprocess.PIPE))
-    assert b"listening" in nodes[-1].stderr.readline()
+# With so long a timeout, a peer is only silent if a datagram is lost.
+LONG_TIMEOUT = "--timeout=10s"
 
 
-def first_reports(peers, roles, topics, flags):
-    """Runs the node among new peers, and returns its first line for each role and topic."""
-    flags = [*flags, *(f"--{role}=t{n}" for role in roles for n in range(topics))]
-    reports = {}
-    with tempfile.NamedTemporaryFile() as output, open(output.name, "rb") as lines:
-        try:
-            for peer in set(peers) - {NODE}:
-                start(peer, [])
-            start(NODE, [*flags, *(f"--peer={peer}" for peer in peers)], output)
-            deadline, unfinished = time.monotonic() + 60, b""
-            while len(reports) < len(roles) * topics:
-                assert time.monotonic() < deadline, f"only {len(reports)} lines came"
-                time.sleep(0.05)
-                *whole, unfinished = (unfinished + lines.read()).split(b"\n")
-                for report in map(json.loads, whole):
-                    reports.setdefault((report.get("advertise"), report.get("search")), report)
-        finally:
-            for node in nodes:
-                node.terminate()
-            codes = [node.wait() for node in nodes]
-            nodes.clear()
-    assert not any(codes)
-    return reports.values()
+def reports_among(peers, host, roles, topics, flags):
+    """Returns the first line for each role and topic of a node with these peers."""
+    flags = [*flags, *(f"--peer={address(peer)}" for peer in peers)]
+    flags += [f"--{role}=t{n}" for role in roles for n in range(topics)]
+    return first_reports(host, flags, len(roles) * topics)
 
 
 def expect_all_heard(peers, roles, topics, flags):
-    reports = first_reports(peers, roles, topics, flags)
+    """Runs the node among new peers, which may include itself."""
+    wide_window = "--per-window=100000"
+    with running_all(set(peers) - {NODE}, [wide_window]):
+        reports = reports_among(peers, NODE, roles, topics, [wide_window, *flags])
     silent = sum(each["silent"] for each in reports)
     assert silent == 0, f"{silent} silent, with {len(peers)} peers, {topics} to {roles}, {flags}"
     for each in reports:
@@ -53,16 +30,34 @@ def expect_all_heard(peers, roles, topics, flags):
         assert (answered, each["throttled"]) == (len(peers), 0), each
 
 
-expect_all_heard(PEERS, ["advertise"], 10_000, [])
+def many_topics():
+    """The node has thousands of topics, and up to eight peers."""
+    expect_all_heard(PEERS[:8], ["advertise"], 10_000, [])
 
-rng = random.Random(PORT)
-for roles in [["advertise"], ["search"], ["advertise", "search"]]:
-    searching = ["--min-radius=256", f"--search-pause={rng.randint(1, 500)}ms"]
+    rng = random.Random(PORT)
+    for roles in [["advertise"], ["search"], ["advertise", "search"]]:
+        searching = ["--min-radius=256", f"--search-pause={rng.randint(1, 500)}ms"]
+        peers = rng.sample([*PEERS[:8], NODE], rng.randint(1, 8))
+        expect_all_heard(peers, roles, rng.randint(3000, 10_000), [*searching, LONG_TIMEOUT])
 
-    # With so long a timeout, a peer is only silent if a datagram is lost.
-    peers = rng.sample([*PEERS, NODE], rng.randint(1, 8))
-    expect_all_heard(peers, roles, rng.randint(3000, 10_000), [*searching, "--timeout=10s"])
+        # However busy the machine is, a node's own replies are never late. They can only go unread.
+        timeout = f"--timeout={rng.choice([1, 2, 3, 20])}ms"
+        expect_all_heard([NODE], roles, rng.randint(3000, 10_000), [*searching, timeout])
 
-    # However busy the machine is, a node's own replies are never late. They can only go unread.
-    timeout = f"--timeout={rng.choice([1, 2, 3, 20])}ms"
-    expect_all_heard([NODE], roles, rng.randint(3000, 10_000), [*searching, timeout])
+
+def many_peers():
+    """The node searches 100 peers for 100 topics at once, and each is held by just one of them."""
+    with running_all(PEERS, ["--per-window=100", "--ad-lifetime=1h"]):
+        rounds = reports_among(PEERS, ADVERTISER, ["advertise"], 100, ["--copies=1", LONG_TIMEOUT])
+        assert all(each["accepted"] == 1 for each in rounds)
+
+        searching = ["--min-radius=256", "--search-pause=1s", LONG_TIMEOUT]
+        searches = reports_among(PEERS, NODE, ["search"], 100, searching)
+    missed = sum(each["advertisers"] != [address(ADVERTISER)] for each in searches)
+    silent = sum(each["silent"] for each in searches)
+    assert missed == silent == 0, f"{missed} searches missed, with {silent} replies lost"
+    assert all(each["asked"] == 100 for each in searches)
+
+
+many_topics()
+many_peers()

@@ -1,49 +1,16 @@
-#!/usr/bin/env python3
+#!/usr/bin/env -S python3 -B
 """A real node holds 100,000 advertisers of one topic, and another searches it for them all."""
-import hashlib
-import json
-import os
 import random
 import socket
-import subprocess
 import time
 
-PORT = int(os.environ["PORT"])
+from harness import LISTED, LOOKUP, PAGE, PORT, REGISTER, REGISTERED
+from harness import ask, client_at, first_reports, running
+
 HOLDER, SEARCHER = "127.4.0.1", "127.4.0.2"
-LOOKUP, LISTED, REGISTER, REGISTERED, PAGE = 1, 2, 3, 4, 6
-CHAT = hashlib.sha256(b"chat").digest()
 advertisers = [
     (f"127.{5 + n // 62_500}.{n // 250 % 250}.{n % 250 + 1}", PORT) for n in range(100_000)
 ]
-nodes = []
-
-
-def start(host, flags):
-    command = [os.environ["PROGRAM"], f"--listen={host}:{PORT}", *flags]
-    nodes.append(subprocess.Popen(command, stdout=subprocess.PIPE, stderr=subprocess.PIPE))
-    assert b"listening" in nodes[-1].stderr.readline()
-    return nodes[-1]
-
-
-def stop(node):
-    if node.returncode is None:
-        node.terminate()
-        node.communicate()
-
-
-def client_at(address):
-    client = socket.socket(socket.AF_INET, socket.SOCK_DGRAM)
-    client.bind(address)
-    client.settimeout(30)
-    return client
-
-
-def ask(client, kind, position=b""):
-    """Returns the reply's kind and body."""
-    request = b"TAR1" + bytes([kind]) + bytes(8) + CHAT + position
-    client.sendto(request.ljust(320, b"\0"), (HOLDER, PORT))
-    reply = client.recv(2000)
-    return reply[4], reply[13:]
 
 
 def written(address):
@@ -52,19 +19,19 @@ def written(address):
 
 def register_all():
     for address in random.Random(1).sample(advertisers, len(advertisers)):
-        with client_at(address) as client:
-            assert ask(client, REGISTER)[0] == REGISTERED
+        with client_at(*address) as client:
+            assert ask(client, HOLDER, REGISTER, "chat")[0] == REGISTERED
 
 
 def compare_costs():
     """A page from anywhere is right, and takes about as long as a lookup."""
     times = {LOOKUP: [], PAGE: []}
-    with client_at(("127.4.0.3", 0)) as client:
+    with client_at("127.4.0.3") as client:
         for at in range(0, len(advertisers), 37):
             for kind in times:
                 position = written(advertisers[at])
                 started = time.perf_counter()
-                reply = ask(client, kind, position)
+                reply = ask(client, HOLDER, kind, "chat", position)
                 times[kind].append(time.perf_counter() - started)
             page = advertisers[at + 1 : at + 17]
             assert reply == (LISTED, bytes([len(page)]) + b"".join(map(written, page)))
@@ -77,9 +44,7 @@ def compare_costs():
 def search(*more):
     """Returns a new node's first search, and the advertisers that it found."""
     flags = [f"--peer={HOLDER}:{PORT}", "--search=chat", "--search-pause=100ms", "--want=100000"]
-    searcher = start(SEARCHER, [*flags, *more])
-    report = json.loads(searcher.stdout.readline())
-    stop(searcher)
+    [report] = first_reports(SEARCHER, [*flags, *more], 1)
     found = report.pop("advertisers")
     print(report)
     return report, found
@@ -101,14 +66,9 @@ def run_out_of_time():
     assert read <= set(found) and len(found) <= len(read) + 16
 
 
-try:
-    start(HOLDER, ["--max-sources=100000", "--ad-lifetime=1h"])
+with running(HOLDER, ["--max-sources=100000", "--ad-lifetime=1h"]):
     register_all()
     compare_costs()
     find_all()
     find_all("--read-time=24h")
     run_out_of_time()
-finally:
-    for node in nodes:
-        stop(node)
-assert all(node.returncode == 0 for node in nodes)
