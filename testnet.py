@@ -55,6 +55,10 @@ def pause(seconds):
         time.sleep(min(left, 0.05))
 
 
+def host_of(n):
+    return f"127.1.{n // 250}.{n % 250 + 1}"
+
+
 def distance_from_topic(address):
     node, topic = (hashlib.sha256(name.encode()).digest() for name in [address, "chat"])
     return int.from_bytes(node, "big") ^ int.from_bytes(topic, "big")
@@ -124,7 +128,7 @@ def run(program, nodes, advertisers, seconds, port, flags, patience=PATIENCE):
 
     Returns a list of each node's reports, by its address.
     """
-    addresses = [f"127.1.{n // 250}.{n % 250 + 1}:{port}" for n in range(nodes)]
+    addresses = [f"{host_of(n)}:{port}" for n in range(nodes)]
     peers = [f"--peer={address}" for address in addresses]
     started = {}
 

@@ -86,3 +86,19 @@ def ask(client, host, kind, topic, position=b""):
     reply = client.recv(2000)
     assert len(reply) <= 320 and reply[:4] == b"TAR1" and reply[5:13] == serial
     return reply[4], reply[13:]
+
+
+def testnet_command(program, flags):
+    return [sys.executable, testnet.__file__, program, f"--port={PORT}", *flags]
+
+
+def program_with(steps):
+    """Returns a program for testnet.py, which runs a shell command first on some of its nodes.
+
+    `steps` has each command by its node's number, counting from 0.
+    """
+    arms = "".join(f"--listen={testnet.host_of(n)}:*) {step};;\n" for n, step in steps.items())
+    wrapper = pathlib.Path("node.sh")
+    wrapper.write_text(f'#!/bin/sh\ncase "$1" in\n{arms}esac\nexec "$PROGRAM" "$@"\n')
+    wrapper.chmod(0o755)
+    return "./node.sh"

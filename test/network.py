@@ -1,14 +1,9 @@
-#!/usr/bin/env python3
+#!/usr/bin/env -S python3 -B
 """Runs 300 real nodes, whose windows are so small that advertisers get tickets."""
-import os
-import sys
-
-sys.dont_write_bytecode = True
-sys.path.insert(0, os.path.join(os.path.dirname(os.path.abspath(__file__)), ".."))
-import testnet
+from harness import PORT, PROGRAM, testnet
 
 flags = ["--search-pause=1s", "--ad-lifetime=4s", "--window=3s", "--per-window=1"]
-reports = testnet.run(os.environ["PROGRAM"], 300, 30, 12, os.environ["PORT"], flags)
+reports = testnet.run(PROGRAM, 300, 30, 12, PORT, flags)
 testnet.summarize(reports)
 
 advertisers = set(list(reports)[:30])

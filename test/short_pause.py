@@ -1,14 +1,9 @@
-#!/usr/bin/env python3
+#!/usr/bin/env -S python3 -B
 """With a short --search-pause, even the test network's first searches find it ready."""
-import os
-import sys
-
-sys.dont_write_bytecode = True
-sys.path.insert(0, os.path.join(os.path.dirname(os.path.abspath(__file__)), ".."))
-import testnet
+from harness import PORT, PROGRAM, testnet
 
 flags = ["--search-pause=200ms", "--timeout=2s"]
-reports = testnet.run(os.environ["PROGRAM"], 300, 30, 3, os.environ["PORT"], flags)
+reports = testnet.run(PROGRAM, 300, 30, 3, PORT, flags)
 testnet.summarize(reports)
 
 # A node's id depends on the port, so the rows' means do too. This checks each search in them.

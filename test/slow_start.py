@@ -1,29 +1,16 @@
-#!/usr/bin/env python3
+#!/usr/bin/env -S python3 -B
 """However slowly the test network starts, no search goes out until it's ready.
 
 Every node also has this script as a peer, which sees when each lookup really goes out.
 """
-import os
 import random
-import socket
 import subprocess
-import sys
 import threading
 import time
 
-TESTNET = os.path.join(os.path.dirname(os.path.abspath(__file__)), "..", "testnet.py")
-PORT = int(os.environ["PORT"])
+from harness import LISTED, PORT, REGISTER, REGISTERED, client_at, program_with, testnet_command
+
 NODES, ADVERTISERS = 20, 4
-LISTED, REGISTER, REGISTERED = 2, 3, 4
-
-
-def program_with(steps):
-    """Returns a program that runs the shell command in `steps` for its node, and then the node."""
-    arms = "".join(f"--listen=127.1.0.{n + 1}:*) {step};;\n" for n, step in steps.items())
-    with open("node.sh", "w") as file:
-        file.write(f'#!/bin/sh\ncase "$1" in\n{arms}esac\nexec "$PROGRAM" "$@"\n')
-    os.chmod("node.sh", 0o755)
-    return "./node.sh"
 
 
 def watch(peer, delays, accepted, lookups):
@@ -51,11 +38,10 @@ def watch(peer, delays, accepted, lookups):
 def run(steps, delays, flags):
     """Returns the run, when registrations were accepted, and when each node first searched."""
     accepted, lookups = [], {}
-    command = [sys.executable, TESTNET, program_with(steps), f"--port={PORT}", "--seconds=1.5"]
+    command = testnet_command(program_with(steps), ["--seconds=1.5"])
     command += [f"--nodes={NODES}", f"--advertisers={ADVERTISERS}", f"--peer=127.0.0.1:{PORT}"]
     command += ["--copies=99", "--min-radius=256", "--timeout=2s", *flags]
-    with socket.socket(socket.AF_INET, socket.SOCK_DGRAM) as peer:
-        peer.bind(("127.0.0.1", PORT))
+    with client_at("127.0.0.1", PORT) as peer:
         watcher = threading.Thread(target=watch, args=(peer, delays, accepted, lookups))
         watcher.start()
         try:

@@ -1,13 +1,9 @@
-#!/usr/bin/env python3
+#!/usr/bin/env -S python3 -B
 """Checks the test network's summary of some made-up searches."""
 import contextlib
 import io
-import os
-import sys
 
-sys.dont_write_bytecode = True
-sys.path.insert(0, os.path.join(os.path.dirname(os.path.abspath(__file__)), ".."))
-import testnet
+from harness import testnet
 
 
 def search(found, **fields):

@@ -1,15 +1,10 @@
-#!/usr/bin/env python3
+#!/usr/bin/env -S python3 -B
 """Runs 60 real nodes whose searches want more advertisers than the 40 that there are."""
-import os
-import sys
-
-sys.dont_write_bytecode = True
-sys.path.insert(0, os.path.join(os.path.dirname(os.path.abspath(__file__)), ".."))
-import testnet
+from harness import PORT, PROGRAM, testnet
 
 # Only the nearest node holds advertisements, so it has to be listening first, and to be read.
 flags = ["--want=41", "--copies=1", "--search-pause=1s", "--timeout=2s"]
-reports = testnet.run(os.environ["PROGRAM"], 60, 40, 6, os.environ["PORT"], flags)
+reports = testnet.run(PROGRAM, 60, 40, 6, PORT, flags)
 testnet.summarize(reports)
 
 advertisers = set(list(reports)[:40])
