@@ -2,17 +2,19 @@
 import server/scenarios { checkpoint, run_command, send_sigterm, wait }
 import ./id { Id }
 import ./scenes/client { ask }
-import ./scenes/harness { run_among, with_node }
-import ./scripted { Recording, Script, Traffic, accepted_alone, chat, endpoint, times_asked }
+import ./scenes/harness { printed_among, run_among, with_node }
+import ./scenes/output { lines_of }
+import ./scripted {
+  Recording, Script, Traffic, accepted_alone, advertiser, chat, endpoint, times_asked,
+}
+import ./wire { Reply }
 
 with scenarios, Traffic = Recording {}
 
-test "SIGTERM stops a node at once" {
-  with_node(() => {
-    since = checkpoint()
-    send_sigterm()
-    expect since.exit_codes() == [0] and checkpoint().at - since.at < 1000
-  })
+test "the radius starts at the midpoint of its bounds, rounded down" {
+  scripts = [Script { distance: 251, replies: [Reply.ticket(60s)] }]
+  expect printed_among(scripts, "--advertise chat --min-radius 250 --max-radius 253", 1s).lines()
+    == [`{"advertise":"chat","accepted":0,"throttled":1,"silent":0,"radius":251}`]
 }
 
 test "the order of the peers, and one that's listed twice, make no difference" {
@@ -33,6 +35,54 @@ test "a peer that's given in its IPv4-mapped form is the same node" {
   mapped = "[::ffff:127.0.0.1]:{Int(scripted.ports([script])[0])}"
   lines = run_among([script], "--advertise chat --peer {mapped}", 1s)
   expect lines.map(line => line.accepted) == [1] and lines.map(line => line.silent) == [0]
+}
+
+test "nodes find each other over IPv6, however a peer's address is spelled" {
+  scenarios.run(main, autostart: false, () => {
+    _holder = scenarios.start_command("--listen [::1]:9000")
+    wait(100ms)
+    advertiser = scenarios.start_command("--listen [::1]:9001 --advertise chat --peer [::1]:9000")
+    wait(100ms)
+    expect lines_of(advertiser.stdout()).map(line => (line.accepted, line.radius)) == [(1, 253)]
+
+    searcher = scenarios.start_command("--listen [::1]:9002 --search chat --peer [0:0::1]:9000")
+    wait(6s)
+    expect searcher.stdout().contains(`"advertisers":["[::1]:9001"]`)
+    line = lines_of(searcher.stdout())[0]
+    expect (line.rounds, line.asked, line.silent, line.radius) == (1, 1, 0, 251)
+  })
+}
+
+test "options that can't work are refused" {
+  (flags, message) = each(
+    ("--min-radius 250 --max-radius 249", "--min-radius is above --max-radius"),
+    ("--start-radius 247", "--start-radius is outside the bounds"),
+    ("--max-radius 257", "--max-radius"),
+    ("--per-window 0", "--per-window"),
+    ("--window 0s", "--window"),
+    ("--want 0", "--want"),
+    ("--want 100001", "--want"),
+    ("--want many", "--want"),
+    ("--read-time 0s", "--read-time"),
+    ("--read-time 999us", "--read-time"),
+    ("--read-time 25h", "--read-time"),
+    ("--read-time soon", "--read-time"),
+    ("--peer localhost:9000", "--peer needs an IP address"),
+    ("--search chat", "no --peer is within --max-radius"),
+  )
+
+  scenarios.run(main, autostart: false, () => {
+    result = run_command("--listen 127.0.0.1:8090 {flags}")
+    expect result.exit_code == 2 and result.stderr.contains(message)
+  })
+}
+
+test "SIGTERM stops a node at once" {
+  with_node(() => {
+    since = checkpoint()
+    send_sigterm()
+    expect since.exit_codes() == [0] and checkpoint().at - since.at < 1000
+  })
 }
 
 const held_node = "--listen 127.0.0.1:8090 --peer 127.0.0.1:8090 --search chat --hold-searches"
@@ -58,29 +108,5 @@ test "SIGTERM stops a node whose searches are held" {
     wait(1s)
     node.signal(:term)
     expect node.wait_for_exit(100ms) == 0 and node.stdout().is_empty()
-  })
-}
-
-test "options that can't work are refused" {
-  (flags, message) = each(
-    ("--min-radius 250 --max-radius 249", "--min-radius is above --max-radius"),
-    ("--start-radius 247", "--start-radius is outside the bounds"),
-    ("--max-radius 257", "--max-radius"),
-    ("--per-window 0", "--per-window"),
-    ("--window 0s", "--window"),
-    ("--want 0", "--want"),
-    ("--want 100001", "--want"),
-    ("--want many", "--want"),
-    ("--read-time 0s", "--read-time"),
-    ("--read-time 999us", "--read-time"),
-    ("--read-time 25h", "--read-time"),
-    ("--read-time soon", "--read-time"),
-    ("--peer localhost:9000", "--peer needs an IP address"),
-    ("--search chat", "no --peer is within --max-radius"),
-  )
-
-  scenarios.run(main, autostart: false, () => {
-    result = run_command("--listen 127.0.0.1:8090 {flags}")
-    expect result.exit_code == 2 and result.stderr.contains(message)
   })
 }

@@ -1,16 +1,16 @@
 // Where and when a node registers its advertisements, and what it prints.
-import server/scenarios
+import server/scenarios { wait }
+import ../id { Id }
 import ../scripted {
-  Recording, Script, Traffic, accepted_alone, accepted_with_others, chat, ticket, times_heard,
+  Recording, Script, Traffic, accepted_alone, accepted_with_others, chat, endpoint, ticket,
+  times_heard,
 }
 import ../wire { Reply }
-import ./harness { printed_among, run_among }
-import ./output { radii }
+import ./client { ask }
+import ./harness { printed_among, run_among, with_node }
+import ./output { lines_of, radii }
 
 with scenarios, Traffic = Recording {}
-
-// A round that asks one of these lasts for the whole of --timeout.
-const dead_peers = [251, 252, 253].map(distance => Script { distance, replies: [none] })
 
 test "registration outcomes move the radius, but a ticket or silence doesn't" {
   replies = [accepted_with_others, ticket, none, accepted_alone]
@@ -39,6 +39,26 @@ test "an advertiser waits out a ticket, and registers at the next nearest node m
   expect radii(lines) == [252, 252, 251, 250]
 }
 
+test "an advertiser gets past dead peers --copies at a time" {
+  scripts = [
+    Script { distance: 251, replies: [none] },
+    Script { distance: 252, replies: [none] },
+    Script { distance: 254, replies: [accepted_alone] },
+  ]
+
+  started = Clock.monotonic() + 1ms  // A scene takes that long to start the node.
+  expect printed_among(scripts, "--advertise chat --copies 1", 3s).lines() == [
+    `{"advertise":"chat","accepted":0,"throttled":0,"silent":1,"radius":252}`,
+    `{"advertise":"chat","accepted":0,"throttled":0,"silent":1,"radius":252}`,
+    `{"advertise":"chat","accepted":1,"throttled":0,"silent":0,"radius":252}`,
+  ]
+  expect Traffic.all().map(each => (each.neighbour, each.time - started))
+    == [(0, 0s), (1, 500ms), (2, 1s)]
+}
+
+// A round that asks one of these lasts for the whole of --timeout.
+const dead_peers = [251, 252, 253].map(distance => Script { distance, replies: [none] })
+
 test "dead peers don't keep an advertisement from being renewed before it expires" {
   scripts = [Script { distance: 250, replies: [Reply.registered(6s, [])] }] + dead_peers
   _ = run_among(scripts, "--advertise chat --copies 2 --timeout 2s", 30s)
@@ -52,4 +72,21 @@ test "dead peers delay the return after a ticket by no more than one timeout" {
   _ = run_among(scripts, "--advertise chat --copies 2", 2s)
   times = times_heard(0)
   expect 150ms <= times[1] - times[0] <= 650ms
+}
+
+test "a topic's name is printed as JSON, and its id is the hash of its UTF-8 bytes" {
+  name = "é \"x\"\ny"
+  with_node(() => {
+    flags = "--listen 127.0.0.2:9000 --peer 127.0.0.1:8090 --advertise '{name}'"
+    node = scenarios.start_command(flags)
+    wait(1s)
+    expect lines_of(node.stdout()).map(line => line.advertise) == [name]
+
+    // This hash was worked out by another program.
+    id = Id {
+      words: [0xd220a353f62739c3, 0x1741708024d5a425, 0xcb1ffcbfb6afdbe6, 0x0e47e68fcca8b1e6],
+    }
+
+    expect ask(:lookup(id)) == :listed([endpoint("127.0.0.2:9000")])
+  })
 }
