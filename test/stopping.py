@@ -1,5 +1,5 @@
 #!/usr/bin/env -S python3 -B
-"""No node outlives a run of the test network."""
+"""No node outlives a run of the test network, and nohup keeps a run going."""
 import os
 import random
 import signal
@@ -35,7 +35,7 @@ def run(command, signals):
         table, _ = network.communicate(timeout=25)
     finally:
         has_strays = kill_group(network.pid)
-    assert not has_strays, f"nodes outlived {command[2:]} with {signals}"
+    assert not has_strays, f"nodes outlived {command} with {signals}"
     return network.returncode, table
 
 
@@ -69,3 +69,9 @@ expect_stop(stubborn, [*SMALL, "--patience=1"], [(0.5, SIGINT), (0.3, SIGINT)])
 
 # Nor do the others, when one fails as it starts.
 expect_stop(program_with({8: "exit 1", 258: "exit 1"}), [], [])
+
+# Under nohup, SIGHUP changes nothing.
+command = testnet_command(PROGRAM, [*SMALL, "--seconds=3", "--search-pause=1s"])
+code, table = run(["nohup", *command], [(1.5, SIGHUP)])
+assert code == 0 and table.splitlines()[1].split()[:3] == [b"1", b"20", b"20"], (code, table)
+assert b"registrations accepted: 24\n" in table, table
