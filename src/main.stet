@@ -11,8 +11,9 @@ import settings
 import tasks
 import ./ads { Ads }
 import ./advertise
+import ./calls { Calls, OpenCalls }
 import ./id { Distance }
-import ./neighbours { Calls, Neighbour, OpenCalls, Turns }
+import ./neighbours { Neighbour }
 import ./radius { Bounds }
 import ./registrar { Registrar }
 import ./search
@@ -20,6 +21,7 @@ import ./server
 import ./sweeps { SweepState, Sweeps }
 import ./tally { Want }
 import ./topics { Estimates, Radii, Topic }
+import ./turns { Turns }
 import ./windows { Windows }
 
 // These functions' claims cover all that the node receives and sends.
@@ -105,7 +107,7 @@ fn wait_for_end_of_input() {
 fn run(socket: net.Socket, searched: [Topic], advertised: [Topic], options: Options) {
   var registrar = new_registrar(options)
   with Calls = OpenCalls.new(),
-      Turns = Semaphore.new(neighbours.turns_at_once),
+      Turns = Semaphore.new(turns.at_once),
       Sweeps = SweepState.new(),
       Radii = new_estimates(searched + advertised, options) {
     _ = tasks.all(

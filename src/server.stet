@@ -3,7 +3,7 @@ import addr { Endpoint }
 import error
 import net
 import tasks
-import ./neighbours { Calls }
+import ./calls { Calls }
 import ./registrar { Registrar }
 import ./sweeps { Sweeps }
 import ./wire

@@ -1,7 +1,7 @@
 import ./position { Position }
+import ./scripted { chat }
 
 const asked = Endpoint { address: :v4(1), port: 1 }
-const chat = Id.of("chat")
 
 test "only the first fitting reply from the node that was asked counts" {
   var calls = OpenCalls.new()
