@@ -2,10 +2,11 @@
 import json { Json }
 import net
 import tasks
+import ./contacts { Answer, Contact }
 import ./neighbours { Neighbour }
 import ./radius { Outcome, Radius }
 import ./schedule { Schedule, Times, ticket_end }
-import ./topics { Contact, Radii, Topic }
+import ./topics { Radii, Topic }
 
 // One line of output. README.md describes the fields.
 data Report is Json { advertise: Text, accepted: Int, throttled: Int, silent: Int, radius: Int }
@@ -20,11 +21,8 @@ fn report(topic: Topic, round: [Outcome]) -> Report {
   }
 }
 
-// A round lasts until its slowest reply, so each has its own time of arrival.
-data Answer { outcome: Outcome, arrived: MonotonicTime }
-
-fn Answer.is_running_ticket(self, now: MonotonicTime) -> Bool {
-  @outcome.reply is some(:ticket(wait)) and now < ticket_end(wait, @arrived)
+fn is_running_ticket(answer: Answer, now: MonotonicTime) -> Bool {
+  answer.outcome.reply is some(:ticket(wait)) and now < ticket_end(wait, answer.arrived)
 }
 
 // Returns the time at which the next round starts, or none if the task is canceled first.
@@ -35,27 +33,20 @@ fn wait_for_round(schedule: Schedule) -> MonotonicTime? {
   if tasks.sleep(max(due - Clock.monotonic(), 0s)) is :woke { Clock.monotonic() } else { none }
 }
 
-fn register_at(socket: net.Socket, topic: Topic, contact: Contact, timeout: Duration) -> Answer {
-  claim Contact.ask.calls.size <= 1
+fn run_round(socket: net.Socket, topic: Topic, nodes: [Int], timeout: Duration) -> List<Answer> {
   claim before Contact.ask(asked, _, request, _) {
-    asked == contact and request == :register(topic.id)
+    nodes.any(node => topic.contacts.get(node) == asked) and request == :register(topic.id)
   }
 
-  claim Contact.ask returned result.outcome
-  claim after Contact.ask returned _ { Clock.monotonic returned result.arrived }
+  claim Contact.ask.calls.size <= nodes.size
 
-  outcome = contact.ask(socket, :register(topic.id), timeout)
-  Answer { outcome, arrived: Clock.monotonic() }
-}
-
-fn run_round(socket: net.Socket, topic: Topic, nodes: [Int], timeout: Duration) -> List<Answer> {
   // No answer is lost or made up.
-  claim every register_at returned answer { result.has(answer) }
-  claim every answer in result { register_at returned answer }
+  claim every Contact.ask returned answer { result.has(answer) }
+  claim every answer in result { Contact.ask returned answer }
 
   tasks.map(nodes, node => {
     contact = topic.contacts.get(node) else panic("the schedule has a node for each contact")
-    register_at(socket, topic, contact, timeout)
+    contact.ask(socket, :register(topic.id), timeout)
   })
 }
 
@@ -124,14 +115,14 @@ pub fn keep_advertising(socket: net.Socket, topic: Topic, timeout: Duration, cop
 
     invariant every run_round returned answers {
       every answer in answers {
-        if answer.is_running_ticket(started) { earlier.has(answer) }
+        if is_running_ticket(answer, started) { earlier.has(answer) }
       }
     }
 
     // A ticket that has ended is dropped, so no later round may start before that end.
     if woke < started { panic("the monotonic clock never goes back") }
     started = woke
-    earlier.retain(answer => answer.is_running_ticket(started))
+    earlier.retain(answer => is_running_ticket(answer, started))
     nodes = schedule.due(started)
     answers = run_round(socket, topic, nodes, timeout)
     if tasks.is_canceled() { return }

@@ -17,9 +17,9 @@ import ./neighbours { Neighbour }
 import ./radius { Bounds }
 import ./registrar { Registrar }
 import ./search
+import ./search_settings { SearchSettings, Want }
 import ./server
 import ./sweeps { SweepState, Sweeps }
-import ./tally { Want }
 import ./topics { Estimates, Radii, Topic }
 import ./turns { Turns }
 import ./windows { Windows }
@@ -106,6 +106,13 @@ fn wait_for_end_of_input() {
 
 fn run(socket: net.Socket, searched: [Topic], advertised: [Topic], options: Options) {
   var registrar = new_registrar(options)
+  searching = SearchSettings {
+    want: options.want,
+    read_time: options.read_time,
+    timeout: options.timeout,
+    pause: options.search_pause,
+  }
+
   with Calls = OpenCalls.new(),
       Turns = Semaphore.new(turns.at_once),
       Sweeps = SweepState.new(),
@@ -114,16 +121,7 @@ fn run(socket: net.Socket, searched: [Topic], advertised: [Topic], options: Opti
       () => server.serve(socket, edit registrar),
       () => {
         if options.hold_searches { wait_for_end_of_input() }
-        tasks.each_index(searched.size, i => {
-          search.keep_searching(
-            socket,
-            searched[i],
-            options.want,
-            options.read_time,
-            options.timeout,
-            options.search_pause,
-          )
-        })
+        tasks.each_index(searched.size, i => search.keep_searching(socket, searched[i], searching))
       },
       () => tasks.each_index(advertised.size, i => {
         advertise.keep_advertising(socket, advertised[i], options.timeout, options.copies)

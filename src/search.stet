@@ -4,43 +4,29 @@ import json
 import net
 import tasks
 import ./allowance { Allowance }
+import ./contacts { Answer, Contact }
 import ./id { Distance, Id }
 import ./neighbours { Neighbour }
 import ./position { Position }
 import ./radius { Outcome }
-import ./tally { Answer, Report, Tally, Want, is_miss }
-import ./topics { Contact, Radii, Topic }
+import ./search_settings { SearchSettings }
+import ./tally { Report, Tally, is_miss }
+import ./topics { Radii, Topic }
 
-// Asks each of these nodes at once. `started` is when the search began.
-fn run_round(
-  socket: net.Socket,
-  topic: Id,
-  ring: [Contact],
-  timeout: Duration,
-  started: MonotonicTime,
-) -> List<Answer> {
+// Asks each of these nodes at once.
+fn run_round(socket: net.Socket, topic: Id, ring: [Contact], timeout: Duration) -> List<Answer> {
   claim before Contact.ask(contact, _, request, _) {
     ring.has(contact) and request == :lookup(topic)
   }
 
-  // No outcome is lost or made up.
-  claim every Contact.ask_within returned outcome {
-    result.any(answer => outcome == answer.outcome)
-  }
-
-  claim every answer in result { Contact.ask returned answer.outcome }
+  // No answer is lost or made up.
+  claim every Contact.ask_within returned made { made is some(answer) and result.has(answer) }
+  claim every answer in result { Contact.ask returned answer }
   claim every contact in ring { Contact.ask(contact) called }
   claim result.size == ring.size
-  claim every i, answer in result {
-    any Contact.ask_within(asked, _, _, _, _) returned some(outcome) {
-      asked == ring[i] and outcome == answer.outcome
-    }
-  }
+  claim every i, answer in result { Contact.ask_within(ring[i]) returned some(answer) }
 
-  tasks.map(ring, contact => {
-    outcome = contact.ask(socket, :lookup(topic), timeout)
-    Answer { node: contact.node.id, outcome, elapsed: Clock.monotonic() - started }
-  })
+  tasks.map(ring, contact => contact.ask(socket, :lookup(topic), timeout))
 }
 
 spec fn is_full(outcome: Outcome) -> Bool {
@@ -49,22 +35,24 @@ spec fn is_full(outcome: Outcome) -> Bool {
 
 // Whether this node has given a reply that isn't a ticket or a full list, and so has nobody left.
 spec fn is_finished(contact: Contact) -> Bool {
-  any Contact.ask_within(asked, _, _, _, _) returned some(outcome) {
-    asked == contact and not is_miss(outcome) and not is_full(outcome)
+  any Contact.ask_within(asked, _, _, _, _) returned some(answer) {
+    asked == contact and not is_miss(answer.outcome) and not is_full(answer.outcome)
   }
 }
 
 // Whether any request got a ticket or silence, or wasn't sent for lack of time.
 spec fn has_any_miss() -> Bool {
-  any Contact.ask_within returned outcome {
-    if outcome is some(made) { is_miss(made) }
+  any Contact.ask_within returned made {
+    if made is some(answer) { is_miss(answer.outcome) } else { true }
   }
 }
 
 // `OpenCalls.deliver` claims to let no other page through.
 spec fn have_pages_ascended() -> Bool {
-  every Contact.ask_within(_, _, request, _, _) returned outcome {
-    if request is :page(_, start) and outcome?.reply is some(:listed(page)) { start.precedes(page) }
+  every Contact.ask_within(_, _, request, _, _) returned answer {
+    if request is :page(_, start) and answer?.outcome.reply is some(:listed(page)) {
+      start.precedes(page)
+    }
   }
 }
 
@@ -75,16 +63,14 @@ fn read_node(
   socket: net.Socket,
   topic: Id,
   contact: Contact,
-  read_time: Duration?,
-  timeout: Duration,
-  started: MonotonicTime,
+  settings: SearchSettings,
   edit found: Tally,
 ) {
   // It starts from all zeros, and only goes on from the end of a full page.
   claim before Contact.ask_within(asked, _, request, _, _) {
     asked == contact
       and if last Contact.ask_within returned previous {
-        previous?.reply is some(:listed(page))
+        previous?.outcome.reply is some(:listed(page))
           and page.size == 16
           and request == :page(topic, Position.of(page[15]))
       } else {
@@ -102,7 +88,7 @@ fn read_node(
   // All its pages are held to one allowance, which is new and lasts for `read_time`.
   claim never uses Neighbour.ask except [Contact.ask_within]
   claim before Neighbour.ask(_, _, _, _, given) {
-    given.length == read_time
+    given.length == settings.read_time
       and if last Neighbour.ask(_, _, _, _, left) returned _ {
         given.started == left.started
       } else {
@@ -112,7 +98,7 @@ fn read_node(
 
   // Every node gets at least one page request, and without `read_time` none is held back.
   claim if not (old found).has_enough() { Contact.ask_within returned some(_) }
-  claim if read_time is none { Contact.ask_within never returned none }
+  claim if settings.read_time is none { Contact.ask_within never returned none }
 
   // It's only left unfinished if there's enough, or for a ticket, silence or lack of time, which is
   // recorded.
@@ -121,7 +107,7 @@ fn read_node(
   claim if (old found).has_enough() { found.has_enough() and Contact.ask_within never called }
   claim found.want == old found.want and found.asked == old found.asked
 
-  var start = position.zeros, allowance = Allowance.new(read_time)
+  var start = position.zeros, allowance = Allowance.new(settings.read_time)
   spec var listed = List<Endpoint>()
   while not found.has_enough() {
     invariant if (old found).has_enough() { found.has_enough() and Contact.ask_within never called }
@@ -137,9 +123,8 @@ fn read_node(
       pigeonhole(listed, each => each, found.arrivals.keys())
     }
 
-    outcome = contact.ask_within(socket, :page(topic, start), timeout, edit allowance)
+    answer = contact.ask_within(socket, :page(topic, start), settings.timeout, edit allowance)
       else return found.leave_unread()
-    answer = Answer { node: contact.node.id, outcome, elapsed: Clock.monotonic() - started }
     found.add_page(answer)
     start = Position.of(answer.last_if_full() else return)
     spec listed += if answer.outcome.reply is some(:listed(page)) { page } else { [] }
@@ -172,23 +157,31 @@ fn round_size(unasked: [Contact], radius: Distance, quiet: Set<Id>) -> Int {
   unasked.partition_point(contact => contact.distance <= reach)
 }
 
+// A node is quiet just if its latest lookup got no reply.
+fn update_quiet(edit quiet: Set<Id>, ring: [Contact], answers: [Answer]) {
+  proved require answers.size == ring.size
+
+  for i, contact in ring {
+    id = contact.node.id
+    if answers[i].outcome.reply is none { quiet.add(id) } else { quiet.swap_remove(id) }
+  }
+}
+
 // Asks a round of nodes at a time, going outward, and reads those whose lists were full, until
 // there are enough advertisers or the widest radius has been covered. `quiet` has the nodes whose
 // latest lookup for this topic got no reply.
 fn search(
   socket: net.Socket,
   topic: Topic,
-  want: Want?,
-  read_time: Duration?,
-  timeout: Duration,
+  settings: SearchSettings,
   edit quiet: Set<Id>,
 ) -> Report {
   claim never uses Neighbour.ask except [run_round, read_node]
 
-  claim before read_node(_, _, _, given, _, _, _) { given == read_time }
+  claim before read_node(_, _, _, given, _) { given == settings }
 
   // Each round of lookups adapts the topic's radius once, by all its own outcomes and no others.
-  claim before run_round(_, sought, _, _, _) {
+  claim before run_round(_, sought, _, _) {
     sought == topic.id and Radii.adapt.calls.size == run_round.calls.size
   }
 
@@ -202,7 +195,7 @@ fn search(
   claim if succeeds { Radii.adapt.calls.size == run_round.calls.size }
 
   // A round that asks only quiet nodes goes out as far as the furthest.
-  claim before run_round(_, _, ring, _, _) {
+  claim before run_round(_, _, ring, _) {
     ring.any(contact => not (old quiet).has(contact.node.id))
       or (not ring.is_empty() and ring == topic.contacts.last_items(ring.size))
   }
@@ -212,11 +205,10 @@ fn search(
     not has_any_miss() and every contact in topic.contacts { is_finished(contact) }
   }
 
-  claim (result.ended is some(:enough)) == (want is some(n) and result.advertisers.size >= n)
+  claim (result.ended is some(:enough))
+    == (settings.want is some(n) and result.advertisers.size >= n)
 
-  started = Clock.monotonic()
-  var found = Tally.new(want), unasked = topic.contacts[..]
-  var all_answers = List<Answer>()
+  var found = Tally.new(settings.want, started: Clock.monotonic()), unasked = topic.contacts[..]
   while not unasked.is_empty() and not found.has_enough() and not tasks.is_canceled() {
     invariant unasked == topic.contacts[found.asked..]
     invariant found.has_missed() or not has_any_miss()
@@ -225,9 +217,10 @@ fn search(
       or every at in 0..found.asked { is_finished(topic.contacts[at]) }
 
     spec done = found.asked
-    ring_size = round_size(unasked, Radii.of(topic.id).value, quiet)
-    answers = run_round(socket, topic.id, unasked[..ring_size], timeout, started)
+    ring = unasked[..round_size(unasked, Radii.of(topic.id).value, quiet)]
+    answers = run_round(socket, topic.id, ring, settings.timeout)
     Radii.adapt(topic.id, answers.map(answer => answer.outcome))
+    update_quiet(edit quiet, ring, answers)
     found.add_round(answers)
     for i, answer in answers {
       invariant found.has_missed() or not has_any_miss()
@@ -236,33 +229,21 @@ fn search(
         or every at in 0..done + i { is_finished(topic.contacts[at]) }
 
       if answer.last_if_full() is not none {
-        read_node(socket, topic.id, unasked[i], read_time, timeout, started, edit found)
+        read_node(socket, topic.id, ring[i], settings, edit found)
       }
     }
 
-    all_answers.append(answers)
-    unasked = unasked[ring_size..]
-  }
-
-  for Answer { node, outcome, .. } in all_answers {
-    if outcome.reply is none { quiet.add(node) } else { quiet.swap_remove(node) }
+    unasked = unasked[ring.size..]
   }
 
   found.report(topic, Radii.of(topic.id).value)
 }
 
 // Prints a line for each search, until the task is canceled.
-pub fn keep_searching(
-  socket: net.Socket,
-  topic: Topic,
-  want: Want?,
-  read_time: Duration?,
-  timeout: Duration,
-  pause: Duration,
-) {
+pub fn keep_searching(socket: net.Socket, topic: Topic, settings: SearchSettings) {
   var quiet = Set<Id>()
-  while tasks.sleep(pause) is :woke {
-    report = search(socket, topic, want, read_time, timeout, edit quiet)
+  while tasks.sleep(settings.pause) is :woke {
+    report = search(socket, topic, settings, edit quiet)
     if not tasks.is_canceled() { Console.print(json.encode(report)) }
   }
 }

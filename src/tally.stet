@@ -1,26 +1,17 @@
 // What a search has asked and found so far, and the line that it prints.
 import addr { Endpoint }
 import json { Json }
-import ./id { Distance, Id }
+import ./contacts { Answer }
+import ./id { Distance }
 import ./radius { Outcome }
+import ./search_settings { Want }
 import ./topics { Topic }
-import ./wire
 
-pub type Want = Int where 1 <= it <= 100_000
-
-// `elapsed` is the time from the start of the search until the outcome.
-pub data Answer { node: Id, outcome: Outcome, elapsed: Duration }
-
-// Returns the last advertiser of a list that's full, which the node may have more than.
-pub fn Answer.last_if_full(self) -> Endpoint? {
-  some(:listed(list)) = @outcome.reply else return none
-  if list.size == wire.max_advertisers { list.last() } else { none }
-}
-
-// `arrivals` has how long each advertiser took to come for the first time. `has_unread` is true
-// once a node's time has run out before it was read to the finish.
+// `arrivals` has how long after `started` each advertiser came for the first time. `has_unread` is
+// true once a node's time has run out before it was read to the finish.
 pub type Tally {
   pub readonly want: Want?,
+  started: MonotonicTime,
   pub readonly arrivals: Map<Endpoint, Duration> = Map(),
   rounds: Int = 0,
   pub readonly asked: Int = 0,
@@ -35,7 +26,7 @@ pub spec fn is_miss(outcome: Outcome) -> Bool { outcome.reply is some(:ticket(_)
 
 pub spec fn Tally.has_missed(self) -> Bool { @throttled > 0 or @silent > 0 or @has_unread }
 
-pub fn Tally.new(want: Want?) -> Tally { Tally { want } }
+pub fn Tally.new(want: Want?, started: MonotonicTime) -> Tally { Tally { want, started } }
 
 // Without `--want`, one advertiser is enough.
 pub fn Tally.has_enough(self) -> Bool { @arrivals.size >= (@want else 1) }
@@ -53,9 +44,10 @@ fn Tally.add(edit self, answer: Answer) {
   if answer.outcome.finding() is :silent { @silent += 1 }
   if answer.outcome.reply is some(:listed(list)) {
     // A round's answers are in order of distance, and not of time.
+    elapsed = answer.arrived - @started
     for advertiser in list {
-      edit arrival = @arrivals.get_or_insert(advertiser, answer.elapsed)
-      arrival = min(arrival, answer.elapsed)
+      edit arrival = @arrivals.get_or_insert(advertiser, elapsed)
+      arrival = min(arrival, elapsed)
     }
   }
 }

@@ -1,39 +1,8 @@
 // The topics that this node advertises or searches for, and the radius of each.
-import net
-import ./allowance { Allowance }
+import ./contacts { Contact }
 import ./id { Distance, Id, log_distance }
 import ./neighbours { Neighbour }
 import ./radius { Bounds, Outcome, Radius }
-import ./wire { Request }
-
-pub data Contact { node: Neighbour, distance: Distance }
-
-// Returns none if the allowance ran out before the request could go.
-pub fn Contact.ask_within(
-  self,
-  socket: net.Socket,
-  request: Request,
-  timeout: Duration,
-  edit allowance: Allowance,
-) -> Outcome? {
-  claim if result is some(outcome) {
-    outcome.distance == @distance
-      and Neighbour.ask(@node, _, request, _, _) returned :made(outcome.reply)
-  } else {
-    Neighbour.ask(@node, _, request, _, _) returned :too_late
-  }
-
-  :made(reply) = @node.ask(socket, request, timeout, edit allowance) else return none
-  Outcome { distance: @distance, reply }
-}
-
-pub fn Contact.ask(self, socket: net.Socket, request: Request, timeout: Duration) -> Outcome {
-  claim result.distance == @distance
-    and Neighbour.ask(@node, _, request, _, _) returned :made(result.reply)
-
-  var unlimited = Allowance.new(none)
-  @ask_within(socket, request, timeout, edit unlimited) else panic("it has no limit to run out")
-}
 
 // `contacts` has the nodes within the widest radius, nearest first.
 pub type Topic {
