@@ -63,7 +63,7 @@ spec fn is_held(radius: Radius, started: MonotonicTime) -> Bool {
 
 // Prints a line for each round of registrations, until the task is canceled.
 pub fn keep_advertising(socket: net.Socket, topic: Topic, timeout: Duration, copies: Int) {
-  claim never uses Neighbour.ask except [run_round]
+  claim never uses Neighbour.send except [run_round]
 
   // A round starts when its wait ends, and adapts the radius once before the next.
   claim before Schedule.due(_, started) {

@@ -1,11 +1,12 @@
 // A neighbour as one topic sees it, and what comes of asking it something.
 import addr { Endpoint }
 import net
-import ./allowance { Allowance }
+import tasks
 import ./id { Distance }
-import ./neighbours { Neighbour }
+import ./neighbours { Neighbour, Pending }
 import ./radius { Outcome }
-import ./wire { Request }
+import ./turns
+import ./wire { Reply, Request }
 
 // `distance` is from the topic.
 pub data Contact { node: Neighbour, distance: Distance }
@@ -19,31 +20,35 @@ pub fn Answer.last_if_full(self) -> Endpoint? {
   if list.size == wire.max_advertisers { list.last() } else { none }
 }
 
-// Returns none if the allowance ran out before the request could go.
-pub fn Contact.ask_within(
-  self,
-  socket: net.Socket,
-  request: Request,
-  timeout: Duration,
-  edit allowance: Allowance,
-) -> Answer? {
-  claim if result is some(answer) {
-    answer.outcome.distance == @distance
-      and Neighbour.ask(@node, _, request, _, _) returned :made(answer.outcome.reply)
-  } else {
-    Neighbour.ask(@node, _, request, _, _) returned :too_late
-  }
-
-  :made(reply) = @node.ask(socket, request, timeout, edit allowance) else return none
+// The node's answer, which has only just come.
+pub fn Contact.answer(self, reply: Reply?) -> Answer {
   Answer { outcome: Outcome { distance: @distance, reply }, arrived: Clock.monotonic() }
 }
 
+// Whether the node was sent just this request, and this answer is what came of it. If the task was
+// canceled before its turn, the answer is silence.
+pub spec fn Contact.has_answered(self, request: Request, answer: Answer) -> Bool {
+  was_sent = last Neighbour.send(node, _, sent, _) returned pending
+    and node == @node
+    and sent == request
+    and Neighbour.send.calls.size == 1
+    and Pending.finish(pending) returned answer.outcome.reply
+  was_canceled =
+    turns.with_turn failed _ and Neighbour.send never called and answer.outcome.reply is none
+
+  answer.outcome.distance == @distance and (was_sent or was_canceled)
+}
+
+// Sends one request when its turn comes, and waits for the reply.
 pub fn Contact.ask(self, socket: net.Socket, request: Request, timeout: Duration) -> Answer {
-  claim result.outcome.distance == @distance
-    and Neighbour.ask(@node, _, request, _, _) returned :made(result.outcome.reply)
+  claim @has_answered(request, result)
+  claim after Pending.finish returned _ { Clock.monotonic returned result.arrived }
 
-  claim after Neighbour.ask returned _ { Clock.monotonic returned result.arrived }
+  pending = turns.with_turn(
+    () => @node.send(socket, request, timeout)
+  ) catch tasks.CancelReason(_) {
+    return @answer(none)
+  }
 
-  var unlimited = Allowance.new(none)
-  @ask_within(socket, request, timeout, edit unlimited) else panic("it has no limit to run out")
+  @answer(pending.finish())
 }

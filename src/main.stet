@@ -12,9 +12,11 @@ import tasks
 import ./ads { Ads }
 import ./advertise
 import ./calls { Calls, OpenCalls }
+import ./contacts { Contact }
 import ./id { Distance }
 import ./neighbours { Neighbour }
 import ./radius { Bounds }
+import ./reading
 import ./registrar { Registrar }
 import ./search
 import ./search_settings { SearchSettings, Want }
@@ -27,7 +29,10 @@ import ./windows { Windows }
 // These functions' claims cover all that the node receives and sends.
 claim never uses Udp.receive except [server.serve]
 claim never uses Udp.reply except [server.serve]
-claim never uses Udp.send except [Neighbour.ask]
+claim never uses Udp.send except [Neighbour.send]
+
+// These are the functions that wait for a turn, and then for the reply.
+claim never uses Neighbour.send except [Contact.ask, reading.ask_for_page]
 
 // These functions' claims cover every move of a radius.
 claim never uses Radii.adapt except [search.search, advertise.keep_advertising]

@@ -1,10 +1,8 @@
-// The nodes that the operator has listed, and how to ask one of them something.
+// The nodes that the operator has listed, and how to send one of them a request.
 import addr { Endpoint }
 import clock { random_id }
 import net
 import settings
-import tasks
-import ./allowance { Allowance }
 import ./calls { Calls }
 import ./id { Id }
 import ./turns
@@ -20,41 +18,13 @@ pub fn Neighbour.of(peer: settings.Peer) -> Neighbour? {
   Neighbour { peer, endpoint, id: Id.of("{endpoint}") }
 }
 
-// Uses one turn. Returns the deadline for the reply, or none if the request couldn't be sent.
-fn Neighbour.send(
-  self,
-  socket: net.Socket,
-  request: Request,
-  serial: u64,
-  timeout: Duration,
-) -> MonotonicTime? {
-  match Udp.send(socket, @peer.host, @peer.port, request.encode(serial)) {
-    :sent => {
-      deadline = Clock.monotonic() + timeout
-      calls.wait_for_reply(serial, min(timeout, turns.max_length))
-      deadline
-    }
-    :canceled => none
-    :refused | :closed | :timed_out | :malformed => {
-      Log.line("couldn't send to {@endpoint}")
-      none
-    }
-  }
-}
+// A request whose call is still open. It has no deadline if it couldn't be sent.
+pub type Pending { pub readonly serial: u64, deadline: MonotonicTime? }
 
-// A request that's made has none if no reply comes in time.
-pub type Attempt = made(Reply?) | too_late
-
-// Sends one request, unless the allowance has run out when its turn comes. It goes from the node's
-// own socket, since a registrar advertises the address that the request came from.
-pub fn Neighbour.ask(
-  self,
-  socket: net.Socket,
-  request: Request,
-  timeout: Duration,
-  edit allowance: Allowance,
-) -> Attempt {
-  // The result is whatever was delivered for the serial number that the request went out with.
+// Call it in a turn, which it uses up. The request goes from the node's own socket, since a
+// registrar advertises the address that it came from.
+pub fn Neighbour.send(self, socket: net.Socket, request: Request, timeout: Duration) -> Pending {
+  // The request goes out with the serial number that its reply is awaited under.
   claim before Udp.send(_, _, _, bytes) {
     last Calls.open(opened, to, sent) returned _
       and to == @endpoint
@@ -62,43 +32,28 @@ pub fn Neighbour.ask(
       and bytes == request.encode(opened)
   }
 
-  // It's held back just if the time has passed.
-  claim before Udp.send(_, _, _, _) {
-    last Clock.monotonic returned now
-      and not (old allowance).has_passed(now)
-      and Allowance.admit(_, now) returned true
-  }
-
-  claim if result is :too_late {
-    Udp.send never called and last Clock.monotonic returned now and (old allowance).has_passed(now)
-  }
-
-  // The first request starts the time, and no other changes it.
-  claim allowance.length == old allowance.length
-  claim if old allowance.started is not none { allowance.started == old allowance.started }
-  claim every Allowance.admit(_, now) returned _ {
-    allowance.started == ((old allowance.started) else now)
-  }
-
-  // It goes out unless it's too late, or the task is canceled before its turn.
-  claim if result is :made(_) { Udp.send called or turns.with_turn failed _ }
-  claim Calls.open.calls.size == 1
-  claim last Calls.open(opened, _, _) returned _
-    and any Calls.close(closed) returned reply {
-      closed == opened and (result is :too_late or result == :made(reply))
-    }
+  claim Udp.send.calls.size == 1
+  claim Calls.open.calls.size == 1 and Calls.open(result.serial) called
 
   serial = u64(random_id(Int.max_value()))
   Calls.open(serial, @endpoint, request)
-  var is_too_late = false
-  deadline = turns.with_turn(() => {
-    is_too_late = not allowance.admit(Clock.monotonic())
-    if is_too_late { none } else { @send(socket, request, serial, timeout) }
-  }) catch tasks.CancelReason(_) {
-    none
+  match Udp.send(socket, @peer.host, @peer.port, request.encode(serial)) {
+    :sent => {
+      deadline = Clock.monotonic() + timeout
+      calls.wait_for_reply(serial, min(timeout, turns.max_length))
+      return Pending { serial, deadline }
+    }
+    :canceled => {}
+    :refused | :closed | :timed_out | :malformed => Log.line("couldn't send to {@endpoint}")
   }
 
-  if deadline is some(time) { calls.wait_for_reply(serial, time - Clock.monotonic()) }
-  reply = Calls.close(serial)
-  if is_too_late { :too_late } else { :made(reply) }
+  Pending { serial, deadline: none }
+}
+
+// Waits out the rest of the timeout, and closes the call. Returns none if the node stayed silent.
+pub fn Pending.finish(self) -> Reply? {
+  claim Calls.close(@serial) returned result
+
+  if @deadline is some(time) { calls.wait_for_reply(@serial, time - Clock.monotonic()) }
+  Calls.close(@serial)
 }

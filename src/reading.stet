@@ -1,38 +1,89 @@
 // Reads a node whose list was full, a page at a time, and proves what those pages add up to.
 import addr { Endpoint }
 import net
+import tasks
 import ./ads { Registration }
-import ./allowance { Allowance }
-import ./contacts { Contact }
+import ./contacts { Answer, Contact }
 import ./id { Id }
 import ./neighbours { Neighbour }
 import ./position { Position }
-import ./radius { Outcome }
+import ./read_timer { ReadTimer }
 import ./search_settings { SearchSettings }
 import ./tally { Tally, is_miss }
+import ./turns
+import ./wire { Request }
 
-spec fn is_full(outcome: Outcome) -> Bool {
-  outcome.reply is some(:listed(list)) and list.size == 16
+pub type PageResult = answered(Answer) | out_of_time
+
+// Like `Contact.ask`, but sends nothing if the time has passed. The wait for a turn can be long, so
+// the clock is only read after that.
+fn ask_for_page(
+  socket: net.Socket,
+  contact: Contact,
+  page: Request,
+  timeout: Duration,
+  edit timer: ReadTimer,
+) -> PageResult {
+  claim if result is :answered(answer) { contact.has_answered(page, answer) }
+
+  // It's held back just if the time has passed.
+  claim before Udp.send(_, _, _, _) {
+    last Clock.monotonic returned now
+      and not (old timer).has_passed(now)
+      and ReadTimer.admit(_, now) returned true
+  }
+
+  claim if result is :out_of_time {
+    Udp.send never called and last Clock.monotonic returned now and (old timer).has_passed(now)
+  }
+
+  // The first page starts the time, and no other changes it.
+  claim timer.length == old timer.length
+  claim if old timer.started is not none { timer.started == old timer.started }
+  claim every ReadTimer.admit(_, now) returned _ { timer.started == ((old timer.started) else now) }
+
+  sent = turns.with_turn(() => {
+    if timer.admit(Clock.monotonic()) {
+      some(contact.node.send(socket, page, timeout))
+    } else {
+      none
+    }
+  }) catch tasks.CancelReason(_) {
+    return :answered(contact.answer(none))
+  }
+
+  pending = sent else return :out_of_time
+  :answered(contact.answer(pending.finish()))
 }
 
-// Whether this node has given a reply that isn't a ticket or a full list, and so has nobody left.
-pub spec fn is_finished(contact: Contact) -> Bool {
-  any Contact.ask_within(asked, _, _, _, _) returned some(answer) {
-    asked == contact and not is_miss(answer.outcome) and not is_full(answer.outcome)
+// Whether this reply isn't a ticket or a full list, so that its node has nobody left.
+pub spec fn is_final(answer: Answer) -> Bool {
+  not is_miss(answer.outcome)
+    and not (answer.outcome.reply is some(:listed(list)) and list.size == 16)
+}
+
+pub spec fn was_read_to_finish(contact: Contact) -> Bool {
+  any ask_for_page(_, asked, _, _, _) returned :answered(answer) {
+    asked == contact and is_final(answer)
   }
 }
 
-// Whether any request got a ticket or silence, or wasn't sent for lack of time.
-pub spec fn has_any_miss() -> Bool {
-  any Contact.ask_within returned made {
-    if made is some(answer) { is_miss(answer.outcome) } else { true }
+// Whether any page got a ticket or silence, or wasn't sent for lack of time.
+pub spec fn has_missed_a_page() -> Bool {
+  any ask_for_page returned outcome {
+    match outcome {
+      :answered(answer) => is_miss(answer.outcome)
+      :out_of_time => true
+    }
   }
 }
 
 // `OpenCalls.deliver` claims to let no other page through.
 spec fn have_pages_ascended() -> Bool {
-  every Contact.ask_within(_, _, request, _, _) returned answer {
-    if request is :page(_, start) and answer?.outcome.reply is some(:listed(page)) {
+  every ask_for_page(_, _, request, _, _) returned outcome {
+    if request is :page(_, start)
+        and outcome is :answered(answer)
+        and answer.outcome.reply is some(:listed(page)) {
       start.precedes(page)
     }
   }
@@ -49,10 +100,11 @@ pub fn read_node(
   edit found: Tally,
 ) {
   // It starts from all zeros, and only goes on from the end of a full page.
-  claim before Contact.ask_within(asked, _, request, _, _) {
+  claim before ask_for_page(_, asked, request, _, _) {
     asked == contact
-      and if last Contact.ask_within returned previous {
-        previous?.outcome.reply is some(:listed(page))
+      and if last ask_for_page returned previous {
+        previous is :answered(answer)
+          and answer.outcome.reply is some(:listed(page))
           and page.size == 16
           and request == :page(topic, Position.of(page[15]))
       } else {
@@ -61,17 +113,15 @@ pub fn read_node(
   }
 
   // No node is asked for more pages than it takes to list all that the search wants.
-  claim before Contact.ask_within(_, _, _, _, _) {
-    if have_pages_ascended() {
-      16 * Contact.ask_within.calls.size < ((old found).want else 1)
-    }
+  claim before ask_for_page(_, _, _, _, _) {
+    if have_pages_ascended() { 16 * ask_for_page.calls.size < ((old found).want else 1) }
   }
 
-  // All its pages are held to one allowance, which is new and lasts for `read_time`.
-  claim never uses Neighbour.ask except [Contact.ask_within]
-  claim before Neighbour.ask(_, _, _, _, given) {
+  // All its pages are held to one timer, which is new and lasts for `read_time`.
+  claim never uses Neighbour.send except [ask_for_page]
+  claim before ask_for_page(_, _, _, _, given) {
     given.length == settings.read_time
-      and if last Neighbour.ask(_, _, _, _, left) returned _ {
+      and if last ask_for_page(_, _, _, _, left) returned _ {
         given.started == left.started
       } else {
         given.started is none
@@ -79,23 +129,23 @@ pub fn read_node(
   }
 
   // Every node gets at least one page request, and without `read_time` none is held back.
-  claim if not (old found).has_enough() { Contact.ask_within returned some(_) }
-  claim if settings.read_time is none { Contact.ask_within never returned none }
+  claim if not (old found).has_enough() { ask_for_page returned :answered(_) }
+  claim if settings.read_time is none { ask_for_page never returned :out_of_time }
 
   // It's only left unfinished if there's enough, or for a ticket, silence or lack of time, which is
   // recorded.
-  claim found.has_enough() or found.has_missed() or is_finished(contact)
-  claim found.has_missed() == ((old found).has_missed() or has_any_miss())
-  claim if (old found).has_enough() { found.has_enough() and Contact.ask_within never called }
+  claim found.has_enough() or found.has_missed() or was_read_to_finish(contact)
+  claim found.has_missed() == ((old found).has_missed() or has_missed_a_page())
+  claim if (old found).has_enough() { found.has_enough() and ask_for_page never called }
   claim found.want == old found.want and found.asked == old found.asked
 
-  var start = position.zeros, allowance = Allowance.new(settings.read_time)
+  var start = position.zeros, timer = ReadTimer.new(settings.read_time)
   spec var listed = List<Endpoint>()
   while not found.has_enough() {
-    invariant if (old found).has_enough() { found.has_enough() and Contact.ask_within never called }
+    invariant if (old found).has_enough() { found.has_enough() and ask_for_page never called }
 
     // Each full page has listed 16 that this node hadn't, and the search has them all.
-    invariant listed.size == 16 * Contact.ask_within.calls.size
+    invariant listed.size == 16 * ask_for_page.calls.size
     invariant every each in listed { found.arrivals.has(each) }
     invariant if have_pages_ascended() {
       listed.all_distinct(each => each) and every each in listed { Position.of(each) <= start }
@@ -105,8 +155,13 @@ pub fn read_node(
       pigeonhole(listed, each => each, found.arrivals.keys())
     }
 
-    answer = contact.ask_within(socket, :page(topic, start), settings.timeout, edit allowance)
-      else return found.leave_unread()
+    :answered(answer) = ask_for_page(
+      socket,
+      contact,
+      :page(topic, start),
+      settings.timeout,
+      edit timer,
+    ) else return found.leave_unread()
     found.add_page(answer)
     start = Position.of(answer.last_if_full() else return)
     spec listed += if answer.outcome.reply is some(:listed(page)) { page } else { [] }

@@ -5,9 +5,9 @@ import tasks
 import ./contacts { Answer, Contact }
 import ./id { Distance, Id }
 import ./neighbours { Neighbour }
-import ./reading { has_any_miss, is_finished, read_node }
+import ./reading { has_missed_a_page, is_final, read_node, was_read_to_finish }
 import ./search_settings { SearchSettings }
-import ./tally { Report, Tally }
+import ./tally { Report, Tally, is_miss }
 import ./topics { Radii, Topic }
 
 // Asks each of these nodes at once.
@@ -17,11 +17,11 @@ fn run_round(socket: net.Socket, topic: Id, ring: [Contact], timeout: Duration) 
   }
 
   // No answer is lost or made up.
-  claim every Contact.ask_within returned made { made is some(answer) and result.has(answer) }
+  claim every Contact.ask returned answer { result.has(answer) }
   claim every answer in result { Contact.ask returned answer }
   claim every contact in ring { Contact.ask(contact) called }
   claim result.size == ring.size
-  claim every i, answer in result { Contact.ask_within(ring[i]) returned some(answer) }
+  claim every i, answer in result { Contact.ask(ring[i]) returned answer }
 
   tasks.map(ring, contact => contact.ask(socket, :lookup(topic), timeout))
 }
@@ -62,6 +62,16 @@ fn update_quiet(edit quiet: Set<Id>, ring: [Contact], answers: [Answer]) {
   }
 }
 
+// Whether this node has nobody left to list, going by its lookup or its pages.
+spec fn is_finished(contact: Contact) -> Bool {
+  was_read_to_finish(contact)
+    or any Contact.ask(asked, _, _, _) returned answer { asked == contact and is_final(answer) }
+}
+
+spec fn has_any_miss() -> Bool {
+  has_missed_a_page() or any Contact.ask returned answer { is_miss(answer.outcome) }
+}
+
 // Asks a round of nodes at a time, going outward, and reads those whose lists were full, until
 // there are enough advertisers or the widest radius has been covered. `quiet` has the nodes whose
 // latest lookup for this topic got no reply.
@@ -71,7 +81,7 @@ fn search(
   settings: SearchSettings,
   edit quiet: Set<Id>,
 ) -> Report {
-  claim never uses Neighbour.ask except [run_round, read_node]
+  claim never uses Neighbour.send except [run_round, read_node]
 
   claim before read_node(_, _, _, given, _) { given == settings }
 
