@@ -10,31 +10,34 @@ import ./wire
 
 // Whether this is what the latest datagram said, and who sent it.
 spec fn is_latest(body: wire.Body, sender: Endpoint) -> Bool {
-  last receive(_, received) returned :ok(_, from)
+  last receive(_, received) returned some(from)
     and wire.decode(received) is some(message)
     and message.body == body
     and from.endpoint() is some(endpoint)
     and sender == Endpoint { address: endpoint.address.unmapped(), port: endpoint.port }
 }
 
-// Returns false if the task is canceled.
-fn let_others_run() -> Bool { tasks.yield_now() }
-
-// Waits for a datagram, unless a sweep is wanted. With none yet, it's :timed_out or :canceled.
-fn receive(socket: net.Socket, edit datagram: List<u8>) -> Udp.receive {
+// Reads a datagram, and returns its sender. It waits for one unless a sweep is wanted, so it
+// returns none if a sweep finds the socket empty, or interrupts the wait. It fails if the socket
+// does.
+fn receive(socket: net.Socket, edit datagram: List<u8>) -> net.Peer? {
   // It reads the socket once, and passes on what that gave.
   claim Udp.receive.calls.size + Udp.receive_now.calls.size == 1
   claim before Udp.receive(_, buffer, _) { buffer == old datagram }
   claim before Udp.receive_now(_, buffer, _) { buffer == old datagram }
   claim every Udp.receive(_, received, _) returned outcome {
-    result == outcome and datagram == received
+    datagram == received and match outcome {
+      :ok(_, from) => succeeds and result == from
+      :refused | :timed_out | :canceled => succeeds and result is none
+      :closed | :malformed => fails
+    }
   }
 
   claim every Udp.receive_now(_, received, _) returned outcome {
     datagram == received and match outcome {
-      :ok(size, from) => result == :ok(size, from)
-      :empty | :refused => result is :timed_out | :refused
-      :closed => result is :closed
+      :ok(_, from) => succeeds and result == from
+      :empty | :refused => succeeds and result is none
+      :closed => fails
     }
   }
 
@@ -42,24 +45,34 @@ fn receive(socket: net.Socket, edit datagram: List<u8>) -> Udp.receive {
   claim before Sweeps.find_empty() { Udp.receive_now returned :empty }
 
   if not Sweeps.is_wanted() {
-    return tasks.cancel_on_wake(sweeps.wanted, () => {
+    outcome = tasks.cancel_on_wake(sweeps.wanted, () => {
       Udp.receive(socket, edit datagram, wire.request_size)
     })
+
+    return match outcome {
+      :ok(_, from) => from
+      :refused | :timed_out | :canceled => none
+      :closed | :malformed => fail error.other("the socket failed")
+    }
   }
 
   match Udp.receive_now(socket, edit datagram, wire.request_size) {
-    :ok(size, from) => {
+    :ok(_, from) => {
       Sweeps.count_datagram()
-      :ok(size, from)
+      from
     }
     :empty => {
       Sweeps.find_empty()
-      :timed_out
+      none
     }
-    :refused => :refused
-    :closed => :closed
+    :refused => none
+    :closed => fail error.other("the socket failed")
   }
 }
+
+// A sweep never waits, so without this a flood could keep searches and advertisers from running. It
+// returns false if the task is canceled. It's a wrapper because a claim can't name `yield_now`.
+fn let_others_run() -> Bool { tasks.yield_now() }
 
 // Runs until the task is canceled, and fails if the socket does.
 pub fn serve(socket: net.Socket, edit registrar: Registrar) {
@@ -79,7 +92,7 @@ pub fn serve(socket: net.Socket, edit registrar: Registrar) {
 
   // The sender gets the registrar's answer, in no more bytes than it sent.
   claim before Udp.reply(_, to, bytes) {
-    last receive(_, received) returned :ok(_, from)
+    last receive(_, received) returned some(from)
       and to == from
       and bytes.size <= received.size
       and wire.decode(received) is some(message)
@@ -96,7 +109,7 @@ pub fn serve(socket: net.Socket, edit registrar: Registrar) {
 
   // Each request is answered before the next datagram is read.
   claim before receive(_, _) {
-    after receive(_, received) returned :ok(_, from) {
+    after receive(_, received) returned some(from) {
       if wire.decode(received)?.body is some(:request(_)) and from.endpoint() is not none {
         Registrar.answer called and Udp.reply called
       }
@@ -116,20 +129,12 @@ pub fn serve(socket: net.Socket, edit registrar: Registrar) {
 
   // Nothing that a datagram says ends the loop, and nor does a reply that can't be sent.
   claim if succeeds { last let_others_run returned false }
-
-  claim if fails {
-    last receive returned :closed or last receive returned :malformed
-  }
+  claim if fails { receive failed _ }
 
   var datagram = List<u8>()
   while let_others_run() {
     datagram.clear()
-    peer = match receive(socket, edit datagram) {
-      :ok(_, from) => from
-      :refused | :timed_out | :canceled => continue
-      :closed | :malformed => fail error.other("the socket failed")
-    }
-
+    peer = receive(socket, edit datagram) else continue
     message = wire.decode(datagram) else continue
 
     // A forged sender can be all zeros, which is no address.

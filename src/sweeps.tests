@@ -1,17 +1,17 @@
 type Run = Int where 0 <= it <= 5000
-type Event = request | read(count: Run) | find_empty
+type Event = add_waiter | read(count: Run) | find_empty
 type Events = List<Event> where it.size <= 12
 
-test "a request is done once the socket was empty or a socketful was read, and no flood stops it" (
+test "a waiter is done once the socket was empty or a socketful was read, and no flood stops it" (
   events: Events,
 ) {
-  // For each request, how many datagrams were read since, or none once the socket was empty.
+  // For each waiter, how many datagrams were read since, or none once the socket was empty.
   var state = SweepState.new(), read_since = List<Int?>()
   for event in events {
     match event {
-      :request => {
+      :add_waiter => {
         read_since.push(0)
-        expect state.request() == read_since.size
+        expect state.add_waiter() == read_since.size
       }
       :read(count) => {
         for _ in 0..count {
