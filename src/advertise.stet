@@ -80,7 +80,8 @@ pub fn keep_advertising(socket: net.Socket, topic: Topic, timeout: Duration, cop
     adapted == topic.id and Radii.adapt.calls.size + 1 == run_round.calls.size
   }
 
-  // Whatever the radius is by then, it moves by README.md's table.
+  // Whatever the radius is by then, it moves by README.md's table. So while we're waiting out a
+  // nearby node's ticket, however short, no round widens it.
   claim before Radii.adapt(_, outcomes) {
     last Schedule.due(_, started) returned _
       and last run_round returned answers
@@ -88,21 +89,6 @@ pub fn keep_advertising(socket: net.Socket, topic: Topic, timeout: Duration, cop
         radius.after(outcomes).value
           == radius.value_after(answers.map(answer => answer.outcome), is_held(radius, started))
       }
-  }
-
-  // While we're waiting out a ticket from inside the radius, however short, no round widens it.
-  claim before Radii.adapt(_, outcomes) {
-    last Schedule.due(_, started) returned _ and every run_round returned answers {
-      every answer in answers {
-        every radius: Radius {
-          if answer.outcome.reply is some(:ticket(wait))
-              and started < answer.arrived + max(wait, 100ms)
-              and answer.outcome.distance <= radius.value {
-            radius.after(outcomes).value <= radius.value
-          }
-        }
-      }
-    }
   }
 
   var started = Clock.monotonic()

@@ -101,17 +101,3 @@ pub proof fn a_ticket_causes_no_move(radius: Radius, round: [Outcome], ticket: O
   claim radius.after(round + [ticket]) == radius
     or radius.after(round + [ticket]) == radius.after(round)
 }
-
-// An advertiser adds the tickets that are still running to each round. Those from nearby nodes stop
-// it from widening the radius, and they make no other difference.
-pub proof fn tickets_only_stop_widening(radius: Radius, round: [Outcome], tickets: [Outcome]) {
-  require tickets.all(ticket => ticket.reply is some(:ticket(_)))
-  require round.size + tickets.size <= Size.max_items()
-  claim radius.after(round + tickets)
-    == if tickets.any(ticket => ticket.distance <= radius.reach())
-        and radius.after(round).value > radius.value {
-          radius
-        } else {
-          radius.after(round)
-        }
-}

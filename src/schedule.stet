@@ -50,15 +50,12 @@ pub data Times { started: MonotonicTime, arrived: MonotonicTime, ended: Monotoni
 // goes by the round's start, so nodes that accepted together are renewed together.
 pub fn Schedule.record(edit self, node: Int, reply: Reply?, times: Times) {
   due = match reply {
-    some(:registered(lifetime, _)) => times.started + lifetime / 2
+    some(:registered(lifetime, _)) => max(times.started + lifetime / 2, times.arrived + min_pause)
     some(:ticket(wait)) => ticket_end(wait, times.arrived)
     some(:listed(_)) => panic("a registration is never answered by a list")
     none => times.ended + retry_after_silence
   }
 
   edit visit = @visits.get(node) else panic("the node came from `due`")
-  visit = Visit {
-    due: max(due, times.arrived + min_pause),
-    is_unavailable: reply is not some(:registered(_, _)),
-  }
+  visit = Visit { due, is_unavailable: reply is not some(:registered(_, _)) }
 }
