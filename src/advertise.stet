@@ -38,11 +38,14 @@ fn run_round(socket: net.Socket, topic: Topic, nodes: [Int], timeout: Duration) 
     nodes.any(node => topic.contacts.get(node) == asked) and request == :register(topic.id)
   }
 
-  claim Contact.ask.calls.size <= nodes.size
-
   // No answer is lost or made up.
   claim every Contact.ask returned answer { result.has(answer) }
-  claim every answer in result { Contact.ask returned answer }
+  claim result.size == nodes.size
+  claim every i, answer in result {
+    any Contact.ask(asked, _, _, _) returned given {
+      topic.contacts.get(nodes[i]) == asked and given == answer
+    }
+  }
 
   tasks.map(nodes, node => {
     contact = topic.contacts.get(node) else panic("the schedule has a node for each contact")

@@ -46,6 +46,10 @@ pub fn Id.xor(self, other: Id) -> [u64; 4] {
   ]
 }
 
+pub proof fn xor_is_one_to_one(a: Id, b: Id, other: Id) {
+  claim if a.xor(other) == b.xor(other) { a == b }
+}
+
 // Positions count from 1 at the lowest bit, which leaves 0 for equal ids.
 pub type Distance = Int where 0 <= it <= 256
 

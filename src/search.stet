@@ -55,10 +55,13 @@ fn round_size(unasked: [Contact], radius: Distance, quiet: Set<Id>) -> Int {
 // A node is quiet just if its latest lookup got no reply.
 fn update_quiet(edit quiet: Set<Id>, ring: [Contact], answers: [Answer]) {
   proved require answers.size == ring.size
+  claim every id: Id {
+    ring.any(contact => contact.node.id == id) or quiet.has(id) == (old quiet).has(id)
+  }
 
   for i, contact in ring {
-    id = contact.node.id
-    if answers[i].outcome.reply is none { quiet.add(id) } else { quiet.swap_remove(id) }
+    node = contact.node.id
+    if answers[i].outcome.reply is none { quiet.add(node) } else { quiet.swap_remove(node) }
   }
 }
 
@@ -116,6 +119,10 @@ fn search(
   var found = Tally.new(settings.want, started: Clock.monotonic()), unasked = topic.contacts[..]
   while not unasked.is_empty() and not found.has_enough() and not tasks.is_canceled() {
     invariant unasked == topic.contacts[found.asked..]
+    invariant every contact in unasked {
+      quiet.has(contact.node.id) == (old quiet).has(contact.node.id)
+    }
+
     invariant found.has_missed() or not has_any_miss()
     invariant found.has_enough()
       or found.has_missed()

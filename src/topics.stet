@@ -1,16 +1,17 @@
 // The topics that this node advertises or searches for, and the radius of each.
 import ./contacts { Contact }
-import ./id { Distance, Id, log_distance }
+import ./id { Distance, Id, log_distance, xor_is_one_to_one }
 import ./neighbours { Neighbour }
 import ./radius { Bounds, Outcome, Radius }
 
-// `contacts` has the nodes within the widest radius, nearest first.
+// `contacts` has the nodes within the widest radius, each once, nearest first.
 pub type Topic {
   pub readonly name: Text,
   pub readonly id: Id,
   pub readonly contacts: List<Contact>,
 } where not contacts.is_empty()
   claim every contact in @contacts { contact.distance == log_distance(contact.node.id, @id) }
+  claim @contacts.all_distinct(contact => contact.node.id)
   claim every j in 0..@contacts.size {
     every i in 0..j { @contacts[i].distance <= @contacts[j].distance }
   }
@@ -34,8 +35,11 @@ pub fn Topic.of(name: Str, nodes: [Neighbour], max_radius: Distance) -> Topic? {
     .map(node => Contact { node, distance: log_distance(node.id, id) })
     .filter(contact => contact.distance <= max_radius)
 
-  // The whole XOR breaks ties, so that all nodes agree on which are nearest.
-  contacts.sort_by(contact => (contact.distance, contact.node.id.xor(id)))
+  contacts.sort_by(contact => rank(contact, id))
+  prove every j in 0..contacts.size {
+    every i in 0..j { rank(contacts[i], id) <= rank(contacts[j], id) }
+  }
+
   prove every contact in contacts { contact.distance == log_distance(contact.node.id, id) }
   prove every j in 0..contacts.size {
     every i in 0..j { contacts[i].distance <= contacts[j].distance }
@@ -44,7 +48,33 @@ pub fn Topic.of(name: Str, nodes: [Neighbour], max_radius: Distance) -> Topic? {
   spec sorted = contacts
   contacts.dedup_by(contact => contact.node.id)
   prove every contact in contacts { sorted.has(contact) }
+  prove contacts.all_distinct(contact => contact.node.id) by { keeps_each_node_once(sorted, id) }
   if contacts.is_empty() { none } else { Topic { name, id, contacts } }
+}
+
+// The whole XOR breaks ties, so that all nodes agree on which are nearest.
+fn rank(contact: Contact, topic: Id) -> (Distance, [u64; 4]) {
+  (contact.distance, contact.node.id.xor(topic))
+}
+
+// Sorting puts a node's repeats side by side, so `dedup_by` drops them all.
+proof fn keeps_each_node_once(contacts: [Contact], topic: Id) {
+  require every contact in contacts { contact.distance == log_distance(contact.node.id, topic) }
+  require every j in 0..contacts.size {
+    every i in 0..j { rank(contacts[i], topic) <= rank(contacts[j], topic) }
+  }
+
+  claim contacts.deduped_by(contact => contact.node.id).all_distinct(contact => contact.node.id)
+
+  if contacts.size < 2 { return }
+  last = contacts.size - 1
+  keeps_each_node_once(contacts[..last], topic)
+  xor_is_one_to_one(contacts[last - 1].node.id, contacts[last].node.id, topic)
+  prove every i in 0..last {
+    if contacts[i].node.id == contacts[last].node.id {
+      rank(contacts[last - 1], topic) == rank(contacts[last], topic)
+    }
+  }
 }
 
 // A topic's searches and registrations share its radius.
