@@ -384,6 +384,8 @@ proof fn order_is_no_larger(
   claim order.size <= queue.size
 
   keys = queue.map(each => (each.topic, Position.of(each.advertiser)))
+
+  // Each entry's key is that of some registration in the queue.
   prove every entry in order.entries() { keys.has(entry.key) } by {
     position.an_endpoint_keeps_its_position(entry.key.1)
   }

@@ -1,7 +1,6 @@
 // A neighbour as one topic sees it, and what comes of asking it something.
 import addr { Endpoint }
 import net
-import tasks
 import ./id { Distance }
 import ./neighbours { Neighbour, Pending }
 import ./radius { Outcome }
@@ -44,11 +43,9 @@ pub fn Contact.ask(self, socket: net.Socket, request: Request, timeout: Duration
   claim @has_answered(request, result)
   claim after Pending.finish returned _ { Clock.monotonic returned result.arrived }
 
-  pending = turns.with_turn(
-    () => @node.send(socket, request, timeout)
-  ) catch tasks.CancelReason(_) {
+  sent = turns.with_turn(() => @node.send(socket, request, timeout)) catch _ {
     return @answer(none)
   }
 
-  @answer(pending.finish())
+  @answer(sent.finish())
 }

@@ -1,7 +1,6 @@
 // Reads a node whose list was full, a page at a time, and proves what those pages add up to.
 import addr { Endpoint }
 import net
-import tasks
 import ./ads { Registration }
 import ./contacts { Answer, Contact }
 import ./id { Id }
@@ -48,7 +47,7 @@ fn ask_for_page(
     } else {
       none
     }
-  }) catch tasks.CancelReason(_) {
+  }) catch _ {
     return :answered(contact.answer(none))
   }
 
@@ -155,13 +154,9 @@ pub fn read_node(
       pigeonhole(listed, each => each, found.arrivals.keys())
     }
 
-    :answered(answer) = ask_for_page(
-      socket,
-      contact,
-      :page(topic, start),
-      settings.timeout,
-      edit timer,
-    ) else return found.leave_unread()
+    request = Request.page(topic, start)
+    :answered(answer) = ask_for_page(socket, contact, request, settings.timeout, edit timer)
+      else return found.leave_unread()
     found.add_page(answer)
     start = Position.of(answer.last_if_full() else return)
     spec listed += if answer.outcome.reply is some(:listed(page)) { page } else { [] }

@@ -16,6 +16,11 @@ pub type Topic {
     every i in 0..j { @contacts[i].distance <= @contacts[j].distance }
   }
 
+// The whole XOR breaks ties, so that all nodes agree on which are nearest.
+fn rank(contact: Contact, topic: Id) -> (Distance, [u64; 4]) {
+  (contact.distance, contact.node.id.xor(topic))
+}
+
 // Returns none if no node is within `max_radius` of the topic.
 pub fn Topic.of(name: Str, nodes: [Neighbour], max_radius: Distance) -> Topic? {
   claim every node in nodes {
@@ -50,11 +55,6 @@ pub fn Topic.of(name: Str, nodes: [Neighbour], max_radius: Distance) -> Topic? {
   prove every contact in contacts { sorted.has(contact) }
   prove contacts.all_distinct(contact => contact.node.id) by { keeps_each_node_once(sorted, id) }
   if contacts.is_empty() { none } else { Topic { name, id, contacts } }
-}
-
-// The whole XOR breaks ties, so that all nodes agree on which are nearest.
-fn rank(contact: Contact, topic: Id) -> (Distance, [u64; 4]) {
-  (contact.distance, contact.node.id.xor(topic))
 }
 
 // Sorting puts a node's repeats side by side, so `dedup_by` drops them all.
